@@ -1,0 +1,73 @@
+// All that the crew enters.
+import ./ground { Ground, Station }
+import ./requirements { Requirements }
+import ./span { Height, Support, Wire }
+
+pub type Weather = hot | cold
+
+pub type Figure = Decimal(6)
+pub type Amount = Figure where 0 < it <= 1_000_000
+
+// A factor converts to newtons per meter, or to newtons.
+pub table WeightUnit  | symbol: Str | factor: F64 {
+  kilograms_per_meter | "kg/m"      | 9.80665
+  newtons_per_meter   | "N/m"       | 1.0
+}
+
+pub table TensionUnit | symbol: Str | factor: F64 {
+  newtons             | "N"         | 1.0
+  kilonewtons         | "kN"        | 1000.0
+}
+
+// These keep their units, so that the sheet can repeat them as they were entered.
+pub data Weight { amount: Amount, unit: WeightUnit }
+pub data Tension { amount: Amount, unit: TensionUnit }
+
+pub fn Weight.newtons_per_meter(self) -> F64 { F64(@amount) * @unit.factor }
+pub fn Tension.newtons(self) -> F64 { F64(@amount) * @unit.factor }
+
+// `height` is the wire's, above the ground. It's none for the pole that's being replaced.
+pub data Pole { name: Text, station: Station, height: Height? }
+
+// A pole of this length would hold the wire at this height above the ground.
+pub data Stock { length: Height, height: Height }
+
+pub data Job {
+  title: Text,
+  weight: Weight,
+  hot: Tension,
+  cold: Tension,
+  ground: Ground,
+  requirements: Requirements,
+  poles: List<Pole>,
+  stock: List<Stock>,
+}
+  where poles.size >= 2,
+    every i in 1..poles.size { poles[i - 1].station < poles[i].station },
+    every pole in poles { ground.covers(pole.station) },
+    poles.count(pole => pole.height is none) == 1,
+    stock.size >= 1
+
+pub fn Job.tension(self, weather: Weather) -> Tension {
+  match weather {
+    :hot => @hot
+    :cold => @cold
+  }
+}
+
+// The catenary's parameter, in meters.
+pub fn Job.parameter(self, weather: Weather) -> F64 {
+  @tension(weather).newtons() / @weight.newtons_per_meter()
+}
+
+// Span i runs from pole i to pole i + 1.
+pub fn Job.span_count(self) -> Size { @poles.size - 1 }
+
+pub fn Job.support(self, pole: Size, stock: Stock) -> Support {
+  Support { station: @poles[pole].station, height: @poles[pole].height else stock.height }
+}
+
+// Returns the wire across a span, if the new pole were `stock`.
+pub fn Job.wire(self, span: Size, stock: Stock, weather: Weather) -> Wire {
+  Wire(@ground, @support(span, stock), @support(span + 1, stock), @parameter(weather))
+}
