@@ -20,8 +20,9 @@ pub fn SpanCheck.tightest(self) -> Spot { @spot(@tighter_day()) }
 
 pub fn SpanCheck.is_clear(self) -> Bool { @tightest().margin() >= 0 }
 
-// The whole line, with one of the poles in stock in the gap.
-pub data Trial { stock: Stock, spans: List<SpanCheck> }
+// The whole line, with one of the poles in stock in the gap. For each pole, `uplifts` has the
+// newtons with which the cold wire would pull it upward, or none if it wouldn't.
+pub data Trial { stock: Stock, spans: List<SpanCheck>, uplifts: List<F64?> }
 
 pub fn Trial.passes(self) -> Bool { @spans.all(span => span.is_clear()) }
 
@@ -37,8 +38,25 @@ fn check_span(job: Job, span: Size, stock: Stock) -> SpanCheck {
   }
 }
 
+// The cold wire's upward pull on a pole, in newtons. An end pole has wire on only one side.
+fn upward_pull(job: Job, pole: Size, stock: Stock) -> F64 {
+  var climb = 0.0
+  if pole > 0 { climb += job.wire(pole - 1, stock, :cold).climb_from_right() }
+  if pole < job.span_count() { climb += job.wire(pole, stock, :cold).climb_from_left() }
+  climb * job.cold.newtons()
+}
+
+fn uplift(job: Job, pole: Size, stock: Stock) -> F64? {
+  pull = upward_pull(job, pole, stock)
+  if pull > 0.0 { pull } else { none }
+}
+
 fn try_pole(job: Job, stock: Stock) -> Trial {
-  Trial { stock, spans: List.filled_by(job.span_count(), span => check_span(job, span, stock)) }
+  Trial {
+    stock,
+    spans: List.filled_by(job.span_count(), span => check_span(job, span, stock)),
+    uplifts: List.filled_by(job.poles.size, pole => uplift(job, pole, stock)),
+  }
 }
 
 // Of two that pass and are equally long, it takes the first.

@@ -59,3 +59,21 @@ test "no pole is chosen if a span further along is too low" {
   job.requirements.crossings.push(Crossing { name: "track", from: 240, to: 260, required: 7 })
   expect Plan(job).chosen is none
 }
+
+fn lifted(trial: Trial) -> List<Bool> { trial.uplifts.map(uplift => uplift is not none) }
+
+test "a short pole between two taller ones is pulled upward" {
+  // Each span weighs down on it with 50 N, and lifts it by 5000 N * 2 m / 100 m.
+  trial = try_pole(level_job([8]), Stock { length: 8, height: 6 })
+  expect lifted(trial) == [false, true, false, false]
+  expect trial.uplifts[1] is some(newtons) and newtons.is_near(100.0, 0.1)
+}
+
+test "a tall pole lifts an end pole first, as that has no other span to hold it down" {
+  trials = Plan(level_job([10.9, 11.1, 12.1])).trials
+  expect lifted(trials[0]) == [false, false, false, false]
+  expect lifted(trials[1]) == [true, false, false, false]
+  expect lifted(trials[2]) == [true, false, true, false]
+}
+
+test "uplift doesn't rule a pole out" { expect Plan(level_job([15])).chosen == 0 }

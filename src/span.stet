@@ -25,6 +25,10 @@ pub fn Wire.new(ground: Ground, left: Support, right: Support, parameter: F64) -
 // `along` is the horizontal distance from the left pole.
 pub fn Wire.elevation_at(self, along: F64) -> F64 { @left_elevation + @curve.height_at(along) }
 
+// How steeply the wire climbs as it leaves each pole. It's negative where the wire hangs down.
+pub fn Wire.climb_from_left(self) -> F64 { @curve.slope_at(0.0) }
+pub fn Wire.climb_from_right(self) -> F64 { -@curve.slope_at(F64(@right.station - @left.station)) }
+
 // A place under the wire. `ground` and `wire` are elevations.
 pub data Spot { station: F64, ground: F64, wire: F64, clearance: Clearance, required: Required }
 
