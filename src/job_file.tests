@@ -1,0 +1,72 @@
+const valid: Str = """
+  weight 0.5 kg/m
+  hot 1500 N
+  cold 4.2 kN
+  clearance 5.5
+  ground 0 10
+  ground 100 12.345
+  pole #1 at 0 wire 8  # by the gate
+  replace B at 100
+  attach 0.3 below top
+  stock 10 buried 1.6
+  """
+
+fn refusal(text: Str) -> Text {
+  _ = parse(text) catch mistake {
+    return if mistake.line is some(line) { "{line}: {mistake.message}" } else { mistake.message }
+  }
+
+  "accepted"
+}
+
+fn adding(line: Str) -> Text { refusal("{valid}\n{line}") }
+fn changing(from: Str, to: Str) -> Text { refusal(valid.replace(from, to)) }
+
+test "a job is read" {
+  job = parse("{valid}\n\n#note\n\ttitle  Job #7\nclearance 7 from 40 to 52.5 Mill Road")
+  expect job.title == "Job #7"
+  expect job.weight.newtons_per_meter() == 4.903325
+  expect job.hot.newtons() == 1500.0 and job.cold.newtons() == 4200.0
+  expect job.ground.points[1] == Point { station: 100, elevation: 12.345 }
+  expect job.poles[0] == Pole { name: "#1", station: 0, height: 8 }
+  expect job.poles[1] == Pole { name: "B", station: 100, height: none }
+  expect job.stock == [Stock { length: 10, height: 8.1 }]
+  road = Crossing { name: "Mill Road", from: 40, to: 52.5, required: 7 }
+  expect job.requirements == Requirements { everywhere: 5.5, crossings: [road] }
+}
+
+test "a file from Windows reads the same" {
+  expect parse("\u{feff}" + valid.replace("\n", "\r\n")) == parse(valid)
+}
+
+test "every line is needed, as nothing has a default" {
+  var lines = valid.lines()
+  _ = lines.remove(each(0..10))
+  expect parse(lines.join("\n")) fails Mistake { line: none, .. }
+}
+
+test "no line but one of stock can be repeated" {
+  expect parse("{valid}\n{valid.lines()[each(0..9)]}") fails Mistake { line: 11, .. }
+}
+
+expect adding("span 3").starts_with("11: 'span' isn't one of: title, weight, hot")
+expect adding("ground 200 5 m") == "11: expected: ground STATION ELEVATION"
+expect adding("ground 200 5,5") == "11: '5,5' isn't a number of meters with at most 3 decimals"
+expect adding("ground 2000000 5") == "11: '2000000' isn't a station from -1000000 to 1000000"
+expect adding("ground 50 5") == "11: each ground point needs a greater station than the one before"
+expect adding("pole C at 50 wire 8") == "11: each pole needs a greater station than the one before"
+expect adding("pole B at 150 wire 8") == "11: there's already a pole named B"
+expect adding("pole C at 150 wire 8") == "11: C is beyond the measured ground"
+expect adding("replace C at 150") == "11: only one pole can be replaced"
+expect adding("clearance 7 from 60 to 40") == "11: a crossing has to end after it starts"
+expect adding("clearance 7 from 100 to 140") == "11: the wire doesn't pass over this crossing"
+expect adding("stock 2 buried 1.7") == "11: this pole wouldn't hold the wire above ground"
+expect changing("5.5", "5.486") == "4: '5.486' isn't a number of meters with at most 2 decimals"
+expect changing("5.5", "-1") == "4: '-1' isn't a clearance from 0 to 1000"
+expect changing("0.5 kg/m", "0 kg/m") == "1: '0' isn't a number above 0 and up to 1000000"
+expect changing("1500 N", "1500 kg") == "2: 'kg' isn't N or kN"
+expect changing("1500 N", "1500") == "2: expected: hot NUMBER N, or hot NUMBER kN"
+expect changing("4.2 kN", "4.2 N").starts_with("from #1 to B, the cold wire would sag by more")
+
+expect changing("replace B at 100", "pole B at 100 wire 8")
+  == "a line is missing: replace NAME at STATION"
