@@ -63,6 +63,11 @@ pub fn Job.parameter(self, weather: Weather) -> F64 {
 // Span i runs from pole i to pole i + 1.
 pub fn Job.span_count(self) -> Size { @poles.size - 1 }
 
+// The position of the pole that's being replaced.
+pub fn Job.replaced(self) -> Size {
+  @poles.find_where(pole => pole.height is none) else panic("a job replaces one pole")
+}
+
 pub fn Job.support(self, pole: Size, stock: Stock) -> Support {
   Support { station: @poles[pole].station, height: @poles[pole].height else stock.height }
 }

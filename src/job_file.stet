@@ -8,6 +8,10 @@ import ./span { Height }
 // `line` is none if no one line is at fault.
 pub data Mistake { line: Int? = none, message: Text }
 
+pub fn Mistake.describe(self) -> Text {
+  if @line is some(line) { "line {line}: {@message}" } else { @message }
+}
+
 table Keyword | form: Str {
   title       | "title TEXT"
   weight      | "weight NUMBER kg/m, or weight NUMBER N/m"
@@ -238,6 +242,10 @@ fn words_before_comment(line: Str) -> List<Str> {
 
 fn Draft.read_line(edit self, line: Int, text: Str) {
   words = words_before_comment(text)
+  if words.any(word => word.char_list().any(char => char.is_unsafe_to_print())) {
+    fail Mistake { message: "there's a control character in this line" }
+  }
+
   first = words.first() else return
   keyword = Keyword.from_name(first)
     else fail not_a(first, "one of: " + Keyword.all.map(each => each.name).join(", "))

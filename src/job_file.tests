@@ -12,10 +12,7 @@ const valid: Str = """
   """
 
 fn refusal(text: Str) -> Text {
-  _ = parse(text) catch mistake {
-    return if mistake.line is some(line) { "{line}: {mistake.message}" } else { mistake.message }
-  }
-
+  _ = parse(text) catch mistake { return mistake.describe().trim_prefix("line ") }
   "accepted"
 }
 
@@ -50,6 +47,7 @@ test "no line but one of stock can be repeated" {
 }
 
 expect adding("span 3").starts_with("11: 'span' isn't one of: title, weight, hot")
+expect adding("title a\u{1b}b") == "11: there's a control character in this line"
 expect adding("ground 200 5 m") == "11: expected: ground STATION ELEVATION"
 expect adding("ground 200 5,5") == "11: '5,5' isn't a number of meters with at most 3 decimals"
 expect adding("ground 2000000 5") == "11: '2000000' isn't a station from -1000000 to 1000000"

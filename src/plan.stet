@@ -76,3 +76,10 @@ pub fn Plan.new(job: Job) -> Plan {
   chosen = shortest_passing(trials)
   Plan { trials, chosen }
 }
+
+// The position of the trial to draw. If none passes, it's the one that holds the wire highest,
+// since that comes closest everywhere.
+pub fn Plan.shown(self) -> Size {
+  if @chosen is some(chosen) { return chosen }
+  @trials.find_max_by(trial => trial.stock.height) else panic("a job has stock")
+}

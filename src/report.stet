@@ -1,0 +1,218 @@
+// Puts a plan into words and tables, for the sheet or for plain text.
+import unicode
+import ./ground { Meters }
+import ./job { Figure, Job, Weather }
+import ./plan { Plan, SpanCheck, Trial }
+import ./requirements { Clearance }
+
+pub type Tone = plain | good | bad | warning
+
+pub data Note { text: Text, tone: Tone }
+pub data Column { heading: Text, align: unicode.Align }
+pub data Row { cells: List<Text>, tone: Tone }
+pub data Table { caption: Text, columns: List<Column>, rows: List<Row> }
+
+pub data Report { title: Text, verdict: Note, notes: List<Note>, basis: Text, tables: List<Table> }
+
+pub fn meters(length: Meters) -> Text { "{length.text().without_trailing_zeros()} m" }
+
+pub fn signed(margin: Clearance) -> Text {
+  if margin > 0 { "+{margin}" } else { "{margin}" }
+}
+
+// It's rounded up, so that it never looks smaller than it is.
+pub fn force(newtons: F64) -> Text { "{newtons.ceil().to_fixed(0)} N" }
+
+fn figure(number: Figure) -> Text { number.text().without_trailing_zeros() }
+
+fn station(meters: F64) -> Text {
+  if meters.abs() < 0.05 { "0.0" } else { meters.to_fixed(1) }  // This avoids -0.0.
+}
+
+fn span_name(job: Job, span: Size) -> Text {
+  "{job.poles[span].name} to {job.poles[span + 1].name}"
+}
+
+fn left(heading: Str) -> Column { Column { heading, align: :left } }
+fn right(heading: Str) -> Column { Column { heading, align: :right } }
+
+fn verdict(job: Job, plan: Plan) -> Note {
+  name = job.poles[job.replaced()].name
+  length = meters(plan.trials[plan.shown()].stock.length)
+  if plan.chosen is none {
+    return Note {
+      text: "No pole in stock passes at {name}. The highest, {length}, is shown.",
+      tone: :bad,
+    }
+  }
+
+  Note {
+    text: "Set the {length} pole at {name}. It's the shortest in stock that passes hot and cold.",
+    tone: :good,
+  }
+}
+
+fn low_span_notes(job: Job, trial: Trial) -> List<Note> {
+  replaced = job.replaced()
+  var notes = List<Note>()
+  for span, check in trial.spans {
+    if check.is_clear() { continue }
+    spot = check.tightest()
+    var text = "{span_name(job, span)} is {-spot.margin()} m too low at station "
+      + "{station(spot.station)} on the {check.tighter_day().name} day."
+    if span != replaced and span + 1 != replaced {
+      text += " A longer pole at {job.poles[replaced].name} wouldn't help."
+    }
+
+    notes.push(Note { text, tone: :bad })
+  }
+
+  notes
+}
+
+fn uplift_notes(job: Job, trial: Trial) -> List<Note> {
+  var notes = List<Note>()
+  for pole, uplift in trial.uplifts {
+    newtons = uplift else continue
+    var text = "The cold wire would pull {job.poles[pole].name} upward with {force(newtons)}."
+    if pole == 0 or pole == job.span_count() { text += " That leaves out any span beyond it." }
+    notes.push(Note { text, tone: :warning })
+  }
+
+  notes
+}
+
+fn notes(job: Job, trial: Trial) -> List<Note> {
+  var all = low_span_notes(job, trial) + uplift_notes(job, trial)
+  if job.hot.newtons() > job.cold.newtons() {
+    all.push(Note {
+      text: "The hot tension is above the cold one. Are they swapped?",
+      tone: :warning,
+    })
+  }
+
+  all
+}
+
+fn basis(job: Job) -> Text {
+  "Wire {figure(job.weight.amount)} {job.weight.unit.symbol}. Horizontal tension "
+    + "{figure(job.hot.amount)} {job.hot.unit.symbol} hot, "
+    + "{figure(job.cold.amount)} {job.cold.unit.symbol} cold. "
+    + "Lengths are in meters, and clearances are rounded down to whole centimeters."
+}
+
+fn span_row(name: Str, weather: Weather, check: SpanCheck) -> Row {
+  spot = check.spot(weather)
+  is_clear = spot.margin() >= 0
+  Row {
+    cells: [
+      name,
+      weather.name,
+      station(spot.station),
+      "{spot.clearance}",
+      "{spot.required}",
+      signed(spot.margin()),
+      if is_clear { "clear" } else { "too low" },
+    ],
+    tone: if is_clear { :plain } else { :bad },
+  }
+}
+
+fn span_table(job: Job, trial: Trial) -> Table {
+  var rows = List<Row>()
+  for span, check in trial.spans {
+    for weather in Weather.all { rows.push(span_row(span_name(job, span), weather, check)) }
+  }
+
+  Table {
+    caption: "Tightest spot in each span, with the {meters(trial.stock.length)} pole",
+    columns: [
+      left("Span"),
+      left("Day"),
+      right("Station"),
+      right("Clearance"),
+      right("Required"),
+      right("To spare"),
+      left("Result"),
+    ],
+    rows,
+  }
+}
+
+fn least_margin(spans: [SpanCheck], weather: Weather) -> Clearance {
+  spans.map(span => span.spot(weather).margin()).min() else panic("a pole has a span")
+}
+
+// A row covers only what the new pole can change: the spans beside it, and the poles at their ends.
+fn stock_row(job: Job, trial: Trial, is_chosen: Bool) -> Row {
+  first = max(job.replaced() - 1, 0)
+  last = min(job.replaced() + 1, job.span_count())
+  beside = trial.spans[first..last]
+  var lifted = List<Text>()
+  for pole in first..=last {
+    if trial.uplifts[pole] is some(newtons) {
+      lifted.push("{job.poles[pole].name} {force(newtons)}")
+    }
+  }
+
+  (result, tone) = outcome(trial, beside, is_chosen)
+  Row {
+    cells: [
+      meters(trial.stock.length),
+      meters(trial.stock.height),
+      signed(least_margin(beside, :hot)),
+      signed(least_margin(beside, :cold)),
+      result,
+      if lifted.is_empty() { "none" } else { lifted.join(", ") },
+    ],
+    tone,
+  }
+}
+
+fn outcome(trial: Trial, beside: [SpanCheck], is_chosen: Bool) -> (Text, Tone) {
+  if is_chosen { return ("chosen", :good) }
+  if trial.passes() { return ("passes", :plain) }
+  if beside.all(span => span.is_clear()) { return ("too low elsewhere", :bad) }
+  ("too low", :bad)
+}
+
+fn stock_table(job: Job, plan: Plan) -> Table {
+  var order = List.filled_by(plan.trials.size, index => index)
+  order.sort_by(index => plan.trials[index].stock.length)
+  Table {
+    caption: "Poles in stock, and the spans beside {job.poles[job.replaced()].name} with each",
+    columns: [
+      right("Pole"),
+      right("Wire at"),
+      right("Spare, hot"),
+      right("Spare, cold"),
+      left("Result"),
+      left("Uplift"),
+    ],
+    rows: order.map(index => stock_row(job, plan.trials[index], plan.chosen == index)),
+  }
+}
+
+pub fn Report.new(job: Job, plan: Plan) -> Report {
+  trial = plan.trials[plan.shown()]
+  Report {
+    title: job.title,
+    verdict: verdict(job, plan),
+    notes: notes(job, trial),
+    basis: basis(job),
+    tables: [span_table(job, trial), stock_table(job, plan)],
+  }
+}
+
+// The verdict and the notes, with one on each line.
+pub fn Report.findings(self) -> Text { ([@verdict] + @notes).map(note => note.text).join("\n") }
+
+fn Table.plain_text(self) -> Text {
+  rows = [@columns.map(column => column.heading)] + @rows.map(row => row.cells)
+  "{@caption}\n{unicode.format_table(rows, @columns.map(column => column.align))}"
+}
+
+pub fn Report.plain_text(self) -> Text {
+  tables = @tables.map(table => table.plain_text()).join("\n")
+  "{@title}\n\n{@findings()}\n\n{tables}\n{@basis}\n"
+}
