@@ -60,6 +60,9 @@ pub fn Job.parameter(self, weather: Weather) -> F64 {
   @tension(weather).newtons() / @weight.newtons_per_meter()
 }
 
+pub fn Job.start(self) -> Station { @poles[0].station }
+pub fn Job.end(self) -> Station { @poles[@poles.size - 1].station }
+
 // Span i runs from pole i to pole i + 1.
 pub fn Job.span_count(self) -> Size { @poles.size - 1 }
 

@@ -1,4 +1,4 @@
-import server/scenarios { CommandResult, run_command }
+import server/scenarios { CommandResult, read_file, run_command }
 
 const mill_road: Str = embed "../examples/mill-road.txt"
 const mill_road_report: Str = embed "../examples/mill-road-report.txt"
@@ -13,15 +13,17 @@ fn refused(message: Str) -> CommandResult {
 
 test "the example's report, from a file or from standard input" with scenarios {
   with_tool(() => {
-    expect run_command("job") == CommandResult { stdout: mill_road_report }
-    expect run_command("-", input: mill_road) == CommandResult { stdout: mill_road_report }
+    expect run_command("job --text") == CommandResult { stdout: mill_road_report }
+    expect run_command("- --text", input: mill_road) == CommandResult { stdout: mill_road_report }
   })
 }
 
 test "it exits with 1 if no pole passes" with scenarios {
   with_tool(() => {
     result = run_command("-", input: mill_road.replace("clearance 6.5", "clearance 9"))
-    expect result.exit_code == 1 and result.stdout.contains("No pole in stock passes")
+    expect result.exit_code == 1 and result.stderr.starts_with("No pole in stock passes")
+    expect result.stdout.contains("Horizontal scale 1:")
+      and result.stdout.contains("Vertical scale 1:")
   })
 }
 
@@ -30,5 +32,29 @@ test "a job that can't be read is refused" with scenarios {
     expect run_command("other") == refused("\"other\": no such file or folder")
     expect run_command("-", input: "\nhot 3 t") == refused("line 2: 't' isn't N or kN")
     expect run_command("-", input: "") == refused("at least two ground points are needed")
+  })
+}
+
+test "the sheet is printed or saved, and the findings go to standard error" with scenarios {
+  with_tool(() => {
+    findings = mill_road_report.lines()[2..4].join("\n") + "\n"
+    printed = run_command("job")
+    expect printed.exit_code == 0 and printed.stderr == findings
+    expect printed.stdout.starts_with("<svg ") and printed.stdout.ends_with("</svg>\n")
+    expect run_command("job -o sheet.svg") == CommandResult { stderr: findings }
+    expect read_file("sheet.svg") == printed.stdout
+  })
+}
+
+test "the job file is never overwritten" with scenarios {
+  with_tool(() => {
+    expect run_command("job -o ./job") == refused("--out is the job file")
+    expect read_file("job") == mill_road
+  })
+}
+
+test "it exits with 3 if the sheet can't be saved" with scenarios {
+  with_tool(() => {
+    expect run_command("job -o nowhere/sheet.svg").exit_code == 3
   })
 }

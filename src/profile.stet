@@ -1,0 +1,136 @@
+// Draws the side view: the ground, the clearance that's required, the poles and the wires.
+import markup
+import ./ground { Station }
+import ./job { Job, Stock, Weather }
+import ./plan { Trial }
+import ./svg { Place }
+import ./view { Axis, View }
+
+const frame_height = 130.0
+
+// With this many straight pieces, a wire is drawn within about 1/4000 of its sag.
+const pieces_per_wire = 64
+
+// A station and an elevation, in meters.
+type Position = (F64, F64)
+
+fn ground_line(job: Job, from: Station, to: Station) -> List<Position> {
+  var positions: List<Position> = [(F64(from), job.ground.elevation_at(from))]
+  for point in job.ground.points {
+    if from < point.station < to { positions.push((F64(point.station), F64(point.elevation))) }
+  }
+
+  positions + [(F64(to), job.ground.elevation_at(to))]
+}
+
+// The lowest that the wire may hang.
+fn required_line(job: Job) -> List<Position> {
+  var positions = List<Position>()
+  for stretch in job.requirements.stretches(job.ground, job.start(), job.end()) {
+    for station in [stretch.from, stretch.to] {
+      positions.push((F64(station), job.ground.elevation_at(station) + F64(stretch.required)))
+    }
+  }
+
+  positions.dedup()
+  positions
+}
+
+fn wire_line(job: Job, stock: Stock, weather: Weather) -> List<Position> {
+  var positions = List<Position>()
+  for span in 0..job.span_count() {
+    wire = job.wire(span, stock, weather)
+    start = job.poles[span].station
+    run = F64(job.poles[span + 1].station - start)
+    for piece in 0..=pieces_per_wire {
+      along = run * F64(piece) / F64(pieces_per_wire)
+      positions.push((F64(start) + along, wire.elevation_at(along)))
+    }
+  }
+
+  positions
+}
+
+// Returns a view of everything between the end poles, centered in `room` from `left`.
+pub fn fit_view(job: Job, stock: Stock, left: F64, top: F64, room: F64) -> View {
+  var positions = ground_line(job, job.start(), job.end()) + required_line(job)
+  for weather in Weather.all { positions += wire_line(job, stock, weather) }
+  var low = positions[0].1, high = low
+  for (_, elevation) in positions {
+    low = min(low, elevation)
+    high = max(high, elevation)
+  }
+
+  // There's room below for the names of crossings, and above for an uplift arrow.
+  up = Axis.fitting(low, high, frame_height, before: 14.0, after: 12.0)
+  along = Axis.fitting(F64(job.start()), F64(job.end()), room, before: 0.0, after: 0.0)
+  View { left: left + (room - along.length()) / 2.0, top, along, up }
+}
+
+fn on_sheet(view: View, positions: [Position]) -> List<Place> {
+  positions.map(((station, elevation)) => view.place(station, elevation))
+}
+
+fn draw_ground(job: Job, view: View) -> List<Html> {
+  ground = on_sheet(view, ground_line(job, job.start(), job.end()))
+  required = on_sheet(view, required_line(job))
+  base: List<Place> = [(view.right(), view.bottom()), (view.left, view.bottom())]
+  var shapes: List<Html> = [
+    svg.area("keep-out", required + base),
+    svg.area("earth", ground + base),
+    svg.line("required", required),
+    svg.line("ground", ground),
+  ]
+  for crossing in job.requirements.crossings {
+    surface = ground_line(job, max(crossing.from, job.start()), min(crossing.to, job.end()))
+    shapes.push(svg.line("crossing", on_sheet(view, surface)))
+  }
+
+  shapes
+}
+
+fn draw_grid(view: View) -> List<Html> {
+  var shapes = List<Html>()
+  for station in view.along.ticks(18.0) {
+    x = view.x(F64(station))
+    shapes.push(svg.line("grid", [(x, view.top), (x, view.bottom())]))
+    shapes.push(svg.text("faint", (x, view.bottom() + 4.5), 2.8, "{station}", :middle))
+  }
+
+  for elevation in view.up.ticks(8.0) {
+    y = view.y(F64(elevation))
+    shapes.push(svg.line("grid", [(view.left, y), (view.right(), y)]))
+    shapes.push(svg.text("faint", (view.left - 3.0, y + 1.0), 2.8, "{elevation}", :end))
+  }
+
+  middle = (view.left + view.right()) / 2.0
+  caption = "Station along the line, and elevation, in meters"
+  shapes.push(svg.text("faint", (middle, view.bottom() + 9.0), 2.8, caption, :middle))
+  shapes
+}
+
+pub fn new_pole_class(trial: Trial) -> Str {
+  if trial.passes() { "new-pole" } else { "failed-pole" }
+}
+
+// A pole is drawn up to where it holds the wire, since that's all that the job says of most.
+fn draw_poles(job: Job, trial: Trial, view: View) -> List<Html> {
+  var shapes = List<Html>()
+  for index, pole in job.poles {
+    foot = view.place(F64(pole.station), job.ground.elevation_at(pole.station))
+    head = view.place(F64(pole.station), job.support(index, trial.stock).elevation(job.ground))
+    class = if pole.height is none { new_pole_class(trial) } else { "pole" }
+    shapes.push(svg.line(class, [foot, head]))
+    shapes.push(svg.dot("ink", head, 0.9))
+  }
+
+  shapes
+}
+
+pub fn draw(job: Job, trial: Trial, view: View) -> List<Html> {
+  wires = Weather.all.map(weather => {
+    svg.line(weather.name, on_sheet(view, wire_line(job, trial.stock, weather)))
+  })
+
+  draw_ground(job, view) + draw_grid(view) + wires + draw_poles(job, trial, view)
+}

@@ -1,0 +1,63 @@
+// SVG shapes, measured in millimeters. Their classes are in style.html.
+import markup
+import unicode
+
+pub type Place = (F64, F64)
+pub type Anchor = start | middle | end
+
+const style: Html = embed "style.html"
+
+fn mm(length: F64) -> Text { length.to_fixed(2) }
+
+fn coordinates(places: [Place]) -> Text { places.map(((x, y)) => "{mm(x)},{mm(y)}").join(" ") }
+
+pub fn line(class: Str, places: [Place]) -> Html {
+  "<polyline class='{class}' points='{coordinates(places)}'/>\n"
+}
+
+pub fn area(class: Str, places: [Place]) -> Html {
+  "<polygon class='{class}' points='{coordinates(places)}'/>\n"
+}
+
+pub fn box(class: Str, corner: Place, width: F64, height: F64) -> Html {
+  (x, y) = corner
+  "<rect class='{class}' x='{mm(x)}' y='{mm(y)}' width='{mm(width)}' height='{mm(height)}'/>\n"
+}
+
+pub fn dot(class: Str, center: Place, radius: F64) -> Html {
+  "<circle class='{class}' cx='{mm(center.0)}' cy='{mm(center.1)}' r='{mm(radius)}'/>\n"
+}
+
+pub fn text(class: Str, place: Place, size: F64, words: Str, anchor: Anchor = :start) -> Html {
+  (x, y) = place
+  """
+    <text class='{class}' x='{mm(x)}' y='{mm(y)}' font-size='{mm(size)}' text-anchor='{anchor.name}'>{words}</text>
+
+    """
+}
+
+// The viewer chooses the font, so this is an estimate that errs on the wide side.
+pub fn text_width(words: Str, size: F64) -> F64 {
+  var ems = 0.0
+  for char in words.chars {
+    ems += match char {
+      ' ' | '.' | ',' | ':' | 'i' | 'l' => 0.35
+      'M' | 'W' | 'm' | 'w' | '@' | '%' => 1.0
+      'a'..='z' | '0'..='9' => 0.6
+      else => 0.78 * F64(unicode.char_width(char))
+    }
+  }
+
+  ems * size
+}
+
+pub fn document(title: Str, width: F64, height: F64, shapes: [Html]) -> Text {
+  (across, down) = (mm(width), mm(height))
+  page: Html = """
+    <svg xmlns='http://www.w3.org/2000/svg' width='{across}mm' height='{down}mm' viewBox='0 0 {across} {down}'>
+    <title>{title}</title>
+    {style}{box("paper", (0.0, 0.0), width, height)}{shapes}</svg>
+
+    """
+  page.xml()
+}
