@@ -5,7 +5,7 @@ import ./job { Figure, Job, Weather }
 import ./plan { Plan, SpanCheck, Trial }
 import ./requirements { Clearance }
 
-pub type Tone = plain | good | bad | warning
+pub type Tone = plain | strong | good | bad | warning
 
 pub data Note { text: Text, tone: Tone }
 pub data Column { heading: Text, align: unicode.Align }

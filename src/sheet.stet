@@ -1,12 +1,13 @@
 // Lays out the sheet, in millimeters.
 import markup
 import ./job { Job }
+import ./marks
 import ./plan { Plan }
 import ./profile
 import ./svg { Place }
 import ./view { Scale }
 
-// A3, on its side.
+// A3, on its side. A sheet is larger only if what's on it needs more room.
 const paper_width = 420.0
 const paper_height = 297.0
 const margin = 14.0
@@ -28,10 +29,12 @@ fn draw_scale(name: Str, scale: Scale, place: Place) -> List<Html> {
 
 pub fn draw(job: Job, plan: Plan) -> Text {
   trial = plan.trials[plan.shown()]
-  room = paper_width - 2.0 * (margin + gutter)
-  view = profile.fit_view(job, trial.stock, margin + gutter, margin, room)
+  width = max(paper_width, marks.width_needed(job, trial) + 2.0 * margin).ceil()
+  room = width - 2.0 * (margin + gutter)
+  view = profile.fit_view(job, trial.stock, margin + gutter, margin + marks.headroom, room)
   shapes = profile.draw(job, trial, view)
+    + marks.draw(job, trial, view, margin, width - margin)
     + draw_scale("Horizontal", view.along.scale, (margin, view.bottom() + 17.0))
     + draw_scale("Vertical", view.up.scale, (margin, view.bottom() + 23.0))
-  svg.document(job.title, paper_width, paper_height, shapes)
+  svg.document(job.title, width, paper_height, shapes)
 }

@@ -15,6 +15,11 @@ polyline { fill: none; stroke-linejoin: round }
 .failed-pole { stroke: #c1121f; stroke-width: 1.6; stroke-dasharray: 2.4 .8 }
 .hot { stroke: #e36414; stroke-width: .5 }
 .cold { stroke: #1d6fd1; stroke-width: .45; stroke-dasharray: 2.6 1 }
+.leader { stroke: #7b8794; stroke-width: .15 }
+.gauge { stroke: #1f2933; stroke-width: .3 }
+.spot { fill: none; stroke: #1f2933; stroke-width: .35 }
+.low { stroke: #c1121f; stroke-width: .7 }
+.uplift { fill: #7b2cbf }
 .strong, .good, .warning { font-weight: bold }
 .faint { fill: #52606d }
 .good { fill: #137547 }
