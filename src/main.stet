@@ -50,7 +50,7 @@ fn main() -> u8 {
 
   plan = Plan(job)
   report = Report(job, plan)
-  output = if options.text { report.plain_text() } else { sheet.draw(job, plan) }
+  output = if options.text { report.plain_text() } else { sheet.draw(job, plan, report) }
   io.save_or_print(options.out?.path(), add => add(output)) catch e { return complain(3, "{e}") }
 
   is_report_printed = options.text and options.out is none

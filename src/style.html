@@ -4,6 +4,7 @@ polyline { fill: none; stroke-linejoin: round }
 .paper { fill: #fff }
 .grid { stroke: #52606d; stroke-opacity: .16; stroke-width: .15 }
 .rule { stroke: #52606d; stroke-width: .25 }
+.stripe { fill: #f2f4f7 }
 .ink { fill: #1f2933 }
 .earth { fill: #e6dcc6 }
 .ground { stroke: #6f5b3e; stroke-width: .45 }

@@ -36,6 +36,8 @@ pub fn text(class: Str, place: Place, size: F64, words: Str, anchor: Anchor = :s
     """
 }
 
+pub fn group(class: Str, shapes: [Html]) -> Html { "<g class='{class}'>\n{shapes}</g>\n" }
+
 // The viewer chooses the font, so this is an estimate that errs on the wide side.
 pub fn text_width(words: Str, size: F64) -> F64 {
   var ems = 0.0
