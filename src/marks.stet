@@ -10,7 +10,7 @@ import ./view { View }
 const text_size = 2.9
 const line_height = 3.7
 const label_gap = 2.5
-const leader_drop = 4.0
+const leader_drop = 6.0
 const arrow_length = 9.0
 
 // What the labels need above the view.
@@ -83,7 +83,7 @@ fn crossing_labels(job: Job) -> List<Label> {
     Label {
       lines: [
         Note { text: crossing.name, tone: :strong },
-        Note { text: "needs {crossing.required}", tone: :plain },
+        Note { text: "needs {max(crossing.required, job.requirements.everywhere)}", tone: :plain },
       ],
       station: F64(middle),
       elevation: job.ground.elevation_at(middle),

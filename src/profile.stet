@@ -51,8 +51,8 @@ fn wire_line(job: Job, stock: Stock, weather: Weather) -> List<Position> {
   positions
 }
 
-// Returns a view of everything between the end poles, centered in `room` from `left`.
-pub fn fit_view(job: Job, stock: Stock, left: F64, top: F64, room: F64) -> View {
+// Returns an axis that holds everything between the end poles.
+pub fn vertical_axis(job: Job, stock: Stock) -> Axis {
   var positions = ground_line(job, job.start(), job.end()) + required_line(job)
   for weather in Weather.all { positions += wire_line(job, stock, weather) }
   var low = positions[0].1, high = low
@@ -62,9 +62,18 @@ pub fn fit_view(job: Job, stock: Stock, left: F64, top: F64, room: F64) -> View 
   }
 
   // There's room below for the names of crossings, and above for an uplift arrow.
-  up = Axis.fitting(low, high, frame_height, before: 14.0, after: 12.0)
-  along = Axis.fitting(F64(job.start()), F64(job.end()), room, before: 0.0, after: 0.0)
-  View { left: left + (room - along.length()) / 2.0, top, along, up }
+  Axis.fitting(low, high, frame_height, before: 14.0, after: 12.0)
+}
+
+// Fits the line in `room`, unless it would then be narrower than its labels, which would fan out
+// far from the places that they name.
+pub fn horizontal_axis(job: Job, room: F64, labels_width: F64) -> Axis {
+  var widened = room
+  loop {
+    axis = Axis.fitting(F64(job.start()), F64(job.end()), widened)
+    if axis.length() >= labels_width or axis.scale.is_largest() { return axis }
+    widened *= 1.05
+  }
 }
 
 fn on_sheet(view: View, positions: [Position]) -> List<Place> {

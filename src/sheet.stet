@@ -7,7 +7,7 @@ import ./profile
 import ./report { Report }
 import ./svg { Place }
 import ./tables
-import ./view { Scale }
+import ./view { Scale, View }
 
 // A3, on its side. A sheet is larger only if what's on it needs more room.
 const paper_width = 420.0
@@ -88,8 +88,9 @@ fn key_text(words: Str, place: Place) -> Html {
   svg.text("plain", (place.0 + 10.0, place.1), 2.9, words)
 }
 
-fn sheet_width(lines: [Line], report: Report, labels: F64) -> F64 {
-  var widest = max(labels, report.tables.sum(table => tables.width(table) + table_gap) - table_gap)
+fn sheet_width(lines: [Line], report: Report, side_view: F64) -> F64 {
+  var widest =
+    max(side_view, report.tables.sum(table => tables.width(table) + table_gap) - table_gap)
   for line in lines { widest = max(widest, svg.text_width(line.words, line.size)) }
   max(paper_width, widest + 2.0 * margin).ceil()
 }
@@ -98,11 +99,14 @@ pub fn draw(job: Job, plan: Plan, report: Report) -> Text {
   trial = plan.trials[plan.shown()]
   head = heading(report)
   foot: List<Line> = [Line { class: "faint", size: 3.0, words: report.basis }]
-  width = sheet_width(head + foot, report, marks.width_needed(job, trial))
+  labels = marks.width_needed(job, trial)
+  along = profile.horizontal_axis(job, paper_width - 2.0 * (margin + gutter), labels)
+  width = sheet_width(head + foot, report, max(labels, along.length() + 2.0 * gutter))
   var shapes = draw_lines(head, margin)
 
   top = margin + head.sum(line => line.height()) + 2.0 + marks.headroom
-  view = profile.fit_view(job, trial.stock, margin + gutter, top, width - 2.0 * (margin + gutter))
+  up = profile.vertical_axis(job, trial.stock)
+  view = View { left: (width - along.length()) / 2.0, top, along, up }
   side_view = profile.draw(job, trial, view) + marks.draw(job, trial, view, margin, width - margin)
   shapes.push(svg.group("side-view", side_view))
 

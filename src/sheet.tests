@@ -57,3 +57,12 @@ test "a short line fits on A3, and a sheet grows for what doesn't" {
   expect not sheet_for(mill_road.replace("P2", "P2".repeat(100))).contains("width='420.00mm'")
   expect not sheet_for(mill_road + "stock 20 buried 2\n".repeat(30)).contains("height='297.00mm'")
 }
+
+test "a line with many labels is drawn at least as wide as they are" {
+  expect sheet_for(mill_road).contains("Horizontal scale 1:1000")
+  expect sheet_for(mill_road.replace("P2", "P2".repeat(60))).contains("Horizontal scale 1:750")
+}
+
+test "a crossing's label gives the general clearance if that's greater" {
+  expect not sheet_for(mill_road.replace("clearance 5.8", "clearance 3")).contains("needs 3.00")
+}

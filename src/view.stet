@@ -22,6 +22,8 @@ pub fn Scale.fitting(meters: F64, room: F64) -> Scale {
 
 pub fn Scale.on_paper(self, meters: F64) -> F64 { meters * 1000.0 / F64(@denominator) }
 
+pub fn Scale.is_largest(self) -> Bool { @denominator == round_denominators[0] }
+
 pub fn Scale.ratio(self) -> Text { "1:{@denominator}" }
 
 // Returns the least of 1, 2, 5, 10, 20 … meters that takes `at_least` millimeters.
@@ -40,7 +42,7 @@ pub fn Scale.round_step(self, at_least: F64) -> Int {
 pub data Axis { low: F64, high: F64, scale: Scale }
 
 // Fits a range in `room` millimeters, which include the blank ones `before` and `after` it.
-pub fn Axis.fitting(low: F64, high: F64, room: F64, before: F64, after: F64) -> Axis {
+pub fn Axis.fitting(low: F64, high: F64, room: F64, before: F64 = 0.0, after: F64 = 0.0) -> Axis {
   scale = Scale.fitting(high - low, room - before - after)
   meter = scale.on_paper(1.0)
   Axis { low: low - before / meter, high: high + after / meter, scale }
