@@ -1,6 +1,6 @@
 Mill Road crossing
 
-Set the 11 m pole at P3. It's the shortest in stock that passes hot and cold.
+Set the 11 m pole at P3, 1.7 m deep. It's the shortest in stock that passes hot and cold.
 The cold wire would pull P3 upward with 45 N.
 
 Tightest spot in each span, with the 11 m pole
@@ -15,11 +15,11 @@ P4 to P5  hot     262.0       6.07      5.80     +0.27  clear
 P4 to P5  cold    262.0       7.51      5.80     +1.71  clear
 
 Poles in stock, and the spans beside P3 with each
-Pole  Wire at  Spare, hot  Spare, cold  Result   Uplift
- 9 m    7.2 m       -1.14        +0.27  too low  P3 215 N
-10 m    8.1 m       -0.54        +0.87  too low  P3 130 N
-11 m      9 m       +0.01        +1.47  chosen   P3 45 N
-12 m    9.9 m       +0.53        +2.07  passes   none
-14 m   11.7 m       +1.54        +2.90  passes   none
+Pole  Buried  Wire at  Spare, hot  Spare, cold  Result   Uplift
+ 9 m   1.5 m    7.2 m       -1.14        +0.27  too low  P3 215 N
+10 m   1.6 m    8.1 m       -0.54        +0.87  too low  P3 130 N
+11 m   1.7 m      9 m       +0.01        +1.47  chosen   P3 45 N
+12 m   1.8 m    9.9 m       +0.53        +2.07  passes   none
+14 m     2 m   11.7 m       +1.54        +2.90  passes   none
 
 Wire 0.43 kg/m. Horizontal tension 1.3 kN hot, 3.6 kN cold. Lengths are in meters, and clearances are rounded down to whole centimeters.

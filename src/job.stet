@@ -1,5 +1,5 @@
 // All that the crew enters.
-import ./ground { Ground, Station }
+import ./ground { Ground, Meters, Station }
 import ./requirements { Requirements }
 import ./span { Height, Support, Wire }
 
@@ -29,8 +29,8 @@ pub fn Tension.newtons(self) -> F64 { F64(@amount) * @unit.factor }
 // `height` is the wire's, above the ground. It's none for the pole that's being replaced.
 pub data Pole { name: Text, station: Station, height: Height? }
 
-// A pole of this length would hold the wire at this height above the ground.
-pub data Stock { length: Height, height: Height }
+// A pole of this length, buried this deep, would hold the wire at this height above the ground.
+pub data Stock { length: Height, buried: Meters, height: Height }
 
 pub data Job {
   title: Text,

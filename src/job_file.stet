@@ -187,7 +187,7 @@ fn Draft.checked_stock(self) -> List<Stock> {
       message: "this pole wouldn't hold the wire above ground",
     }
 
-    Stock { length: entry.value.length, height: wire }
+    Stock { length: entry.value.length, buried: entry.value.buried, height: wire }
   })
 }
 

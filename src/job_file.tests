@@ -27,7 +27,7 @@ test "a job is read" {
   expect job.ground.points[1] == Point { station: 100, elevation: 12.345 }
   expect job.poles[0] == Pole { name: "#1", station: 0, height: 8 }
   expect job.poles[1] == Pole { name: "B", station: 100, height: none }
-  expect job.stock == [Stock { length: 10, height: 8.1 }]
+  expect job.stock == [Stock { length: 10, buried: 1.6, height: 8.1 }]
   road = Crossing { name: "Mill Road", from: 40, to: 52.5, required: 7 }
   expect job.requirements == Requirements { everywhere: 5.5, crossings: [road] }
 }

@@ -24,7 +24,7 @@ fn level_job(lengths: [Height]) -> Job {
       Pole { name: "C", station: 200, height: 8 },
       Pole { name: "D", station: 300, height: 8 },
     ],
-    stock: lengths.map(length => Stock { length, height: length - 2 }),
+    stock: lengths.map(length => Stock { length, buried: 2, height: length - 2 }),
   }
 }
 
@@ -64,7 +64,7 @@ fn lifted(trial: Trial) -> List<Bool> { trial.uplifts.map(uplift => uplift is no
 
 test "a short pole between two taller ones is pulled upward" {
   // Each span weighs down on it with 50 N, and lifts it by 5000 N * 2 m / 100 m.
-  trial = try_pole(level_job([8]), Stock { length: 8, height: 6 })
+  trial = try_pole(level_job([8]), Stock { length: 8, buried: 2, height: 6 })
   expect lifted(trial) == [false, true, false, false]
   expect trial.uplifts[1] is some(newtons) and newtons.is_near(100.0, 0.1)
 }

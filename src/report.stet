@@ -38,7 +38,8 @@ fn right(heading: Str) -> Column { Column { heading, align: :right } }
 
 fn verdict(job: Job, plan: Plan) -> Note {
   name = job.poles[job.replaced()].name
-  length = meters(plan.trials[plan.shown()].stock.length)
+  stock = plan.trials[plan.shown()].stock
+  length = meters(stock.length)
   if plan.chosen is none {
     return Note {
       text: "No pole in stock passes at {name}. The highest, {length}, is shown.",
@@ -47,7 +48,8 @@ fn verdict(job: Job, plan: Plan) -> Note {
   }
 
   Note {
-    text: "Set the {length} pole at {name}. It's the shortest in stock that passes hot and cold.",
+    text: "Set the {length} pole at {name}, {meters(stock.buried)} deep. "
+      + "It's the shortest in stock that passes hot and cold.",
     tone: :good,
   }
 }
@@ -159,6 +161,7 @@ fn stock_row(job: Job, trial: Trial, is_chosen: Bool) -> Row {
   Row {
     cells: [
       meters(trial.stock.length),
+      meters(trial.stock.buried),
       meters(trial.stock.height),
       signed(least_margin(beside, :hot)),
       signed(least_margin(beside, :cold)),
@@ -183,6 +186,7 @@ fn stock_table(job: Job, plan: Plan) -> Table {
     caption: "Poles in stock, and the spans beside {job.poles[job.replaced()].name} with each",
     columns: [
       right("Pole"),
+      right("Buried"),
       right("Wire at"),
       right("Spare, hot"),
       right("Spare, cold"),

@@ -7,7 +7,7 @@ fn report_after(from: Str, to: Str) -> Report {
   Report(job, Plan(job))
 }
 
-fn stock_results(report: Report) -> List<Text> { report.tables[1].rows.map(row => row.cells[4]) }
+fn stock_results(report: Report) -> List<Text> { report.tables[1].rows.map(row => row.cells[5]) }
 
 test "if no pole passes, it says so, and by how much the highest misses" {
   report = report_after("clearance 6.5", "clearance 8.5")

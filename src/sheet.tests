@@ -43,7 +43,7 @@ test "the sheet has the verdict, the warnings, both tables and the inputs" {
   expect sheet_for(mill_road).contains(
     each(
       ">Mill Road crossing</text>",
-      ">Set the 11 m pole at P3.",
+      ">Set the 11 m pole at P3, 1.7 m deep.",
       ">The cold wire would pull P3 upward with 45 N.<",
       ">Tightest spot in each span, with the 11 m pole<",
       ">chosen<",
