@@ -29,6 +29,11 @@ pub fn Ground.elevation_at(self, station: Station) -> F64 {
 
 // Returns the first measured station after this one.
 pub fn Ground.next_station(self, station: Station) -> Station? {
+  claim if result is some(next) { next > station }
+  claim every point in @points {
+    if point.station > station { result is some(next) and next <= point.station }
+  }
+
   next = try @points.get(@points.partition_point(point => point.station <= station))
   next.station
 }

@@ -24,12 +24,39 @@ pub fn SpanCheck.is_clear(self) -> Bool { @tightest().margin() >= 0 }
 // newtons with which the cold wire would pull it upward, or none if it wouldn't.
 pub data Trial { stock: Stock, spans: List<SpanCheck>, uplifts: List<F64?> }
 
-pub fn Trial.passes(self) -> Bool { @spans.all(span => span.is_clear()) }
+spec fn keeps_clear(trial: Trial) -> Bool {
+  every span in trial.spans {
+    span.hot.clearance >= span.hot.required and span.cold.clearance >= span.cold.required
+  }
+}
+
+pub fn Trial.passes(self) -> Bool {
+  claim result == keeps_clear(self)
+
+  @spans.all(span => span.is_clear())
+}
 
 // There's a trial for each pole in stock, in the job's order, and `chosen` is a position in them.
 pub data Plan { trials: List<Trial>, chosen: Size? }
 
 fn check_span(job: Job, span: Size, stock: Stock) -> SpanCheck {
+  // A span is never called clear if the wire comes too close in any stretch of it, on either day.
+  spec all =
+    job.requirements.stretches(job.ground, job.poles[span].station, job.poles[span + 1].station)
+  spec hot_wire = job.wire(span, stock, :hot)
+  spec cold_wire = job.wire(span, stock, :cold)
+  claim every stretch in all {
+    if hot_wire.closest_spot(job.ground, stretch) returns spot {
+      not result.is_clear() or spot.clearance >= stretch.required
+    }
+  }
+
+  claim every stretch in all {
+    if cold_wire.closest_spot(job.ground, stretch) returns spot {
+      not result.is_clear() or spot.clearance >= stretch.required
+    }
+  }
+
   stretches =
     job.requirements.stretches(job.ground, job.poles[span].station, job.poles[span + 1].station)
   SpanCheck {
@@ -52,6 +79,9 @@ fn uplift(job: Job, pole: Size, stock: Stock) -> F64? {
 }
 
 fn try_pole(job: Job, stock: Stock) -> Trial {
+  claim result.stock == stock and result.spans.size == job.poles.size - 1
+  claim every span, check in result.spans { identical(check, check_span(job, span, stock)) }
+
   Trial {
     stock,
     spans: List.filled_by(job.span_count(), span => check_span(job, span, stock)),
@@ -59,10 +89,22 @@ fn try_pole(job: Job, stock: Stock) -> Trial {
   }
 }
 
+// The chosen trial passes and no shorter one does, or else none is chosen and none passes.
+spec fn is_right_choice(trials: [Trial], chosen: Size?) -> Bool {
+  index = chosen else return every trial in trials { not keeps_clear(trial) }
+  index < trials.size and keeps_clear(trials[index]) and every trial in trials {
+    if keeps_clear(trial) { trials[index].stock.length <= trial.stock.length }
+  }
+}
+
 // Of two that pass and are equally long, it takes the first.
 fn shortest_passing(trials: [Trial]) -> Size? {
+  claim is_right_choice(trials, result)
+
   var shortest: Size? = none
   for index, trial in trials {
+    invariant is_right_choice(trials[..index], shortest)
+
     if not trial.passes() { continue }
     if shortest is some(best) and trials[best].stock.length <= trial.stock.length { continue }
     shortest = index
@@ -72,6 +114,15 @@ fn shortest_passing(trials: [Trial]) -> Size? {
 }
 
 pub fn Plan.new(job: Job) -> Plan {
+  // Every pole in stock is tried, in every span.
+  claim result.trials.size == job.stock.size
+  claim every index, trial in result.trials {
+    trial.stock == job.stock[index] and trial.spans.size == job.poles.size - 1
+  }
+
+  claim every index, trial in result.trials { identical(trial, try_pole(job, job.stock[index])) }
+  claim is_right_choice(result.trials, result.chosen)
+
   trials = job.stock.map(stock => try_pole(job, stock))
   chosen = shortest_passing(trials)
   Plan { trials, chosen }

@@ -42,12 +42,19 @@ const error_allowance = 1e-4
 fn rounded_down(meters: F64) -> Clearance {
   require meters.abs() <= 1e7
 
+  // It's never too much, even if `meters` is half a micrometer over, and it loses about a
+  // centimeter at most.
+  claim F64(result.units) <= meters * 100.0 - 0.00005
+  claim F64(result.units) >= meters * 100.0 - 1.0002
+
   centimeters = (meters * 100.0 - error_allowance).floor()
   Clearance.units(centimeters.to_int() else panic("it's in range"))
 }
 
 // At a pole the clearance is a figure from the job, so it needs no allowance for error.
 fn Support.spot(self, ground: Ground, required: Required) -> Spot {
+  claim result.clearance.units * 10 <= @height.units < result.clearance.units * 10 + 10
+
   Spot {
     station: F64(@station),
     ground: ground.elevation_at(@station),
@@ -59,7 +66,9 @@ fn Support.spot(self, ground: Ground, required: Required) -> Spot {
 
 // The wire curves upward and the ground is straight, so they're closest where they're parallel, or
 // else at the end of the stretch that's nearest to there.
-fn Wire.closest_spot(self, ground: Ground, stretch: Stretch) -> Spot {
+pub fn Wire.closest_spot(self, ground: Ground, stretch: Stretch) -> Spot {
+  claim result.required == stretch.required
+
   start = F64(stretch.from - @left.station)
   end = F64(stretch.to - @left.station)
   ground_at_start = ground.elevation_at(stretch.from)
@@ -94,6 +103,9 @@ fn Spot.is_tighter_than(self, other: Spot) -> Bool {
 // Returns the spot with the least margin. `stretches` have to run from one pole to the other.
 pub fn Wire.tightest_spot(self, ground: Ground, stretches: [Stretch]) -> Spot {
   require stretches.size > 0
+
+  claim every stretch in stretches { result.margin() <= @closest_spot(ground, stretch).margin() }
+  claim any stretch in stretches { identical(result, @closest_spot(ground, stretch)) }
 
   var tightest = @closest_spot(ground, stretches[0])
   for index in 1..stretches.size {
