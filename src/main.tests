@@ -58,3 +58,13 @@ test "it exits with 3 if the sheet can't be saved" with scenarios {
     expect run_command("job -o nowhere/sheet.svg").exit_code == 3
   })
 }
+
+// Changes one byte of the example, or cuts it off there.
+test "a damaged job is refused or drawn, and never crashes" (position: u16, new_byte: u8?) {
+  var bytes = copy mill_road.bytes
+  index = Int(position) % bytes.size
+  if new_byte is some(byte) { bytes[index] = byte } else { bytes.truncate(index) }
+  job = job_file.parse(bytes.utf8_lossy()) catch _ { return }
+  plan = Plan(job)
+  expect sheet.draw(job, plan, Report(job, plan)).contains("Vertical scale 1:")
+}
