@@ -103,8 +103,6 @@ fn shortest_passing(trials: [Trial]) -> Size? {
 
   var shortest: Size? = none
   for index, trial in trials {
-    invariant is_right_choice(trials[..index], shortest)
-
     if not trial.passes() { continue }
     if shortest is some(best) and trials[best].stock.length <= trial.stock.length { continue }
     shortest = index

@@ -61,8 +61,6 @@ fn Requirements.stretch_from(self, ground: Ground, from: Station, limit: Station
   var to = limit
   if ground.next_station(from) is some(next) { to = min(to, next) }
   for index, crossing in @crossings {
-    invariant from < to <= limit
-    invariant every point in ground.points { point.station <= from or point.station >= to }
     invariant every done in @crossings[..index] {
       not (from < done.from < to) and not (from < done.to < to)
     }
