@@ -18,3 +18,28 @@
 5. Every pole that the cold wire would pull upward is marked, and no other.
 6. Every sheet prints both of its scales, and a ruler laid on the drawing agrees with them.
 7. A mistake in my job file is refused and pointed out. Nothing is guessed or skipped.
+
+## Other rules
+- A clearance that's exactly what's required passes.
+- A micrometer is taken off a clearance before it's rounded down, to cover floating-point error. At
+  a pole the clearance is exact, and nothing is taken off.
+- Where requirements overlap, the greatest applies, so a crossing can't ask for less than the
+  general clearance. A crossing includes its edges, and one that ends at a pole binds only the span
+  that it's under.
+- Of two equally long poles that pass, the first in the file is chosen.
+- If none passes, the sheet shows the one that holds the wire highest.
+- A span's mark is for its tighter day, or the hot one in a tie. The table gives both days.
+- Uplift is the sum of the cold wire's vertical pulls on a pole, rounded up to whole newtons. An end
+  pole is judged by its one span, and its warning says so.
+- A row of the stock table covers only the spans beside the new pole and the poles at their ends,
+  apart from its result, which covers the whole line.
+- A hot tension above the cold one is accepted, with a warning.
+- A job is refused if a span would sag by more than about its own length, if the wire doesn't pass
+  over a crossing, if two poles share a name, or if it has control characters.
+- Lengths have at most 3 decimals, required clearances 2, and weights and tensions 6. Stations are
+  within 1,000 km of zero and elevations within 10 km. Other lengths go up to 1,000 m, and weights
+  and tensions up to a million of their unit.
+- A comment starts at a `#` that begins a line or stands alone, so a pole can be named `#12`.
+- A job makes one sheet, which shows the ground between the end poles. Its scales are round ones, of
+  1:100 or smaller.
+- `--out` may not name the job file.
