@@ -35,7 +35,8 @@
   apart from its result, which covers the whole line.
 - A hot tension above the cold one is accepted, with a warning.
 - A job is refused if a span would sag by more than about its own length, if the wire doesn't pass
-  over a crossing, if two poles share a name, or if it has control characters.
+  over a crossing, if two poles share a name, or if it has a control character other than a tab,
+  even in a comment. A line ends with LF or CR LF.
 - Lengths have at most 3 decimals, required clearances 2, and weights and tensions 6. Stations are
   within 1,000 km of zero and elevations within 10 km. Other lengths go up to 1,000 m, and weights
   and tensions up to a million of their unit.

@@ -241,11 +241,13 @@ fn words_before_comment(line: Str) -> List<Str> {
 }
 
 fn Draft.read_line(edit self, line: Int, text: Str) {
-  words = words_before_comment(text)
-  if words.any(word => word.char_list().any(char => char.is_unsafe_to_print())) {
+  // This covers comments and spaces too. An editor may show a lone carriage return as a line break,
+  // and what follows it would be lost in a comment or a name.
+  if text.char_list().any(char => char != '\t' and char.is_unsafe_to_print()) {
     fail Mistake { message: "there's a control character in this line" }
   }
 
+  words = words_before_comment(text)
   first = words.first() else return
   keyword = Keyword.from_name(first)
     else fail not_a(first, "one of: " + Keyword.all.map(each => each.name).join(", "))

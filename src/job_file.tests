@@ -46,6 +46,13 @@ test "no line but one of stock can be repeated" {
   expect parse("{valid}\n{valid.lines()[each(0..9)]}") fails Mistake { line: 11, .. }
 }
 
+test "a crossing can't be lost behind something that only looks like a line break" {
+  before = each("# a note", "ground 200 5 # a note", "title Job", "clearance 6 from 1 to 2 Lane")
+  line_break = each("\r", "\u{b}", "\u{c}", "\u{85}", "\u{2028}", "\u{2029}")
+  expect adding("{before}{line_break}clearance 9 from 40 to 60 Road")
+    == "11: there's a control character in this line"
+}
+
 expect adding("span 3").starts_with("11: 'span' isn't one of: title, weight, hot")
 expect adding("title a\u{1b}b") == "11: there's a control character in this line"
 expect adding("ground 200 5 m") == "11: expected: ground STATION ELEVATION"
