@@ -43,4 +43,4 @@
 - A comment starts at a `#` that begins a line or stands alone, so a pole can be named `#12`.
 - A job makes one sheet, which shows the ground between the end poles. Its scales are round ones, of
   1:100 or smaller.
-- `--out` may not name the job file.
+- `--out` may not name the job file, even one that standard input is redirected from.

@@ -19,17 +19,31 @@ data Options {
 
 Options is cli.Cli { job as "JOB", out as "-o --out FILE" }
 
-fn read_job(file: cli.FileOrDash) -> Job {
-  bytes = io.reader_or_stdin(file.path()).read_all()
-  job_file.parse(bytes.utf8() else fail Mistake { message: "the job isn't UTF-8 text" })
-}
+type BadOutput { error: io.Error }
 
-fn refuse_overwriting_job(options: Options) {
-  if options.job.path() is some(input)
-      and options.out is some(out)
-      and io.is_same_file(input, out.path()) {
+fn refuse_overwriting(job: io.Stat?, out: cli.File?) {
+  file = out else return
+  existing = io.stat(file.path()) catch error { fail BadOutput { error } }
+  if job is some(input) and existing is some(output) and input.is_same_file(output) {
     fail Mistake { message: "--out is the job file" }
   }
+}
+
+fn job_bytes(options: Options) -> List<u8> {
+  if options.job.path() is some(path) {
+    refuse_overwriting(io.stat(path), options.out)
+    return io.reader(path).read_all()
+  }
+
+  // Standard input is the job file itself after `< file`.
+  file = io.open_stdin() else return io.read_stdin()
+  refuse_overwriting(file.stat(), options.out)
+  file.read_all()
+}
+
+fn read_job(options: Options) -> Job {
+  bytes = job_bytes(options)
+  job_file.parse(bytes.utf8() else fail Mistake { message: "the job isn't UTF-8 text" })
 }
 
 fn complain(exit_code: u8, message: Str) -> u8 {
@@ -38,13 +52,11 @@ fn complain(exit_code: u8, message: Str) -> u8 {
 
 fn main() -> u8 {
   options = cli.read<Options>("sag") catch e { return cli.report(e) }
-  job = {
-    refuse_overwriting_job(options)
-    read_job(options.job)
-  } catch e {
+  job = read_job(options) catch e {
     return match e {
       Mistake(mistake) => complain(2, mistake.describe())
       io.Error(error) => complain(2, "{error}")
+      BadOutput(output) => complain(3, "{output.error}")
     }
   }
 

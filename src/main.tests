@@ -1,4 +1,4 @@
-import server/scenarios { CommandResult, read_file, run_command }
+import server/scenarios { CommandResult, read_file, run_command, write_file }
 
 const mill_road: Str = embed "../examples/mill-road.txt"
 const mill_road_report: Str = embed "../examples/mill-road-report.txt"
@@ -35,6 +35,22 @@ test "a job that can't be read is refused" with scenarios {
   })
 }
 
+test "a job that isn't UTF-8 is refused, and leaves the last sheet as it was" with scenarios {
+  with_tool(() => {
+    write_file("sheet.svg", "the last sheet")
+    write_file("job", concat([mill_road, "# caf", [u8(0xe9)]]))
+    expect run_command("job -o sheet.svg") == refused("the job isn't UTF-8 text")
+    expect read_file("sheet.svg") == "the last sheet"
+  })
+}
+
+test "it exits with 2 for a mistake in the options" with scenarios {
+  with_tool(() => {
+    result = run_command(each("", "job --txt", "job job", "job -o"))
+    expect result.exit_code == 2 and result.stdout == ""
+  })
+}
+
 test "the sheet is printed or saved, and the findings go to standard error" with scenarios {
   with_tool(() => {
     findings = mill_road_report.lines()[2..4].join("\n") + "\n"
@@ -56,6 +72,7 @@ test "the job file is never overwritten" with scenarios {
 test "it exits with 3 if the sheet can't be saved" with scenarios {
   with_tool(() => {
     expect run_command("job -o nowhere/sheet.svg").exit_code == 3
+    expect run_command("job -o " + "long".repeat(100)).exit_code == 3
   })
 }
 
