@@ -1,0 +1,87 @@
+// A slow model, which shares no arithmetic with the program. It finds the textbook curve by
+// bisection, and walks under it in steps that land on every ground point and edge of a crossing.
+import ./job { Job, Stock, Tension }
+
+pub const step = 0.25
+
+pub fn ground(job: Job, x: F64) -> F64 {
+  points = job.ground.points.map(point => (F64(point.station), F64(point.elevation)))
+  after = points[1..].find_where(point => x <= point.0) else panic("x is on the ground")
+  ((x0, y0), (x1, y1)) = (points[after], points[after + 1])
+  (y0 * (x1 - x) + y1 * (x - x0)) / (x1 - x0)
+}
+
+fn weight(job: Job) -> F64 {
+  F64(job.weight.amount) * if job.weight.unit is :kilograms_per_meter { 9.80665 } else { 1.0 }
+}
+
+fn newtons(tension: Tension) -> F64 {
+  F64(tension.amount) * if tension.unit is :kilonewtons { 1000.0 } else { 1.0 }
+}
+
+// The elevation at which a pole holds the wire.
+pub fn head(job: Job, pole: Size, stock: Stock) -> F64 {
+  ground(job, F64(job.poles[pole].station)) + F64(job.poles[pole].height else stock.height)
+}
+
+// y = base + parameter * cosh((x - vertex) / parameter), between the stations `from` and `to`.
+pub data Wire { from: F64, to: F64, parameter: F64, vertex: F64, base: F64 }
+
+pub fn Wire.at(self, x: F64) -> F64 { @base + @parameter * ((x - @vertex) / @parameter).cosh() }
+
+fn Wire.length_from_vertex(self, x: F64) -> F64 { @parameter * ((x - @vertex) / @parameter).sinh() }
+
+pub fn wire(job: Job, span: Size, stock: Stock, tension: Tension) -> Wire {
+  (from, to) = (F64(job.poles[span].station), F64(job.poles[span + 1].station))
+  (start, end) = (head(job, span, stock), head(job, span + 1, stock))
+  parameter = newtons(tension) / weight(job)
+  var hung = Wire { from, to, parameter, vertex: 0.0, base: 0.0 }
+  var low = from - 10.0 * parameter, high = to + 10.0 * parameter
+  for _ in 0..80 {
+    hung.vertex = (low + high) / 2.0
+    if hung.at(to) - hung.at(from) > end - start { low = hung.vertex } else { high = hung.vertex }
+  }
+
+  hung.base = start - hung.at(from)
+  hung
+}
+
+pub fn required(job: Job, under: Wire, x: F64) -> F64 {
+  var greatest = F64(job.requirements.everywhere)
+  for crossing in job.requirements.crossings {
+    (from, to) = (F64(crossing.from), F64(crossing.to))
+    is_under_span = from < under.to and to > under.from
+    if is_under_span and from <= x <= to { greatest = max(greatest, F64(crossing.required)) }
+  }
+
+  greatest
+}
+
+pub fn margin_at(job: Job, hung: Wire, x: F64) -> F64 {
+  hung.at(x) - ground(job, x) - required(job, hung, x)
+}
+
+pub fn least_margin(job: Job, hung: Wire) -> F64 {
+  var least = F64.infinity(), x = hung.from
+  while x <= hung.to {
+    least = min(least, margin_at(job, hung, x))
+    x += step
+  }
+
+  least
+}
+
+// The weight of cold wire that hangs on a pole, from the vertex on one side to that on the other.
+pub fn load(job: Job, pole: Size, stock: Stock) -> F64 {
+  x = F64(job.poles[pole].station)
+  var length = 0.0
+  if pole > 0 {
+    length += wire(job, pole - 1, stock, job.cold).length_from_vertex(x)
+  }
+
+  if pole + 1 < job.poles.size {
+    length -= wire(job, pole, stock, job.cold).length_from_vertex(x)
+  }
+
+  length * weight(job)
+}
