@@ -28,7 +28,8 @@
   that it's under.
 - Of two equally long poles that pass, the first in the file is chosen.
 - If none passes, the sheet shows the one that holds the wire highest.
-- A span's mark is for its tighter day, or the hot one in a tie. The table gives both days.
+- A span's mark is for its tighter day, or the hot one if both have the same whole centimeters to
+  spare. The table gives both days.
 - Uplift is the sum of the cold wire's vertical pulls on a pole, rounded up to whole newtons. An end
   pole is judged by its one span, and its warning says so.
 - A row of the stock table covers only the spans beside the new pole and the poles at their ends,

@@ -15,7 +15,7 @@ fn weight(job: Job) -> F64 {
   F64(job.weight.amount) * if job.weight.unit is :kilograms_per_meter { 9.80665 } else { 1.0 }
 }
 
-fn newtons(tension: Tension) -> F64 {
+pub fn newtons(tension: Tension) -> F64 {
   F64(tension.amount) * if tension.unit is :kilonewtons { 1000.0 } else { 1.0 }
 }
 

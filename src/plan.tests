@@ -42,6 +42,31 @@ test "of two equal poles, the first is chosen" { expect Plan(level_job([9, 11, 1
 
 test "no pole is chosen if all are too short" { expect Plan(level_job([9, 10])).chosen is none }
 
+test "if none passes, the one that holds the wire highest is shown, and not the longest" {
+  var job = level_job([9, 10, 8])
+  job.stock.push(Stock { length: 12, buried: 5, height: 7 })
+  expect Plan(job).chosen is none and Plan(job).shown() == 1
+}
+
+test "the shortest pole that passes is chosen, and not the lowest" {
+  var job = level_job([12, 13])
+  job.stock[1] = Stock { length: 13, buried: 4, height: 9 }
+  expect Plan(job).trials.all(trial => trial.passes())
+  expect Plan(job).chosen == 0 and Plan(job).shown() == 0
+}
+
+test "a span's mark is for the hot day if both have the same centimeters to spare" {
+  // With 1001 N hot and 1000 N cold, the wire sags 1.249 m and 1.2503 m.
+  for (hot, day) in [(999, Weather.hot), (1000, :hot), (1001, :cold)] {
+    job = Job { ..level_job([10]), hot: newtons(Amount(hot)), cold: newtons(1000) }
+    expect Plan(job).trials[0].spans[0].tighter_day() == day
+  }
+
+  // The cold wire sags 1.249 m, and the hot one 1.244 m.
+  job = Job { ..level_job([10]), hot: newtons(1005), cold: newtons(1001) }
+  expect Plan(job).trials[0].spans[0].tighter_day() == :hot
+}
+
 test "a pole has to pass on the cold day too" {
   plan = Plan(Job { ..level_job([10, 11]), hot: newtons(5000), cold: newtons(1000) })
   expect plan.trials[0].spans[0].tighter_day() == :cold

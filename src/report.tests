@@ -1,4 +1,8 @@
+import ./job { Stock }
 import ./job_file
+import ./model
+import ./random_job
+import ./span { Spot }
 
 const mill_road: Str = embed "../examples/mill-road.txt"
 
@@ -25,6 +29,20 @@ test "a low span that the new pole can't raise is explained" {
   expect stock_results(report)[1..3] == ["too low", "too low elsewhere"]
 }
 
+test "a longer pole isn't ruled out for the span on either side of the new one" {
+  crossings = "clearance 9 from 90 to 100\nclearance 9 from 170 to 180"
+  expect report_after("clearance 5.2", "clearance 5.2\n{crossings}").findings() == """
+    No pole in stock passes at P3. The highest, 14 m, is shown.
+    P2 to P3 is 1.57 m too low at station 90.0 on the hot day.
+    P3 to P4 is 0.96 m too low at station 176.0 on the hot day.
+    """
+}
+
+test "the stock table gives the uplift of the new pole's neighbors too" {
+  rows = report_after("stock 14 ", "stock 22 ").tables[1].rows
+  expect rows[4].cells[6] == "P2 79 N, P4 58 N"
+}
+
 test "uplift at an end pole comes with a caution" {
   expect report_after("P1 at 0 wire 8.1", "P1 at 0 wire 4").notes[1].text
     .ends_with("N. That leaves out any span beyond it.")
@@ -42,3 +60,170 @@ test "stock is listed by length" {
 expect force(0.001) == "1 N"
 expect signed(0) == "0.00"
 expect meters(10) == "10 m"
+expect station(-0.04) == "0.0" and station(-0.06) == "-0.1"
+
+// The tests below work out what a random job's report should say, from the model and from the spots
+// that plan.tests checks against it.
+
+fn spare(spot: Spot) -> Clearance { spot.clearance - spot.required }
+
+fn with_sign(margin: Clearance) -> Text {
+  (if margin > 0 { "+" } else { "" }) + "{margin}"
+}
+
+fn passes(spans: [SpanCheck]) -> Bool {
+  spans.all(span => spare(span.hot) >= 0 and spare(span.cold) >= 0)
+}
+
+fn shows_station(text: Str, spot: Spot) -> Bool {
+  text.to_float() is some(number) and number.is_near(spot.station, 0.0501)
+}
+
+// The first of the shortest that pass.
+fn choice(plan: Plan) -> Int? {
+  List
+    .filled_by(plan.trials.size, index => index)
+    .filter(index => passes(plan.trials[index].spans))
+    .min_by(index => (plan.trials[index].stock.length, index))
+}
+
+// Whether the model's wire would hang any higher in a span if the new pole were taller.
+fn is_raised(job: Job, span: Size) -> Bool {
+  [low, high] = [8, 9].map(height => {
+    stock = Stock { length: 12, buried: 2, height: Meters(height) }
+    wire = model.wire(job, span, stock, job.hot)
+    wire.at((wire.from + wire.to) / 2.0)
+  }) else panic("there are two heights")
+
+  high > low
+}
+
+test "the verdict names the shortest pole that passes, or else the highest" (_run: u32) {
+  job = random_job.new()
+  plan = Plan(job)
+  verdict = Report(job, plan).verdict
+  name = job.poles.filter(pole => pole.height is none)[0].name
+  stock = job.stock[plan.shown()]
+  if choice(plan) is some(chosen) {
+    expect plan.shown() == chosen and verdict.tone == :good
+    expect verdict.text.starts_with(
+      "Set the {F64(stock.length)} m pole at {name}, {F64(stock.buried)} m deep. "
+    )
+  } else {
+    expect job.stock.all(other => other.height <= stock.height) and verdict.tone == :bad
+    expect verdict.text
+      == "No pole in stock passes at {name}. The highest, {F64(stock.length)} m, is shown."
+  }
+}
+
+test "the notes give each low span and each lifted pole, and nothing else" (_run: u32) {
+  job = random_job.new()
+  plan = Plan(job)
+  trial = plan.trials[plan.shown()]
+  var expected = List<Note>()
+  for span, check in trial.spans {
+    (day, spot) = if spare(check.hot) <= spare(check.cold) {
+      ("hot", check.hot)
+    } else {
+      ("cold", check.cold)
+    }
+
+    if spare(spot) >= 0 { continue }
+    expect shows_station(station(spot.station), spot)
+    advice = if is_raised(job, span) {
+      ""
+    } else {
+      " A longer pole at P{job.replaced()} wouldn't help."
+    }
+
+    text = "P{span} to P{span + 1} is {-spare(spot)} m too low at station {station(spot.station)} "
+      + "on the {day} day.{advice}"
+    expected.push(Note { text, tone: :bad })
+  }
+
+  for pole in 0..job.poles.size {
+    pull = -model.load(job, pole, trial.stock)
+    if pull <= 0.0 { continue }
+    caution = if 0 < pole < job.poles.size - 1 {
+      ""
+    } else {
+      " That leaves out any span beyond it."
+    }
+
+    expected.push(Note {
+      text: "The cold wire would pull P{pole} upward with {pull.ceil()} N.{caution}",
+      tone: :warning,
+    })
+  }
+
+  if model.newtons(job.hot) > model.newtons(job.cold) {
+    expected.push(Note {
+      text: "The hot tension is above the cold one. Are they swapped?",
+      tone: :warning,
+    })
+  }
+
+  expect Report(job, plan).notes == expected
+}
+
+test "the span table gives both days of every span" (_run: u32) {
+  job = random_job.new()
+  plan = Plan(job)
+  trial = plan.trials[plan.shown()]
+  table = Report(job, plan).tables[0]
+  expect table.caption.ends_with(" the {F64(trial.stock.length)} m pole")
+  expect table.rows.size == 2 * trial.spans.size
+  for index, row in table.rows {
+    span = index / 2
+    (day, spot) = if index % 2 == 0 {
+      ("hot", trial.spans[span].hot)
+    } else {
+      ("cold", trial.spans[span].cold)
+    }
+
+    expect row.cells[..2] == ["P{span} to P{span + 1}", day] and shows_station(row.cells[2], spot)
+    expect row.cells[3..6] == ["{spot.clearance}", "{spot.required}", with_sign(spare(spot))]
+    expect (row.cells[6], row.tone)
+      == if spare(spot) < 0 { ("too low", Tone.bad) } else { ("clear", :plain) }
+  }
+}
+
+fn expected_stock_row(job: Job, trial: Trial, is_chosen: Bool) -> Row {
+  raised = List.filled_by(trial.spans.size, span => span).filter(span => is_raised(job, span))
+  beside = raised.map(span => trial.spans[span])
+  var lifted = List<Text>()
+  for pole in 0..job.poles.size {
+    pull = -model.load(job, pole, trial.stock)
+    if pull > 0.0 and (raised.has(pole - 1) or raised.has(pole)) {
+      lifted.push("P{pole} {pull.ceil()} N")
+    }
+  }
+
+  (result, tone) = match (is_chosen, passes(trial.spans), passes(beside)) {
+    (true, _, _) => ("chosen", Tone.good)
+    (_, true, _) => ("passes", :plain)
+    (_, _, true) => ("too low elsewhere", :bad)
+    else => ("too low", :bad)
+  }
+
+  Row {
+    cells: [
+      "{F64(trial.stock.length)} m",
+      "{F64(trial.stock.buried)} m",
+      "{F64(trial.stock.height)} m",
+      with_sign(beside.map(span => spare(span.hot)).sorted()[0]),
+      with_sign(beside.map(span => spare(span.cold)).sorted()[0]),
+      result,
+      if lifted.is_empty() { "none" } else { lifted.join(", ") },
+    ],
+    tone,
+  }
+}
+
+test "the stock table gives all that each pole would change" (_run: u32) {
+  job = random_job.new()
+  plan = Plan(job)
+  order = List.filled_by(job.stock.size, index => index).sorted_by(index => job.stock[index].length)
+  expect Report(job, plan).tables[1].rows
+    == order.map(index => expected_stock_row(job, plan.trials[index], choice(plan) == index))
+}
