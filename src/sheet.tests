@@ -1,4 +1,8 @@
+import ./job { Weather }
 import ./job_file
+import ./model
+import ./random_job
+import ./ruler { Ruler, Shape, Sheet }
 
 const mill_road: Str = embed "../examples/mill-road.txt"
 
@@ -65,4 +69,137 @@ test "a line with many labels is drawn at least as wide as they are" {
 
 test "a crossing's label gives the general clearance if that's greater" {
   expect not sheet_for(mill_road.replace("clearance 5.8", "clearance 3")).contains("needs 3.00")
+}
+
+// The tests below lay a ruler on a random job's sheet, and compare what it reads with the model.
+
+// `trial` is the one that the sheet should show.
+data Drawing { job: Job, trial: Trial, report: Report, sheet: Sheet, ruler: Ruler }
+
+fn random_drawing() -> Drawing {
+  job = random_job.new()
+  plan = Plan(job)
+  report = Report(job, plan)
+  sheet = Sheet(draw(job, plan, report))
+  start = F64(job.poles[0].station)
+  ruler = Ruler(sheet, start, model.ground(job, start))
+  Drawing { job, trial: plan.trials[plan.shown()], report, sheet, ruler }
+}
+
+fn Drawing.station(self, pole: Size) -> F64 { F64(@job.poles[pole].station) }
+fn Drawing.start(self) -> F64 { @station(0) }
+fn Drawing.end(self) -> F64 { @station(@job.poles.size - 1) }
+
+fn Drawing.wires(self, weather: Weather) -> List<model.Wire> {
+  tension = if weather is :hot { @job.hot } else { @job.cold }
+  List.filled_by(@job.poles.size - 1, span => model.wire(@job, span, @trial.stock, tension))
+}
+
+// Expects a line to run between two stations, with its corners on the model's steps, and to be at
+// the right elevation in the middle of every step.
+fn Drawing.expect_line(self, places: [Place], from: F64, to: F64, elevation_at: fn(F64) -> F64) {
+  corners = places.map(place => {
+    station = (@ruler.station_of(place) / model.step).round() * model.step
+    expect @ruler.is_at_station(place, station)
+    (station, @ruler.elevation_of(place))
+  })
+
+  expect corners[0].0 == from and corners[corners.size - 1].0 == to
+  for index in 1..corners.size {
+    ((x0, y0), (x1, y1)) = (corners[index - 1], corners[index])
+    expect x0 <= x1
+    var x = x0 + model.step / 2.0
+    while x < x1 {
+      drawn = y0 + (y1 - y0) * (x - x0) / (x1 - x0)
+      expect (drawn - elevation_at(x)).abs() <= ruler.accuracy * @ruler.up
+      x += model.step
+    }
+  }
+}
+
+test "each scale's bar is as long as its label says" (_run: u32) {
+  sheet = random_drawing().sheet
+  for name in ["Horizontal", "Vertical"] {
+    [ratio, bar, label, ..] = sheet.rest[sheet.find_scale(name)..] else panic("a scale has a bar")
+    meters = label.words.strip_suffix(" m")?.to_float() else panic("a bar has a length")
+    [(start, _), (left, y), (right, _), (end, _)] = bar.places else panic("a bar has two ticks")
+    expect start == left and end == right and y == ratio.places[0].1 and y == label.places[0].1
+    expect (end - start - meters / sheet.meters_per_mm(name)).abs() <= ruler.accuracy
+  }
+}
+
+test "each grid line is where its number says" (_run: u32) {
+  drawing = random_drawing()
+  var stations = 0, elevations = 0
+  for index, line in drawing.sheet.view {
+    if line.class != "grid" { continue }
+    label = drawing.sheet.view[index + 1]
+    meters = label.words.to_float() else panic("a grid line has a number")
+    if line.places[0].0 == line.places[1].0 {
+      expect (line.places + label.places).all(place => drawing.ruler.is_at_station(place, meters))
+      stations += 1
+    } else {
+      // A number's baseline is a millimeter below its middle.
+      (x, y) = label.places[0]
+      expect (line.places + [(x, y - 1.0)]).all(
+        place => drawing.ruler.is_at_elevation(place, meters)
+      )
+      elevations += 1
+    }
+  }
+
+  expect stations >= 2 and elevations >= 2
+}
+
+test "the ground and each crossing are drawn where they were measured" (_run: u32) {
+  drawing = random_drawing()
+  (job, start, end) = (drawing.job, drawing.start(), drawing.end())
+  surface = drawing.sheet.only("ground").places
+  drawing.expect_line(surface, start, end, x => model.ground(job, x))
+  expect drawing.sheet.only("earth").places[..surface.size] == surface
+
+  crossings = drawing.sheet.drawn(["crossing"])
+  expect crossings.size == job.requirements.crossings.size
+  for index, crossing in job.requirements.crossings {
+    (from, to) = (max(F64(crossing.from), start), min(F64(crossing.to), end))
+    drawing.expect_line(crossings[index].places, from, to, x => model.ground(job, x))
+  }
+}
+
+test "the required clearance is drawn with a step up over each crossing" (_run: u32) {
+  drawing = random_drawing()
+  wires = drawing.wires(:hot)
+  required = drawing.sheet.only("required").places
+  drawing.expect_line(required, drawing.start(), drawing.end(), x => {
+    wire = wires.first_where(each => x < each.to) else panic("x is in a span")
+    model.ground(drawing.job, x) + model.required(drawing.job, wire, x)
+  })
+
+  expect drawing.sheet.only("keep-out").places[..required.size] == required
+}
+
+test "the poles and both wires are drawn with the pole that's shown" (_run: u32) {
+  drawing = random_drawing()
+  Drawing { job, trial, sheet, .. } = drawing
+  poles = sheet.drawn(["pole", "new-pole", "failed-pole"])
+  new_pole = if drawing.report.verdict.tone is :good { "new-pole" } else { "failed-pole" }
+  expect poles.size == job.poles.size
+  expect sheet.drawn(["ink"]).map(dot => dot.places[0]) == poles.map(pole => pole.places[1])
+  for index, pole in poles {
+    station = drawing.station(index)
+    expect pole.class == if job.poles[index].height is none { new_pole } else { "pole" }
+    expect drawing.ruler.is_at(pole.places[0], station, model.ground(job, station))
+    expect drawing.ruler.is_at(pole.places[1], station, model.head(job, index, trial.stock))
+  }
+
+  for weather in Weather.all {
+    wires = drawing.wires(weather)
+    places = sheet.only(weather.name).places
+    expect places.size == 65 * wires.size
+    for index, place in places {
+      wire = wires[index / 65]
+      station = wire.from + (wire.to - wire.from) * F64(index % 65) / 64.0
+      expect drawing.ruler.is_at(place, station, wire.at(station))
+    }
+  }
 }

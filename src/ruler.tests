@@ -1,0 +1,110 @@
+// Reads a finished sheet as someone with a ruler would, by the scales that it prints.
+
+// In millimeters. A sheet's numbers are rounded to 0.01, and a measurement takes two of them.
+pub const accuracy = 0.011
+
+pub type Place = (F64, F64)
+
+// A circle or a text has one place.
+pub data Shape { tag: Text, class: Text, places: List<Place>, words: Text, anchor: Text }
+
+fn between(text: Str, before: Str, after: Str) -> Text? {
+  rest = try text.cut_text(before).1
+  rest.cut_text(after).0
+}
+
+fn attribute(line: Str, name: Str) -> Text? { between(line, " {name}='", "'") }
+
+fn number(word: Str?) -> F64 { word?.to_float() else panic("a sheet has a bad number") }
+
+fn shape(line: Str) -> Shape? {
+  tag = try between(line, "<", " ")
+  places: List<Place> = match tag {
+    "text" => [(number(attribute(line, "x")), number(attribute(line, "y")))]
+    "circle" => [(number(attribute(line, "cx")), number(attribute(line, "cy")))]
+    "polyline" | "polygon" => (try attribute(line, "points")).words()
+      .map(pair => (number(pair.cut(',').0), number(pair.cut(',').1)))
+    else => return none
+  }
+
+  words = (between(line, ">", "<") else "").replace("&#39;", "'")
+  Shape {
+    tag,
+    class: try attribute(line, "class"),
+    places,
+    words,
+    anchor: attribute(line, "text-anchor") else "",
+  }
+}
+
+// `view` has the shapes of the side view, and `rest` has the others. Both are in the order drawn.
+pub data Sheet { width: F64, height: F64, view: List<Shape>, rest: List<Shape> }
+
+pub fn Sheet.new(svg: Str) -> Sheet {
+  // Nothing may stretch or shift a shape, or its numbers wouldn't be millimeters on paper.
+  expect not svg.contains("transform") and svg.count("<svg") == 1
+  ["0", "0", width, height] =
+    (attribute(svg, "viewBox") else "").words().list() else panic("a sheet has a view box")
+  expect attribute(svg, "width") == "{width}mm" and attribute(svg, "height") == "{height}mm"
+
+  (above, some(inside)) =
+    svg.cut_text("<g class='side-view'>") else panic("a sheet has a side view")
+  (view, some(below)) = inside.cut_text("</g>") else panic("a side view ends")
+  Sheet {
+    width: number(width),
+    height: number(height),
+    view: view.lines().filter_map(shape),
+    rest: (above + below).lines().filter_map(shape),
+  }
+}
+
+// Returns the side view's shapes that have any of these classes.
+pub fn Sheet.drawn(self, classes: [Str]) -> List<Shape> {
+  @view.filter(each => classes.has(each.class))
+}
+
+pub fn Sheet.only(self, class: Str) -> Shape {
+  shapes = @drawn([class])
+  expect shapes.size == 1
+  shapes[0]
+}
+
+// Returns the position in `rest` of the text that gives the "Horizontal" or the "Vertical" scale.
+pub fn Sheet.find_scale(self, name: Str) -> Int {
+  expect @rest.count(each => each.words.starts_with("{name} scale ")) == 1
+  @rest.find_where(each => each.words.starts_with("{name} scale ")) else panic("it was counted")
+}
+
+pub fn Sheet.meters_per_mm(self, name: Str) -> F64 {
+  number(@rest[@find_scale(name)].words.strip_prefix("{name} scale 1:")) / 1000.0
+}
+
+// Measures from the foot of the first pole, which is at `origin` on the sheet. `across` and `up`
+// are meters per millimeter.
+pub type Ruler { origin: Place, station: F64, elevation: F64, pub across: F64, pub up: F64 }
+
+pub fn Ruler.new(sheet: Sheet, station: F64, elevation: F64) -> Ruler {
+  origin = sheet.drawn(["pole", "new-pole", "failed-pole"])[0].places[0]
+  Ruler {
+    origin,
+    station,
+    elevation,
+    across: sheet.meters_per_mm("Horizontal"),
+    up: sheet.meters_per_mm("Vertical"),
+  }
+}
+
+pub fn Ruler.station_of(self, place: Place) -> F64 { @station + (place.0 - @origin.0) * @across }
+pub fn Ruler.elevation_of(self, place: Place) -> F64 { @elevation + (@origin.1 - place.1) * @up }
+
+pub fn Ruler.is_at_station(self, place: Place, station: F64) -> Bool {
+  (@station_of(place) - station).abs() <= accuracy * @across
+}
+
+pub fn Ruler.is_at_elevation(self, place: Place, elevation: F64) -> Bool {
+  (@elevation_of(place) - elevation).abs() <= accuracy * @up
+}
+
+pub fn Ruler.is_at(self, place: Place, station: F64, elevation: F64) -> Bool {
+  @is_at_station(place, station) and @is_at_elevation(place, elevation)
+}
