@@ -2,9 +2,11 @@ import ./job { Weather }
 import ./job_file
 import ./model
 import ./random_job
-import ./ruler { Ruler, Shape, Sheet }
+import ./ruler { Ruler, Sheet }
+import ./span { Spot }
 
 const mill_road: Str = embed "../examples/mill-road.txt"
+const style: Str = embed "style.html"
 
 fn sheet_for(text: Str) -> Text {
   job = job_file.parse(text)
@@ -202,4 +204,163 @@ test "the poles and both wires are drawn with the pole that's shown" (_run: u32)
       expect drawing.ruler.is_at(place, station, wire.at(station))
     }
   }
+}
+
+// The day and the spot that a span's mark should be for.
+fn Drawing.tightest(self, span: Size) -> (Weather, Spot) {
+  (hot, cold) = (@trial.spans[span].hot, @trial.spans[span].cold)
+  if cold.clearance - cold.required < hot.clearance - hot.required {
+    (:cold, cold)
+  } else {
+    (:hot, hot)
+  }
+}
+
+test "each ring and gauge is at its span's tightest spot" (_run: u32) {
+  drawing = random_drawing()
+  rings = drawing.sheet.drawn(["spot", "spot low"])
+  gauges = drawing.sheet.drawn(["gauge", "gauge low"])
+  expect rings.size == drawing.job.poles.size - 1 and gauges.size == rings.size
+  for span, ring in rings {
+    (day, spot) = drawing.tightest(span)
+    [.., foot, top] = gauges[span].places else panic("a gauge is a line")
+    expect drawing.ruler.is_at(foot, spot.station, model.ground(drawing.job, spot.station))
+    expect drawing.ruler.is_at(top, spot.station, drawing.wires(day)[span].at(spot.station))
+    expect ring.places == [top]
+
+    suffix = if spot.clearance < spot.required { " low" } else { "" }
+    expect ring.class == "spot{suffix}" and gauges[span].class == "gauge{suffix}"
+  }
+}
+
+fn Drawing.pull(self, pole: Size) -> F64 { -model.load(@job, pole, @trial.stock) }
+
+test "an arrow points up from each pole that the cold wire would lift, and no other" (_run: u32) {
+  drawing = random_drawing()
+  lifted =
+    List.filled_by(drawing.job.poles.size, pole => pole).filter(pole => drawing.pull(pole) > 0.0)
+  arrows = drawing.sheet.drawn(["uplift"])
+  expect arrows.size == lifted.size
+  for index, pole in lifted {
+    (x, y) = arrows[index].places[0]
+    head = model.head(drawing.job, pole, drawing.trial.stock)
+    expect drawing.ruler.is_at((x, y + 10.0), drawing.station(pole), head)
+    expect arrows[index].places[1..].all(corner => y < corner.1 < y + 10.0)
+  }
+}
+
+// `tip` is where its leader ends.
+data Label { tip: Place, lines: List<Text> }
+
+// Returns the labels above the drawing, from left to right, and then those below it.
+fn Drawing.labels(self) -> List<Label> {
+  var labels = List<Label>()
+  for index, leader in @sheet.view {
+    if leader.class != "leader" { continue }
+    after = @sheet.view[index + 1..]
+    lines = after[..after.find_where(shape => shape.tag != "text") else after.size]
+    expect lines.all(line => line.places[0].0 == leader.places[0].0)
+    labels.push(Label { tip: leader.places[2], lines: lines.map(line => line.words) })
+  }
+
+  labels
+}
+
+// Whether a leader ends `gap` millimeters above a place.
+fn Drawing.points_to(self, label: Label, gap: F64, station: F64, elevation: F64) -> Bool {
+  @ruler.is_at((label.tip.0, label.tip.1 + gap), station, elevation)
+}
+
+test "each pole, spot and crossing has a label that points to it" (_run: u32) {
+  drawing = random_drawing()
+  Drawing { job, trial, .. } = drawing
+  labels = drawing.labels()
+  below = labels[2 * job.poles.size - 1..]
+  expect below.size == job.requirements.crossings.size
+
+  length = F64(trial.stock.length)
+  is_chosen = drawing.report.verdict.tone is :good
+  for index, pole in job.poles {
+    pull = drawing.pull(index)
+    var lines: List<Text> = [pole.name]
+    if pole.height is none and is_chosen { lines.push("new {length} m pole") }
+    if pole.height is none and not is_chosen { lines.push("{length} m pole tried") }
+    if pull > 0.0 { lines.push("uplift {pull.ceil()} N") }
+
+    label = labels[2 * index]
+    gap = if pull > 0.0 { 10.5 } else { 1.5 }
+    expect label.lines == lines
+    expect drawing.points_to(label, gap, F64(pole.station), model.head(job, index, trial.stock))
+  }
+
+  for span in 0..job.poles.size - 1 {
+    (day, spot) = drawing.tightest(span)
+    spare = spot.clearance - spot.required
+    margin = if spare < 0 { "{-spare} TOO LOW" } else { "{spare} to spare" }
+    label = labels[2 * span + 1]
+    expect label.lines == ["{spot.clearance} m {day.name}", "needs {spot.required}", margin]
+    expect drawing.points_to(label, 1.5, spot.station, spot.wire)
+  }
+
+  for crossing in job.requirements.crossings {
+    (from, to) = (max(F64(crossing.from), drawing.start()), min(F64(crossing.to), drawing.end()))
+    middle = (from + to) / 2.0
+    label = below.first_where(each => each.lines[0] == crossing.name) else panic("it has no label")
+    expect label.lines[1..] == ["needs {max(crossing.required, job.requirements.everywhere)}"]
+    expect drawing.points_to(label, -1.2, middle, model.ground(job, middle))
+  }
+}
+
+test "the sheet has the whole report, with each cell under its heading" (_run: u32) {
+  Drawing { report, sheet, .. } = random_drawing()
+  texts = sheet.rest.filter(shape => shape.tag == "text")
+  for index, note in [report.verdict] + report.notes {
+    expect texts[1 + index].words == note.text and texts[1 + index].class.ends_with(note.tone.name)
+  }
+
+  for table in report.tables {
+    caption = texts.find_where(text => text.words == table.caption) else panic("a table is missing")
+    width = table.columns.size
+    headings = texts[caption + 1..][..width]
+    expect headings.map(text => text.words) == table.columns.map(column => column.heading)
+
+    var above = headings[0].places[0].1
+    for index, row in table.rows {
+      cells = texts[caption + 1 + width * (index + 1)..][..width]
+      y = cells[0].places[0].1
+      expect cells.map(text => text.words) == row.cells and y > above + 3.0
+      for column, cell in cells {
+        expect cell.places[0] == (headings[column].places[0].0, y)
+        expect cell.anchor == headings[column].anchor and cell.class == row.tone.name
+      }
+
+      above = y
+    }
+  }
+}
+
+test "everything is on the paper, and every line has a stroke to show it" (_run: u32) {
+  sheet = random_drawing().sheet
+  for shape in sheet.view + sheet.rest {
+    expect shape.places.all(((x, y)) => 0.0 < x < sheet.width and 0.0 < y < sheet.height)
+    if shape.tag == "polyline" or shape.class.starts_with("spot") {
+      rule = style.cut_text("\n.{shape.class.cut(' ').0} \{").1 else panic("a class has no style")
+      expect rule.cut('}').0.contains("stroke: #")
+    }
+  }
+}
+
+test "the key names each line by the class that it's drawn in" {
+  (class, words) = each(
+    ("hot", "Wire on the hot day"),
+    ("cold", "Wire on the cold day"),
+    ("required", "Required clearance"),
+    ("new-pole", "New pole, up to the wire"),
+    ("spot", "Tightest spot: least to spare in the span"),
+    ("uplift", "Pulled upward by the cold wire"),
+  )
+  key = Sheet(sheet_for(mill_road)).rest
+  index = key.find_where(shape => shape.words == words) else panic("an entry is missing")
+  ((sample_x, sample_y), (x, y)) = (key[index - 1].places[0], key[index].places[0])
+  expect key[index - 1].class == class and 0.0 < x - sample_x < 11.0 and 0.0 < y - sample_y < 4.0
 }
