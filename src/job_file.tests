@@ -1,3 +1,6 @@
+import sim
+import ./random_job
+
 const valid: Str = """
   weight 0.5 kg/m
   hot 1500 N
@@ -75,3 +78,93 @@ expect changing("4.2 kN", "4.2 N").starts_with("from #1 to B, the cold wire woul
 
 expect changing("replace B at 100", "pole B at 100 wire 8")
   == "a line is missing: replace NAME at STATION"
+
+expect adding("ground 100 5") == "11: each ground point needs a greater station than the one before"
+expect adding("pole C at 100 wire 8") == "11: each pole needs a greater station than the one before"
+expect adding("clearance 7 from 40 to 40") == "11: a crossing has to end after it starts"
+expect adding("clearance 7 from -40 to 0") == "11: the wire doesn't pass over this crossing"
+expect changing("#1 at 0", "#1 at -0.001") == "7: #1 is beyond the measured ground"
+
+test "a wire is too slack once its span is five times its tension over its weight" {
+  (tension, day) = each(("1500 N", "hot"), ("4.2 kN", "cold"))
+  expect changing(tension, "98.07 N") == "accepted"
+  expect changing(tension, "98.06 N").starts_with("from #1 to B, the {day} wire would sag by more")
+
+  long_span = "{valid.replace(tension, "99 N")}\nground 300 0\npole C at 300 wire 8"
+  expect refusal(long_span).starts_with("from B to C, the {day} wire would sag by more")
+}
+
+test "a number is accepted at its limit, and refused just beyond it" {
+  (from, to, limit, beyond) = each(
+    ("ground 0 ", "ground X ", "-1000000", "-1000000.001"),
+    ("ground 100 ", "ground X ", "1000000", "1000000.001"),
+    ("12.345", "X", "-10000", "-10000.001"),
+    ("12.345", "X", "10000", "10000.001"),
+    ("12.345", "X", "0.001", "0.0001"),
+    ("wire 8", "wire X", "0.001", "0"),
+    ("wire 8", "wire X", "1000", "1000.001"),
+    ("attach 0.3", "attach X", "0", "-0.001"),
+    ("buried 1.6", "buried X", "0", "-0.001"),
+    ("stock 10", "stock X", "1000", "1000.001"),
+    ("clearance 5.5", "clearance X", "0", "-0.01"),
+    ("clearance 5.5", "clearance X", "1000", "1000.01"),
+    ("weight 0.5", "weight X", "0.000001", "0.0000001"),
+    ("cold 4.2", "cold X", "1000000", "1000000.000001"),
+  )
+
+  expect changing(from, to.replace("X", limit)) == "accepted"
+  expect changing(from, to.replace("X", beyond)).contains(": '{beyond}' isn't ")
+}
+
+test "a word that's added, dropped or mistyped is refused at its line" {
+  // Without its first word, the line of a pole named #1 would be a comment.
+  text = valid.replace("#1 at 0 wire 8  # by the gate", "A at 0 wire 8")
+  var lines = "{text}\nclearance 7 from 40 to 60".lines().map(line => copy line)
+  index = each(0..lines.size)
+  var words = lines[index].words().map(word => copy word)
+  at = each(0..words.size)
+
+  // A pole can have any name, and any word after a crossing is its name.
+  match each("added", "dropped", "mistyped") {
+    "added" => if words[at] == "60" { return } else { words.insert(at + 1, "1") }
+    "dropped" => _ = words.remove(at)
+    else => if words[at] is "A" | "B" { return } else { words[at] += "x" }
+  }
+
+  lines[index] = words.join(" ")
+  expect refusal(lines.join("\n")).starts_with("{index + 1}: ")
+}
+
+// Returns a job's lines. Those in each list have to stay in order.
+fn written(job: Job) -> List<List<Text>> {
+  [
+    ["title {job.title}"],
+    ["weight {job.weight.amount} {job.weight.unit.symbol}"],
+    ["hot {job.hot.amount} {job.hot.unit.symbol}"],
+    ["cold {job.cold.amount} {job.cold.unit.symbol}"],
+    ["attach {random_job.below_top} below top"],
+    ["clearance {job.requirements.everywhere}"],
+    job.requirements.crossings.map(
+      each => "clearance {each.required} from {each.from} to {each.to} {each.name}"
+    ),
+    job.ground.points.map(point => "ground {point.station} {point.elevation}"),
+    job.stock.map(stock => "stock {stock.length} buried {stock.buried}"),
+    job.poles.map(pole => match pole.height {
+      some(up) => "pole {pole.name} at {pole.station} wire {up}"
+      none => "replace {pole.name} at {pole.station}"
+    }),
+  ]
+}
+
+test "a job reads back whole, however its lines are mixed, spaced and commented" (_run: u32) {
+  job = random_job.new()
+  var kinds = written(job).filter(lines => not lines.is_empty()), text = ""
+  while not kinds.is_empty() {
+    line = kinds[Sim.below(kinds.size)].remove(0)
+    kinds.retain(lines => not lines.is_empty())
+    text += line.replace(" ", sim.one_of([" ", "\t", "  ", "\u{a0}"]))
+    text += sim.one_of(["\n", "\r\n", "\n\n ", " # stock 1 buried 0\n", "\n#ground 0 0\n"])
+  }
+
+  expect parse(text) == job
+}
