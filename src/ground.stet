@@ -18,6 +18,11 @@ pub fn Ground.covers(self, station: Station) -> Bool {
 pub fn Ground.elevation_at(self, station: Station) -> F64 {
   require @covers(station)
 
+  claim -10_001.0 <= result <= 10_001.0
+  claim every point in @points {
+    if point.station == station { result == F64(point.elevation) }
+  }
+
   after = @points.partition_point(point => point.station < station)
   right = @points[after]
   if right.station == station { return F64(right.elevation) }

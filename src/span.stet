@@ -1,4 +1,6 @@
 // The wire between two poles on one day, and the spot where it has least to spare.
+part proofs/span
+
 import ./catenary { Catenary }
 import ./ground { Ground, Meters, Station }
 import ./requirements { Clearance, Required, Stretch }
@@ -12,7 +14,12 @@ pub fn Support.elevation(self, ground: Ground) -> F64 {
   ground.elevation_at(@station) + F64(@height)
 }
 
-pub type Wire { left: Support, right: Support, left_elevation: F64, curve: Catenary }
+pub type Wire {
+  pub readonly left: Support,
+  pub readonly right: Support,
+  left_elevation: F64,
+  curve: Catenary,
+}
 
 // `parameter` is the horizontal tension divided by the weight per meter.
 pub fn Wire.new(ground: Ground, left: Support, right: Support, parameter: F64) -> Wire {
@@ -33,7 +40,32 @@ pub fn Wire.climb_from_right(self) -> F64 { -@curve.slope_at(F64(@right.station 
 pub data Spot { station: F64, ground: F64, wire: F64, clearance: Clearance, required: Required }
 
 // What there is to spare, which is negative if the wire is too low.
-pub fn Spot.margin(self) -> Clearance { @clearance - @required }
+pub fn Spot.margin(self) -> Clearance {
+  claim result.units == @clearance.units - @required.units
+
+  @clearance - @required
+}
+
+// The clearance is the wire less the ground, rounded down. The 10 nanometers by which it may be
+// over are the rounding of those two elevations at a pole.
+pub spec fn Spot.is_rounded_down(self) -> Bool {
+  centimeters = (@wire - @ground) * 100.0
+  centimeters - 1.0002 <= F64(@clearance.units) <= centimeters + 1e-6
+}
+
+// It's between the two stations, to a micrometer.
+pub spec fn Spot.lies_between(self, from: Station, to: Station) -> Bool {
+  F64(from) - 1e-6 <= @station <= F64(to) + 1e-6
+}
+
+// The spot is at a pole, and its clearance is the pole's height, rounded down.
+spec fn Spot.is_at(self, pole: Support, ground: Ground) -> Bool {
+  ground.covers(pole.station)
+    and @station == F64(pole.station)
+    and @ground == ground.elevation_at(pole.station)
+    and @wire == @ground + F64(pole.height)
+    and @clearance.units * 10 <= pole.height.units < @clearance.units * 10 + 10
+}
 
 // A micrometer, in centimeters. It's taken off before rounding, so that floating-point error can't
 // lift a clearance that's just short of a whole centimeter.
@@ -53,26 +85,68 @@ fn rounded_down(meters: F64) -> Clearance {
 
 // At a pole the clearance is a figure from the job, so it needs no allowance for error.
 fn Support.spot(self, ground: Ground, required: Required) -> Spot {
-  claim result.clearance.units * 10 <= @height.units < result.clearance.units * 10 + 10
+  claim result.is_at(self, ground) and result.is_rounded_down()
 
+  foot = ground.elevation_at(@station)
+  proof height_survives(foot, @height)
   Spot {
     station: F64(@station),
-    ground: ground.elevation_at(@station),
+    ground: foot,
     wire: @elevation(ground),
     clearance: Clearance.units(@height.units / 10),
     required,
   }
 }
 
+// `below` is the ground's elevation, at the horizontal distance `along` from the left pole.
+fn Wire.spot_at(self, along: F64, below: F64, required: Required) -> Spot {
+  require not along.is_nan()
+
+  claim identical(result.station, F64(@left.station) + along)
+  claim identical(result.wire, @elevation_at(along)) and identical(result.ground, below)
+  claim result.is_rounded_down()
+  claim F64(result.clearance.units) <= (result.wire - result.ground) * 100.0 - 0.00005
+
+  above = @elevation_at(along)
+  Spot {
+    station: F64(@left.station) + along,
+    ground: below,
+    wire: above,
+    clearance: rounded_down(above - below),
+    required,
+  }
+}
+
+// The elevation of a straight line between the ground at a stretch's ends.
+spec fn Wire.straight_ground(self, ground: Ground, stretch: Stretch, along: F64) -> F64 {
+  (start, end) = (F64(stretch.from - @left.station), F64(stretch.to - @left.station))
+  (first, last) = (ground.elevation_at(stretch.from), ground.elevation_at(stretch.to))
+  first + (last - first) * ((along - start) / (end - start))
+}
+
 // The wire curves upward and the ground is straight, so they're closest where they're parallel, or
 // else at the end of the stretch that's nearest to there.
 pub fn Wire.closest_spot(self, ground: Ground, stretch: Stretch) -> Spot {
   claim result.required == stretch.required
+  claim result.lies_between(stretch.from, stretch.to)
+  claim result.is_rounded_down()
+
+  // Only a pole's own height goes without the allowance for error.
+  spec is_at_pole = result.is_at(@left, ground) or result.is_at(@right, ground)
+  claim is_at_pole or F64(result.clearance.units) <= (result.wire - result.ground) * 100.0 - 0.00005
+
+  // The wire and the ground are both taken at the spot's own station.
+  claim is_at_pole or any along: F64 {
+    identical(result.station, F64(@left.station) + along)
+      and identical(result.wire, @elevation_at(along))
+      and (result.ground - @straight_ground(ground, stretch, along)).abs() <= 1e-6
+  }
 
   start = F64(stretch.from - @left.station)
   end = F64(stretch.to - @left.station)
   ground_at_start = ground.elevation_at(stretch.from)
-  slope = (ground.elevation_at(stretch.to) - ground_at_start) / (end - start)
+  ground_at_end = ground.elevation_at(stretch.to)
+  slope = (ground_at_end - ground_at_start) / (end - start)
   parallel = @curve.where_slope_is(slope)
   if parallel <= start and stretch.from == @left.station {
     return @left.spot(ground, stretch.required)
@@ -84,14 +158,14 @@ pub fn Wire.closest_spot(self, ground: Ground, stretch: Stretch) -> Spot {
 
   along = parallel.clamp(start, end)
   below = ground_at_start + slope * (along - start)
-  above = @elevation_at(along)
-  Spot {
-    station: F64(@left.station) + along,
-    ground: below,
-    wire: above,
-    clearance: rounded_down(above - below),
-    required: stretch.required,
-  }
+  spot = @spot_at(along, below, stretch.required)
+  prove end - start >= 0.0009
+  prove start <= along <= end
+  prove 0.0 <= along - start <= end - start
+  proof stays_between(@left.station, stretch, along)
+  proof slope_gives_share(ground_at_start, ground_at_end, along - start, end - start)
+  prove (below - @straight_ground(ground, stretch, along)).abs() <= 1e-6
+  spot
 }
 
 // Spots with the same margin in centimeters are told apart by what was rounded away.

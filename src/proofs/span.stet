@@ -1,0 +1,27 @@
+// Facts about rounding that the proofs about spots need.
+part of span
+
+proof fn height_survives(foot: F64, height: Height) {
+  require foot.abs() <= 10_001.0
+
+  spec centimeters = (foot + F64(height) - foot) * 100.0
+  claim centimeters - 1.0002 <= F64(height.units / 10) <= centimeters + 1e-6
+
+  prove (centimeters - F64(height.units) / 10.0).abs() <= 1e-8
+}
+
+proof fn stays_between(origin: Station, stretch: Stretch, along: F64) {
+  require F64(stretch.from - origin) <= along <= F64(stretch.to - origin)
+
+  claim F64(stretch.from) - 1e-6 <= F64(origin) + along <= F64(stretch.to) + 1e-6
+}
+
+proof fn slope_gives_share(first: F64, last: F64, part: F64, whole: F64) {
+  claim if first.abs() <= 10_001.0
+      and last.abs() <= 10_001.0
+      and 0.0009 <= whole <= 5e6
+      and 0.0 <= part <= whole {
+    (first + (last - first) / whole * part - (first + (last - first) * (part / whole))).abs()
+      <= 1e-6
+  }
+}
