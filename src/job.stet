@@ -68,6 +68,11 @@ pub fn Job.span_count(self) -> Size { @poles.size - 1 }
 
 // The position of the pole that's being replaced.
 pub fn Job.replaced(self) -> Size {
+  claim result < @poles.size and @poles[result].height is none
+  claim every index, pole in @poles {
+    if pole.height is none { index == result }
+  }
+
   @poles.find_where(pole => pole.height is none) else panic("a job replaces one pole")
 }
 
@@ -77,5 +82,12 @@ pub fn Job.support(self, pole: Size, stock: Stock) -> Support {
 
 // Returns the wire across a span, if the new pole were `stock`.
 pub fn Job.wire(self, span: Size, stock: Stock, weather: Weather) -> Wire {
+  // It hangs from that span's two poles. Only the one that's being replaced takes the stock's
+  // height.
+  claim result.left.station == @poles[span].station
+    and result.right.station == @poles[span + 1].station
+  claim result.left.height == (@poles[span].height else stock.height)
+  claim result.right.height == (@poles[span + 1].height else stock.height)
+
   Wire(@ground, @support(span, stock), @support(span + 1, stock), @parameter(weather))
 }

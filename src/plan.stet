@@ -16,9 +16,31 @@ pub fn SpanCheck.tighter_day(self) -> Weather {
   if @cold.margin() < @hot.margin() { :cold } else { :hot }
 }
 
-pub fn SpanCheck.tightest(self) -> Spot { @spot(@tighter_day()) }
+pub fn SpanCheck.tightest(self) -> Spot {
+  // It's the day with less to spare, or the hot one in a tie.
+  claim if @hot.margin() <= @cold.margin() {
+    identical(result, @hot)
+  } else {
+    identical(result, @cold)
+  }
 
-pub fn SpanCheck.is_clear(self) -> Bool { @tightest().margin() >= 0 }
+  @spot(@tighter_day())
+}
+
+pub fn SpanCheck.is_clear(self) -> Bool {
+  claim result == (@hot.clearance >= @hot.required and @cold.clearance >= @cold.required)
+
+  @tightest().margin() >= 0
+}
+
+// Both spots are in the span, and have clearances that are rounded down.
+spec fn SpanCheck.is_sound(self, job: Job, span: Int) -> Bool {
+  0 <= span < job.poles.size - 1
+    and @hot.lies_between(job.poles[span].station, job.poles[span + 1].station)
+    and @cold.lies_between(job.poles[span].station, job.poles[span + 1].station)
+    and @hot.is_rounded_down()
+    and @cold.is_rounded_down()
+}
 
 // The whole line, with one of the poles in stock in the gap. For each pole, `uplifts` has the
 // newtons with which the cold wire would pull it upward, or none if it wouldn't.
@@ -37,7 +59,8 @@ pub fn Trial.passes(self) -> Bool {
 }
 
 // There's a trial for each pole in stock, in the job's order, and `chosen` is a position in them.
-pub data Plan { trials: List<Trial>, chosen: Size? }
+pub type Plan { pub readonly trials: List<Trial>, pub readonly chosen: Size? }
+  claim is_right_choice(@trials, @chosen)
 
 fn check_span(job: Job, span: Size, stock: Stock) -> SpanCheck {
   // A span is never called clear if the wire comes too close in any stretch of it, on either day.
@@ -56,6 +79,12 @@ fn check_span(job: Job, span: Size, stock: Stock) -> SpanCheck {
       not result.is_clear() or spot.clearance >= stretch.required
     }
   }
+
+  // Each day's spot is the tightest under that day's wire, so a span is only called too low if the
+  // wire does come too close.
+  claim identical(result.hot, hot_wire.tightest_spot(job.ground, all))
+  claim identical(result.cold, cold_wire.tightest_spot(job.ground, all))
+  claim result.is_sound(job, span)
 
   stretches =
     job.requirements.stretches(job.ground, job.poles[span].station, job.poles[span + 1].station)
@@ -81,6 +110,7 @@ fn uplift(job: Job, pole: Size, stock: Stock) -> F64? {
 fn try_pole(job: Job, stock: Stock) -> Trial {
   claim result.stock == stock and result.spans.size == job.poles.size - 1
   claim every span, check in result.spans { identical(check, check_span(job, span, stock)) }
+  claim every span, check in result.spans { check.is_sound(job, span) }
 
   Trial {
     stock,
@@ -100,6 +130,11 @@ spec fn is_right_choice(trials: [Trial], chosen: Size?) -> Bool {
 // Of two that pass and are equally long, it takes the first.
 fn shortest_passing(trials: [Trial]) -> Size? {
   claim is_right_choice(trials, result)
+  claim if result is some(chosen) {
+    every trial in trials[..chosen] {
+      not keeps_clear(trial) or trial.stock.length > trials[chosen].stock.length
+    }
+  }
 
   var shortest: Size? = none
   for index, trial in trials {
@@ -119,7 +154,9 @@ pub fn Plan.new(job: Job) -> Plan {
   }
 
   claim every index, trial in result.trials { identical(trial, try_pole(job, job.stock[index])) }
-  claim is_right_choice(result.trials, result.chosen)
+  claim every trial in result.trials {
+    every span, check in trial.spans { check.is_sound(job, span) }
+  }
 
   trials = job.stock.map(stock => try_pole(job, stock))
   chosen = shortest_passing(trials)
@@ -129,6 +166,16 @@ pub fn Plan.new(job: Job) -> Plan {
 // The position of the trial to draw. If none passes, it's the one that holds the wire highest,
 // since that comes closest everywhere.
 pub fn Plan.shown(self) -> Size {
+  claim result < @trials.size
+  claim if @chosen is some(chosen) {
+    result == chosen
+  } else {
+    every trial in @trials { trial.stock.height <= @trials[result].stock.height }
+  }
+
+  // The sheet draws a pole as the new one if it passes, so that has to mean that it was chosen.
+  claim keeps_clear(@trials[result]) == (@chosen is not none)
+
   if @chosen is some(chosen) { return chosen }
   @trials.find_max_by(trial => trial.stock.height) else panic("a job has stock")
 }

@@ -79,6 +79,7 @@ pub fn Requirements.stretches(self, ground: Ground, from: Station, to: Station) 
   // No part of the line is left out.
   claim result.size > 0 and result[0].from == from and result[result.size - 1].to == to
   claim every i in 1..result.size { result[i - 1].to == result[i].from }
+  claim every stretch in result { from <= stretch.from and stretch.to <= to }
   claim every stretch in result { @is_exact_for(stretch) and is_straight(ground, stretch) }
 
   var stretches = List<Stretch>(), reached = from

@@ -180,11 +180,27 @@ pub fn Wire.tightest_spot(self, ground: Ground, stretches: [Stretch]) -> Spot {
 
   claim every stretch in stretches { result.margin() <= @closest_spot(ground, stretch).margin() }
   claim any stretch in stretches { identical(result, @closest_spot(ground, stretch)) }
+  claim result.is_rounded_down()
+  claim if every stretch in stretches {
+    @left.station <= stretch.from and stretch.to <= @right.station
+  } {
+    result.lies_between(@left.station, @right.station)
+  }
 
   var tightest = @closest_spot(ground, stretches[0])
   for index in 1..stretches.size {
     spot = @closest_spot(ground, stretches[index])
     if spot.is_tighter_than(tightest) { tightest = spot }
+  }
+
+  prove every stretch in stretches {
+    if @left.station <= stretch.from
+        and stretch.to <= @right.station
+        and tightest.lies_between(stretch.from, stretch.to) {
+      tightest.lies_between(@left.station, @right.station)
+    }
+  } by {
+    lies_in_span(tightest, stretch, @left.station, @right.station)
   }
 
   tightest

@@ -25,3 +25,11 @@ proof fn slope_gives_share(first: F64, last: F64, part: F64, whole: F64) {
       <= 1e-6
   }
 }
+
+proof fn lies_in_span(spot: Spot, stretch: Stretch, from: Station, to: Station) {
+  claim if from <= stretch.from
+      and stretch.to <= to
+      and spot.lies_between(stretch.from, stretch.to) {
+    spot.lies_between(from, to)
+  }
+}
