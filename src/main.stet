@@ -50,7 +50,42 @@ fn complain(exit_code: u8, message: Str) -> u8 {
   io.report(exit_code, "sag: {system.unquoted_line(message)}")
 }
 
+fn deliver(output: Str, out: cli.File?) { io.save_or_print(out?.path(), add => add(output)) }
+
 fn main() -> u8 {
+  // There's one plan, for the job that was read, and the report and the sheet are made from it.
+  claim Plan.new.calls.size <= 1 and Report.new.calls.size <= 1
+  claim before Plan.new(job) {
+    any read_job(_) returned read_in { identical(job, read_in) }
+  }
+
+  claim before Report.new(job, plan) {
+    any Plan.new(planned) returned made { identical(job, planned) and identical(plan, made) }
+  }
+
+  claim before sheet.draw(job, plan, report) {
+    any Report.new(reported, planned) returned made {
+      identical(job, reported) and identical(plan, planned) and identical(report, made)
+    }
+  }
+
+  claim before deliver(output, _) {
+    sheet.draw returned output or Report.plain_text returned output
+  }
+
+  // Once there's a plan, the exit code says whether a pole was chosen, unless the output was lost.
+  claim every Plan.new(_) returned plan {
+    result
+      == if deliver returned _ {
+        if plan.chosen is none { 1 } else { 0 }
+      } else {
+        3
+      }
+  }
+
+  // Without one, it's only 0 or 1 if the options asked for help.
+  claim Plan.new called or cli.report called or result >= 2
+
   options = cli.read<Options>("sag") catch e { return cli.report(e) }
   job = read_job(options) catch e {
     return match e {
@@ -63,7 +98,7 @@ fn main() -> u8 {
   plan = Plan(job)
   report = Report(job, plan)
   output = if options.text { report.plain_text() } else { sheet.draw(job, plan, report) }
-  io.save_or_print(options.out?.path(), add => add(output)) catch e { return complain(3, "{e}") }
+  deliver(output, options.out) catch e { return complain(3, "{e}") }
 
   is_report_printed = options.text and options.out is none
   if not is_report_printed { io.print_error(report.findings()) }

@@ -1,7 +1,7 @@
 // Puts a plan into words and tables, for the sheet or for plain text.
 import unicode
 import ./ground { Meters }
-import ./job { Figure, Job, Weather }
+import ./job { Figure, Job, Stock, Weather }
 import ./plan { Plan, SpanCheck, Trial }
 import ./requirements { Clearance }
 
@@ -37,6 +37,19 @@ fn left(heading: Str) -> Column { Column { heading, align: :left } }
 fn right(heading: Str) -> Column { Column { heading, align: :right } }
 
 fn verdict(job: Job, plan: Plan) -> Note {
+  // It tells the crew to set the pole that was chosen, in the gap and at that pole's depth, or else
+  // says that none passes.
+  spec gap = job.poles[job.replaced()].name
+  claim if plan.chosen is some(chosen) {
+    pole = plan.trials[chosen].stock
+    result.tone == :good
+      and result.text.starts_with(
+        "Set the {meters(pole.length)} pole at {gap}, {meters(pole.buried)} deep. "
+      )
+  } else {
+    result.tone == :bad and result.text.starts_with("No pole in stock passes at ")
+  }
+
   name = job.poles[job.replaced()].name
   stock = plan.trials[plan.shown()].stock
   length = meters(stock.length)
@@ -54,18 +67,28 @@ fn verdict(job: Job, plan: Plan) -> Note {
   }
 }
 
-fn low_span_notes(job: Job, trial: Trial) -> List<Note> {
+fn advice(job: Job, span: Size) -> Text {
+  require span < job.poles.size - 1
+
+  // It's said of just the spans that hang from two standing poles, whose wires no stock can move.
+  claim (result != "")
+    == (job.poles[span].height is not none and job.poles[span + 1].height is not none)
+  claim every one: Stock, other: Stock, weather: Weather {
+    result == "" or identical(job.wire(span, one, weather), job.wire(span, other, weather))
+  }
+
   replaced = job.replaced()
+  if span == replaced or span + 1 == replaced { return "" }
+  " A longer pole at {job.poles[replaced].name} wouldn't help."
+}
+
+fn low_span_notes(job: Job, trial: Trial) -> List<Note> {
   var notes = List<Note>()
   for span, check in trial.spans {
     if check.is_clear() { continue }
     spot = check.tightest()
-    var text = "{span_name(job, span)} is {-spot.margin()} m too low at station "
-      + "{station(spot.station)} on the {check.tighter_day().name} day."
-    if span != replaced and span + 1 != replaced {
-      text += " A longer pole at {job.poles[replaced].name} wouldn't help."
-    }
-
+    text = "{span_name(job, span)} is {-spot.margin()} m too low at station "
+      + "{station(spot.station)} on the {check.tighter_day().name} day.{advice(job, span)}"
     notes.push(Note { text, tone: :bad })
   }
 
@@ -198,6 +221,10 @@ fn stock_table(job: Job, plan: Plan) -> Table {
 }
 
 pub fn Report.new(job: Job, plan: Plan) -> Report {
+  claim result.verdict == verdict(job, plan)
+  claim result.notes == notes(job, plan.trials[plan.shown()])
+  claim result.tables == [span_table(job, plan.trials[plan.shown()]), stock_table(job, plan)]
+
   trial = plan.trials[plan.shown()]
   Report {
     title: job.title,

@@ -1,4 +1,3 @@
-import ./job { Stock }
 import ./job_file
 import ./model
 import ./random_job

@@ -96,6 +96,19 @@ fn sheet_width(lines: [Line], report: Report, side_view: F64) -> F64 {
 }
 
 pub fn draw(job: Job, plan: Plan, report: Report) -> Text {
+  // The side view, its marks and the key are all for the pole that the plan shows.
+  claim before profile.draw(_, trial, _) { identical(trial, plan.trials[plan.shown()]) }
+  claim before marks.draw(_, trial, _, _, _) { identical(trial, plan.trials[plan.shown()]) }
+  claim before draw_key(trial, _) { identical(trial, plan.trials[plan.shown()]) }
+
+  // Both scales are drawn, and are the ones that the side view and its marks were drawn to.
+  claim profile.draw.calls.size == 1 and marks.draw.calls.size == 1
+  claim before marks.draw(_, _, view, _, _) { profile.draw(view: view) called }
+  claim after profile.draw(_, _, view) returned _ {
+    draw_scale("Horizontal", view.along.scale) called
+      and draw_scale("Vertical", view.up.scale) called
+  }
+
   trial = plan.trials[plan.shown()]
   head = heading(report)
   foot: List<Line> = [Line { class: "faint", size: 3.0, words: report.basis }]
