@@ -85,6 +85,10 @@ expect adding("clearance 7 from 40 to 40") == "11: a crossing has to end after i
 expect adding("clearance 7 from -40 to 0") == "11: the wire doesn't pass over this crossing"
 expect changing("#1 at 0", "#1 at -0.001") == "7: #1 is beyond the measured ground"
 
+expect changing("stock 10 buried 1.6", "stock 10 buried 1000").starts_with("10: this pole wouldn't")
+expect changing("1.6", "1000.001") == "10: '1000.001' isn't a length from 0 to 1000"
+expect parse("{valid}\nclearance 7 from 40 to 60").requirements.crossings[0].name == "Crossing"
+
 test "a wire is too slack once its span is five times its tension over its weight" {
   (tension, day) = each(("1500 N", "hot"), ("4.2 kN", "cold"))
   expect changing(tension, "98.07 N") == "accepted"

@@ -141,12 +141,20 @@ pub fn uplift_arrow(foot: Place, length: F64) -> Html {
   ])
 }
 
-// Labels stay between `left` and `right`, which have to be at least `width_needed` apart.
+// Labels stay between `left` and `right`. Those of crossings also stay clear of the elevations
+// beside the view, so `right` has to be at least `width_needed` from the view's left edge.
 pub fn draw(job: Job, trial: Trial, view: View, left: F64, right: F64) -> List<Html> {
   edge = view.top - leader_drop
   upper = Row { left, right, baseline: edge - 1.2, edge, elbow: view.top }
   bottom = view.bottom()
-  lower = Row { left, right, baseline: bottom - 2.0, edge: bottom - 9.0, elbow: bottom - 12.0 }
+  lower = Row {
+    left: view.left,
+    right,
+    baseline: bottom - 2.0,
+    edge: bottom - 9.0,
+    elbow: bottom - 12.0,
+  }
+
   var shapes = upper.draw(upper_labels(job, trial), view) + lower.draw(crossing_labels(job), view)
   for check in trial.spans {
     spot = check.tightest()

@@ -6,7 +6,26 @@ pub const accuracy = 0.011
 pub type Place = (F64, F64)
 
 // A circle or a text has one place.
-pub data Shape { tag: Text, class: Text, places: List<Place>, words: Text, anchor: Text }
+pub data Shape { tag: Text, class: Text, places: List<Place>, words: Text, anchor: Text, size: F64 }
+
+pub data Box { left: F64, top: F64, right: F64, bottom: F64 }
+
+pub fn Box.overlaps(self, other: Box) -> Bool {
+  @left < other.right and other.left < @right and @top < other.bottom and other.top < @bottom
+}
+
+// The room that a text takes, in a font whose characters are 0.45 of its size wide.
+pub fn Shape.box(self) -> Box {
+  (x, y) = @places[0]
+  width = 0.45 * @size * F64(@words.char_count())
+  left = match @anchor {
+    "end" => x - width
+    "middle" => x - width / 2.0
+    else => x
+  }
+
+  Box { left, top: y - 0.8 * @size, right: left + width, bottom: y + 0.2 * @size }
+}
 
 fn between(text: Str, before: Str, after: Str) -> Text? {
   rest = try text.cut_text(before).1
@@ -34,6 +53,7 @@ fn shape(line: Str) -> Shape? {
     places,
     words,
     anchor: attribute(line, "text-anchor") else "",
+    size: number(attribute(line, "font-size") else "0"),
   }
 }
 

@@ -114,7 +114,10 @@ pub fn draw(job: Job, plan: Plan, report: Report) -> Text {
   foot: List<Line> = [Line { class: "faint", size: 3.0, words: report.basis }]
   labels = marks.width_needed(job, trial)
   along = profile.horizontal_axis(job, paper_width - 2.0 * (margin + gutter), labels)
-  width = sheet_width(head + foot, report, max(labels, along.length() + 2.0 * gutter))
+
+  // The drawing is centered, so labels that run past its right end need as much room on its left.
+  beside = max(gutter, labels - along.length())
+  width = sheet_width(head + foot, report, along.length() + 2.0 * beside)
   var shapes = draw_lines(head, margin)
 
   top = margin + head.sum(line => line.height()) + 2.0 + marks.headroom

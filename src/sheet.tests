@@ -2,7 +2,7 @@ import ./job { Weather }
 import ./job_file
 import ./model
 import ./random_job
-import ./ruler { Ruler, Sheet }
+import ./ruler { Box, Ruler, Sheet }
 import ./span { Spot }
 
 const mill_road: Str = embed "../examples/mill-road.txt"
@@ -260,6 +260,7 @@ fn Drawing.labels(self) -> List<Label> {
     after = @sheet.view[index + 1..]
     lines = after[..after.find_where(shape => shape.tag != "text") else after.size]
     expect lines.all(line => line.places[0].0 == leader.places[0].0)
+    expect lines.map(line => line.places[0].1).is_sorted()
     labels.push(Label { tip: leader.places[2], lines: lines.map(line => line.words) })
   }
 
@@ -348,6 +349,47 @@ test "everything is on the paper, and every line has a stroke to show it" (_run:
       expect rule.cut('}').0.contains("stroke: #")
     }
   }
+}
+
+fn expect_legible(sheet: Sheet) {
+  grid = sheet.drawn(["grid"])
+  (upright, level) = (grid[0].places, grid[grid.size - 1].places)
+  frame = Box { left: level[0].0, top: upright[0].1, right: level[1].0, bottom: upright[1].1 }
+
+  // The names of crossings are inside the frame, in the room that's left below the ground.
+  var lowest = frame.top
+  for (x, y) in sheet.drawn(["ground", "required", "hot", "cold"]).flat_map(line => line.places) {
+    expect frame.left <= x <= frame.right and frame.top <= y <= frame.bottom
+    lowest = max(lowest, y)
+  }
+
+  boxes = (sheet.view + sheet.rest).filter(shape => shape.tag == "text").map(text => text.box())
+  for index, box in boxes {
+    expect not box.overlaps(Box { ..frame, bottom: lowest })
+    expect boxes[..index].all(other => not box.overlaps(other))
+    expect 0.0 < box.left and box.right < sheet.width
+  }
+}
+
+test "no text is printed over another, or over the drawing" (_run: u32) {
+  expect_legible(random_drawing().sheet)
+}
+
+test "a crossing at the first pole doesn't cover the elevations, however long its name" {
+  crossing = "clearance 5 from 0 to 1 " + "Lane ".repeat(each(2, 30, 100))
+  short_line = """
+    weight 5 N/m
+    hot 2 kN
+    cold 8 kN
+    clearance 5
+    attach 0 below top
+    stock 11 buried 2
+    pole A at 0 wire 9
+    replace B at 10
+    ground 0 0
+    ground 10 0
+    """
+  expect_legible(Sheet(sheet_for(each(mill_road, short_line) + "\n{crossing}")))
 }
 
 test "the key names each line by the class that it's drawn in" {
