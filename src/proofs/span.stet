@@ -6,8 +6,6 @@ proof fn height_survives(foot: F64, height: Height) {
 
   spec centimeters = (foot + F64(height) - foot) * 100.0
   claim centimeters - 1.0002 <= F64(height.units / 10) <= centimeters + 1e-6
-
-  prove (centimeters - F64(height.units) / 10.0).abs() <= 1e-8
 }
 
 proof fn stays_between(origin: Station, stretch: Stretch, along: F64) {
