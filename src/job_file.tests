@@ -56,6 +56,11 @@ test "a crossing can't be lost behind something that only looks like a line brea
     == "11: there's a control character in this line"
 }
 
+test "a second range on a crossing's line isn't taken for its name" {
+  expect adding("clearance 7 from 10 to 14 and 40 to 60 Mill Road")
+    == "11: '40 to 60' looks like a second crossing, which needs a line of its own"
+}
+
 expect adding("span 3").starts_with("11: 'span' isn't one of: title, weight, hot")
 expect adding("title a\u{1b}b") == "11: there's a control character in this line"
 expect adding("ground 200 5 m") == "11: expected: ground STATION ELEVATION"
