@@ -177,3 +177,43 @@ test "a job reads back whole, however its lines are mixed, spaced and commented"
 
   expect parse(text) == job
 }
+
+// Puts a job's crossings on lines as a person might, with some added to the end of the line before.
+// Returns the lines, and the position of the first that has more than one.
+fn run_together(crossings: [Crossing]) -> (List<Text>, Int?) {
+  var lines = List<Text>(), first_shared: Int? = none
+  for crossing in crossings {
+    range = "{crossing.from} to {crossing.to}"
+    name = sim.one_of(["", " Route 9", " 12 Mill Road", " Lane to 66", " A12 to A14 link"])
+    whole = "clearance {crossing.required} from {range}{name}"
+    if lines.is_empty() or Sim.below(2) == 0 {
+      lines.push(whole)
+      continue
+    }
+
+    if first_shared is none { first_shared = lines.size - 1 }
+    lines[lines.size - 1] += sim.one_of([
+      " {whole}",
+      whole,
+      " {range}",
+      " and {range}, Lane",
+      " (also from {range})",
+    ])
+  }
+
+  (lines, first_shared)
+}
+
+test "every range that's written is read as a crossing, or its line is refused" (_run: u32) {
+  job = random_job.new()
+  crossings = job.requirements.crossings
+  (lines, first_shared) = run_together(crossings)
+  rest = written(Job { ..job, requirements: Requirements { ..job.requirements, crossings: [] } })
+  text = (lines + rest.flat_map(kind => kind)).join("\n")
+  if first_shared is some(index) {
+    expect refusal(text).starts_with("{index + 1}: ")
+  } else {
+    expect parse(text).requirements.crossings.map(each => (each.from, each.to, each.required))
+      == crossings.map(each => (each.from, each.to, each.required))
+  }
+}
