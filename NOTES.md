@@ -38,6 +38,8 @@
 - A job is refused if a span would sag by more than about its own length, if the wire doesn't pass
   over a crossing, if two poles share a name, or if it has a control character other than a tab,
   even in a comment. A line ends with LF or CR LF.
+- A crossing's name is the rest of its line. It's refused if it has a range such as `40 to 60`,
+  since that's probably a second crossing.
 - Lengths have at most 3 decimals, required clearances 2, and weights and tensions 6. Stations are
   within 1,000 km of zero and elevations within 10 km. Other lengths go up to 1,000 m, and weights
   and tensions up to a million of their unit.

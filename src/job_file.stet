@@ -121,6 +121,24 @@ fn Draft.add_pole(edit self, line: Int, take pole: Pole) {
   @poles.push(OnLine { line, value: pole })
 }
 
+const punctuation = ascii_set("(),;:.")
+
+fn is_figure(word: Str) -> Bool { Meters.read(word.trim_chars(punctuation)) is not none }
+
+// A name takes the rest of its line, so a second range of stations there would go unchecked.
+fn crossing_name(words: [Str]) -> Text {
+  for index in 2..words.size {
+    if is_figure(words[index - 2]) and words[index - 1] == "to" and is_figure(words[index]) {
+      range = words[index - 2..=index].join(" ")
+      fail Mistake {
+        message: "'{range}' looks like a second crossing, which needs a line of its own",
+      }
+    }
+  }
+
+  if words.is_empty() { "Crossing" } else { words.join(" ") }
+}
+
 fn Draft.add_crossing(edit self, line: Int, words: [Str]) {
   [clearance, "from", start, "to", end, ..] = words else fail Keyword.clearance.misused()
   from = station(start)
@@ -129,7 +147,7 @@ fn Draft.add_crossing(edit self, line: Int, words: [Str]) {
     fail Mistake { message: "a crossing has to end after it starts" }
   }
 
-  name = if words.size > 5 { words[5..].join(" ") } else { "Crossing" }
+  name = crossing_name(words[5..])
   @crossings.push(OnLine {
     line,
     value: Crossing { name, from, to, required: required(clearance) },
