@@ -69,6 +69,13 @@ test "the job file is never overwritten" with scenarios {
   })
 }
 
+test "a job that's piped in isn't overwritten" with scenarios {
+  with_tool(() => {
+    expect run_command("- -o job", input: mill_road) == refused("--out is the job file")
+    expect read_file("job") == mill_road
+  })
+}
+
 test "it exits with 3 if the sheet can't be saved" with scenarios {
   with_tool(() => {
     expect run_command("job -o nowhere/sheet.svg").exit_code == 3
