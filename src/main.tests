@@ -76,6 +76,33 @@ test "a job that's piped in isn't overwritten" with scenarios {
   })
 }
 
+test "no job is saved over, whichever way the one that's read arrives" with scenarios {
+  kept = each(mill_road, "\u{feff}" + mill_road.replace("\n", "\r\n"))
+  input = each(
+    copy kept,
+    kept.cut('\n').1 else "",
+    kept.replace("hot 1.3", "hot 1.2"),
+    kept + "stock 16 buried 2.2\n",
+  )
+  arguments = each("-", "other") + each(" -o job", " --text -o ./job")
+  with_tool(() => {
+    write_file("job", kept)
+    write_file("other", input)
+    expect run_command(arguments, input: input).exit_code == 2
+    expect read_file("job") == kept
+  })
+}
+
+test "an earlier sheet or report is saved over" with scenarios {
+  earlier = each("job -o out", "job --text -o out")
+  with_tool(() => {
+    expect run_command(earlier).exit_code == 0
+    changed = mill_road.replace("hot 1.3", "hot 1.2")
+    expect run_command("- -o out", input: changed).exit_code == 0
+    expect read_file("out") == run_command("-", input: changed).stdout
+  })
+}
+
 test "it exits with 3 if the sheet can't be saved" with scenarios {
   with_tool(() => {
     expect run_command("job -o nowhere/sheet.svg").exit_code == 3
