@@ -46,4 +46,6 @@
 - A comment starts at a `#` that begins a line or stands alone, so a pole can be named `#12`.
 - A job makes one sheet, which shows the ground between the end poles. Its scales are round ones, of
   1:100 or smaller.
-- `--out` may not name the job file, even one that standard input is redirected from.
+- `--out` may not name a file that reads as a job, or that ends with the one that was read. So a
+  file that's there already has to be readable. Any other file is replaced, even one that holds just
+  a part of the job.

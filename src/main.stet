@@ -21,29 +21,31 @@ Options is cli.Cli { job as "JOB", out as "-o --out FILE" }
 
 type BadOutput { error: io.Error }
 
-fn refuse_overwriting(job: io.Stat?, out: cli.File?) {
-  file = out else return
-  existing = io.stat(file.path()) catch error { fail BadOutput { error } }
-  if job is some(input) and existing is some(output) and input.is_same_file(output) {
-    fail Mistake { message: "--out is the job file" }
-  }
+fn parse_job(bytes: [u8]) -> Job {
+  job_file.parse(bytes.utf8() else fail Mistake { message: "the job isn't UTF-8 text" })
 }
 
-fn job_bytes(options: Options) -> List<u8> {
-  if options.job.path() is some(path) {
-    refuse_overwriting(io.stat(path), options.out)
-    return io.reader(path).read_all()
-  }
+// Returns what saving to this path would replace. A pipe or a terminal has nothing to lose.
+fn saved_contents(path: Path) -> List<u8>? {
+  existing = try io.stat(path)
+  if existing.kind is :file { io.read(path) } else { none }
+}
 
-  // Standard input is the job file itself after `< file`.
-  file = io.open_stdin() else return io.read_stdin()
-  refuse_overwriting(file.stat(), options.out)
-  file.read_all()
+// This goes by what the file holds, since a job that comes through a pipe can't be traced to its
+// file. A script may have read the first lines itself, or edited the job on its way.
+fn refuse_overwriting(job_bytes: [u8], out: cli.File) {
+  saved = saved_contents(out.path()) catch error { fail BadOutput { error } }
+  contents = saved else return
+  if contents.ends_with(job_bytes) { fail Mistake { message: "--out is the job file" } }
+  _ = parse_job(contents) catch _ { return }
+  fail Mistake { message: "--out is a job file" }
 }
 
 fn read_job(options: Options) -> Job {
-  bytes = job_bytes(options)
-  job_file.parse(bytes.utf8() else fail Mistake { message: "the job isn't UTF-8 text" })
+  bytes = io.reader_or_stdin(options.job.path()).read_all()
+  job = parse_job(bytes)
+  if options.out is some(out) { refuse_overwriting(bytes, out) }
+  job
 }
 
 fn complain(exit_code: u8, message: Str) -> u8 {
