@@ -51,6 +51,11 @@ test "tensions that look swapped are questioned" {
   expect report_after("hot 1.3", "hot 4").findings().ends_with("Are they swapped?")
 }
 
+test "equal tensions in different units aren't questioned" {
+  report = report_after("hot 1.3 kN\ncold 3.6 kN", "hot 16.1 kN\ncold 16100 N")
+  expect not report.findings().contains("swapped")
+}
+
 test "stock is listed by length" {
   rows = report_after("stock 9 ", "stock 13 ").tables[1].rows
   expect rows.map(row => row.cells[0]) == ["10 m", "11 m", "12 m", "13 m", "14 m"]
