@@ -16,7 +16,7 @@ fn weight(job: Job) -> F64 {
 }
 
 pub fn newtons(tension: Tension) -> F64 {
-  F64(tension.amount) * if tension.unit is :kilonewtons { 1000.0 } else { 1.0 }
+  F64(tension.amount.units) / if tension.unit is :kilonewtons { 1e3 } else { 1e6 }
 }
 
 // The elevation at which a pole holds the wire.

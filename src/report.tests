@@ -1,3 +1,4 @@
+import ./job { Amount, Tension }
 import ./job_file
 import ./model
 import ./random_job
@@ -54,6 +55,29 @@ test "tensions that look swapped are questioned" {
 test "equal tensions in different units aren't questioned" {
   report = report_after("hot 1.3 kN\ncold 3.6 kN", "hot 16.1 kN\ncold 16100 N")
   expect not report.findings().contains("swapped")
+}
+
+fn in_both_units(newtons: Int) -> List<Tension> {
+  [
+    Tension { amount: Amount(newtons), unit: :newtons },
+    Tension { amount: Amount.units(newtons * 1000), unit: :kilonewtons },
+  ]
+}
+
+test "tensions are questioned just when the hot one is greater, in any units" {
+  var job = job_file.parse(mill_road)
+  trial = Plan(job).trials[0]
+  for hot in 1000..20_000 {
+    for cold in hot - 1..=hot + 1 {
+      for hot_tension in in_both_units(hot) {
+        for cold_tension in in_both_units(cold) {
+          job.hot = hot_tension
+          job.cold = cold_tension
+          expect notes(job, trial).any(note => note.text.ends_with("swapped?")) == (hot > cold)
+        }
+      }
+    }
+  }
 }
 
 test "stock is listed by length" {
