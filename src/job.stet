@@ -14,9 +14,9 @@ pub table WeightUnit  | symbol: Str | factor: F64 {
   newtons_per_meter   | "N/m"       | 1.0
 }
 
-pub table TensionUnit | symbol: Str | factor: F64 {
-  newtons             | "N"         | 1.0
-  kilonewtons         | "kN"        | 1000.0
+pub table TensionUnit | symbol: Str | factor: Int {
+  newtons             | "N"         | 1
+  kilonewtons         | "kN"        | 1000
 }
 
 // These keep their units, so that the sheet can repeat them as they were entered.
@@ -24,7 +24,9 @@ pub data Weight { amount: Amount, unit: WeightUnit }
 pub data Tension { amount: Amount, unit: TensionUnit }
 
 pub fn Weight.newtons_per_meter(self) -> F64 { F64(@amount) * @unit.factor }
-pub fn Tension.newtons(self) -> F64 { F64(@amount) * @unit.factor }
+
+// The product is exact, so equal tensions give the same float in either unit.
+pub fn Tension.newtons(self) -> F64 { F64(@amount * @unit.factor) }
 
 // `height` is the wire's, above the ground. It's none for the pole that's being replaced.
 pub data Pole { name: Text, station: Station, height: Height? }
