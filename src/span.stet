@@ -102,6 +102,10 @@ fn Support.spot(self, ground: Ground, required: Required) -> Spot {
 fn Wire.spot_at(self, along: F64, below: F64, required: Required) -> Spot {
   require not along.is_nan()
 
+  // A spot at a pole would lose a centimeter here to the allowance for error, and a pole that holds
+  // the wire at just the required height would fail.
+  proved require along != 0.0 and along != F64(@right.station - @left.station)
+
   claim identical(result.station, F64(@left.station) + along)
   claim identical(result.wire, @elevation_at(along)) and identical(result.ground, below)
   claim result.is_rounded_down()
@@ -127,6 +131,8 @@ spec fn Wire.straight_ground(self, ground: Ground, stretch: Stretch, along: F64)
 // The wire curves upward and the ground is straight, so they're closest where they're parallel, or
 // else at the end of the stretch that's nearest to there.
 pub fn Wire.closest_spot(self, ground: Ground, stretch: Stretch) -> Spot {
+  require @left.station <= stretch.from, stretch.to <= @right.station
+
   claim result.required == stretch.required
   claim result.lies_between(stretch.from, stretch.to)
   claim result.is_rounded_down()
@@ -157,6 +163,7 @@ pub fn Wire.closest_spot(self, ground: Ground, stretch: Stretch) -> Spot {
   }
 
   along = parallel.clamp(start, end)
+  proof misses_the_poles(@left.station, @right.station, stretch, parallel)
   below = ground_at_start + slope * (along - start)
   spot = @spot_at(along, below, stretch.required)
   prove end - start >= 0.0009

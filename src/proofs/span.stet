@@ -31,3 +31,12 @@ proof fn lies_in_span(spot: Spot, stretch: Stretch, from: Station, to: Station) 
     spot.lies_between(from, to)
   }
 }
+
+proof fn misses_the_poles(left: Station, right: Station, stretch: Stretch, parallel: F64) {
+  require left <= stretch.from, stretch.to <= right
+
+  spec start = F64(stretch.from - left)
+  spec end = F64(stretch.to - left)
+  claim (parallel <= start and stretch.from == left) or parallel.clamp(start, end) != 0.0
+  claim (parallel >= end and stretch.to == right) or parallel.clamp(start, end) != F64(right - left)
+}
