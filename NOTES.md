@@ -8,6 +8,17 @@
   one is too low, no pole passes, and the sheet says that a longer pole wouldn't help.
 - **Which tension is meant?** It's taken as the horizontal tension, the same in every span and with
   every pole. The wire weighs the same on both days, so there's no ice or wind.
+- **Is a clearance measured straight down?** Here it is. Beside a steep bank the wire is nearer to
+  the ground than that: about 30% nearer on a slope of 45 degrees.
+- **Should an unlikely weight or tension get a warning?** Only a very slack wire is refused. In the
+  example, `0.43 N/m` for `0.43 kg/m`, or `1300 kN` and `3600 kN` for newtons, gives a 9 m pole where
+  it needs 11 m. A warning would need the owner's limits for real wire.
+- **Should the report list the crossings and count the ground points?** A line that's run into the
+  end of a comment, a title or a crossing's name becomes part of it, as when two files are joined
+  and the first has no final line break. A crossing or a ground point can be lost that way, and only
+  the drawing shows it.
+- **Are names in Hebrew or Arabic needed?** They're accepted, but on the sheet a number that follows
+  one is shown before it. Marks that set the direction of text are refused as control characters.
 
 ## Rules that must always hold
 1. The pole that I'm told to set keeps the wire as high as I asked, everywhere along the line, on
