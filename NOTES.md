@@ -1,15 +1,6 @@
 # Notes
 
 ## Open questions about the spec
-- **Does uplift rule a pole out?** The spec chooses the pole that keeps the wires clear, and only
-  asks for uplift to be marked. So a pole passes on clearance alone, and uplift is a warning. The
-  stock table gives the uplift with every length, so a crew can pick another.
-- **Do spans that don't touch the new pole count?** Here they do, as that's the safer reading. If
-  one is too low, no pole passes, and the sheet says that a longer pole wouldn't help.
-- **Which tension is meant?** It's taken as the horizontal tension, the same in every span and with
-  every pole. The wire weighs the same on both days, so there's no ice or wind.
-- **Is a clearance measured straight down?** Here it is. Beside a steep bank the wire is nearer to
-  the ground than that: about 30% nearer on a slope of 45 degrees.
 - **Should an unlikely weight or tension get a warning?** Only a very slack wire is refused. In the
   example, `0.43 N/m` for `0.43 kg/m`, or `1300 kN` and `3600 kN` for newtons, gives a 9 m pole where
   it needs 11 m. A warning would need the owner's limits for real wire.
@@ -31,6 +22,11 @@
 7. A mistake in my job file is refused and pointed out. Nothing is guessed or skipped.
 
 ## Other rules
+- Uplift alone is a warning, and rules no pole out.
+- Every span counts, even one that doesn't touch the new pole. If such a span is too low, no pole
+  passes, and the sheet says that a longer pole wouldn't help.
+- Tensions are horizontal, and the same in every span and with every pole.
+- Clearance is measured straight down.
 - A clearance that's exactly what's required passes.
 - A micrometer is taken off a clearance before it's rounded down, to cover floating-point error. At
   a pole the clearance is exact, and nothing is taken off.
