@@ -62,6 +62,20 @@ test "the sheet is printed or saved, and the findings go to standard error" with
   })
 }
 
+test "a warning about units goes where the others do, and leaves the exit code" with scenarios {
+  warning = "A tension is more than the weight of 5 km of this wire. Check the units."
+  (clearance, exit_code) = each(("6.5", u8(0)), ("12", u8(1)))
+  slip = mill_road.replace("kg/m", "N/m").replace("clearance 6.5", "clearance {clearance}")
+  with_tool(() => {
+    drawn = run_command("-", input: slip)
+    expect drawn.exit_code == exit_code and drawn.stderr.ends_with("\n{warning}\n")
+    expect drawn.stdout.count(">{warning}</text>") == 1
+
+    plain = run_command("- --text", input: slip)
+    expect plain.exit_code == exit_code and plain.stdout.count("\n{warning}\n\n") == 1
+  })
+}
+
 test "the job file is never overwritten" with scenarios {
   with_tool(() => {
     expect run_command("job -o ./job") == refused("--out is the job file")

@@ -80,6 +80,30 @@ test "tensions are questioned just when the hot one is greater, in any units" {
   }
 }
 
+const units_warning = "A tension is more than the weight of 5 km of this wire. Check the units."
+
+test "a slip of units is questioned once and last, and doesn't change the choice" {
+  (from, to, uplift, swapped) = each(
+    ("0.43 kg/m", "0.43 N/m", 503, ""),
+    (
+      "hot 1.3 kN",
+      "hot 1300 kN",
+      215,
+      "The hot tension is above the cold one. Are they swapped?\n",
+    ),
+  )
+  expect report_after(from, to).findings() == """
+    Set the 9 m pole at P3, 1.5 m deep. It's the shortest in stock that passes hot and cold.
+    The cold wire would pull P3 upward with {uplift} N.
+    {swapped}{units_warning}
+    """
+}
+
+test "the weight of exactly 5 km of wire isn't questioned, and a micronewton more is" {
+  expect not report_after("cold 3.6 kN", "cold 21084.2975 N").findings().contains(units_warning)
+  expect report_after("cold 3.6 kN", "cold 21084.297501 N").findings().ends_with(units_warning)
+}
+
 test "stock is listed by length" {
   rows = report_after("stock 9 ", "stock 13 ").tables[1].rows
   expect rows.map(row => row.cells[0]) == ["10 m", "11 m", "12 m", "13 m", "14 m"]
