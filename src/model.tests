@@ -19,6 +19,18 @@ pub fn newtons(tension: Tension) -> F64 {
   F64(tension.amount.units) / if tension.unit is :kilonewtons { 1e3 } else { 1e6 }
 }
 
+// The length of this wire that weighs as much as a tension, rounded up to whole meters.
+pub fn meters_of_wire(job: Job, tension: Tension) -> i128 {
+  var pull = i128(tension.amount.units), meter = i128(job.weight.amount.units)
+  if tension.unit is :kilonewtons { pull *= 1000 }
+  if job.weight.unit is :kilograms_per_meter {
+    pull *= 100_000
+    meter *= 980_665
+  }
+
+  (pull + meter - 1) / meter
+}
+
 // The elevation at which a pole holds the wire.
 pub fn head(job: Job, pole: Size, stock: Stock) -> F64 {
   ground(job, F64(job.poles[pole].station)) + F64(job.poles[pole].height else stock.height)

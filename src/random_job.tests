@@ -66,11 +66,13 @@ pub fn new() -> Job {
     Weight { amount: Amount.units(heft * 100_000), unit: :kilograms_per_meter },
   ])
 
+  // Now and then it's taut enough that its units may be questioned.
+  tautest = sim.one_of([3000, 3000, 3000, 9000])
   Job {
     title: "A random job",
     weight,
     hot: tension(heft * draw(100, 1000)),
-    cold: tension(heft * draw(100, 3000)),
+    cold: tension(heft * draw(100, tautest)),
     ground: ground(start, end),
     requirements: Requirements {
       everywhere: Required.units(draw(300, 600)),

@@ -1,7 +1,7 @@
 // Puts a plan into words and tables, for the sheet or for plain text.
 import unicode
 import ./ground { Meters }
-import ./job { Figure, Job, Stock, Weather }
+import ./job { Figure, Job, Stock, Tension, Weather, Weight }
 import ./plan { Plan, SpanCheck, Trial }
 import ./requirements { Clearance }
 
@@ -107,7 +107,24 @@ fn uplift_notes(job: Job, trial: Trial) -> List<Note> {
   notes
 }
 
+const units_warning = "A tension is more than the weight of 5 km of this wire. Check the units."
+
+// A kilogram weighs 9.80665 N. Both sides are exact, and in the same small fraction of a newton.
+spec fn is_over_5_km(tension: Tension, weight: Weight) -> Bool {
+  pull = tension.amount.units * 100_000 * if tension.unit is :kilonewtons { 1000 } else { 1 }
+  meter = weight.amount.units * if weight.unit is :kilograms_per_meter { 980_665 } else { 100_000 }
+  pull > 5000 * meter
+}
+
 fn notes(job: Job, trial: Trial) -> List<Note> {
+  // The units are questioned, once and last, just if either day's tension is over the limit.
+  spec is_over = is_over_5_km(job.hot, job.weight) or is_over_5_km(job.cold, job.weight)
+  spec warning = Note { text: units_warning, tone: :warning }
+  claim if is_over { result.last() == warning }
+  claim every index, note in result {
+    if note == warning { is_over and index == result.size - 1 }
+  }
+
   var all = low_span_notes(job, trial) + uplift_notes(job, trial)
   if job.hot.newtons() > job.cold.newtons() {
     all.push(Note {

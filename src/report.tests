@@ -1,4 +1,5 @@
-import ./job { Amount, Tension }
+import sim
+import ./job { Amount, TensionUnit, WeightUnit }
 import ./job_file
 import ./model
 import ./random_job
@@ -80,8 +81,6 @@ test "tensions are questioned just when the hot one is greater, in any units" {
   }
 }
 
-const units_warning = "A tension is more than the weight of 5 km of this wire. Check the units."
-
 test "a slip of units is questioned once and last, and doesn't change the choice" {
   (from, to, uplift, swapped) = each(
     ("0.43 kg/m", "0.43 N/m", 503, ""),
@@ -102,6 +101,28 @@ test "a slip of units is questioned once and last, and doesn't change the choice
 test "the weight of exactly 5 km of wire isn't questioned, and a micronewton more is" {
   expect not report_after("cold 3.6 kN", "cold 21084.2975 N").findings().contains(units_warning)
   expect report_after("cold 3.6 kN", "cold 21084.297501 N").findings().ends_with(units_warning)
+}
+
+test "units are questioned from one step over the limit, on either day, in any units" (_run: u32) {
+  var job = job_file.parse(mill_road)
+  trial = Plan(job).trials[0]
+  job.hot = Tension { amount: 0.000001, unit: :newtons }
+  job.cold = job.hot
+
+  // In millionths of their units. A round weight makes a limit that a tension can equal exactly.
+  weight = (1 + Sim.below(2000)) * sim.one_of([1, 4, 1000, 10_000])
+  job.weight = Weight { amount: Amount.units(weight), unit: sim.one_of(WeightUnit.all) }
+  unit = sim.one_of(TensionUnit.all)
+  is_mass = job.weight.unit is :kilograms_per_meter
+  micronewtons = if is_mass { weight * 4_903_325 / 100 } else { weight * 5000 }
+  limit = micronewtons / if unit is :newtons { 1 } else { 1000 }
+
+  is_hot = sim.one_of([true, false])
+  for amount in limit - 1..=limit + 1 {
+    tension = Tension { amount: Amount.units(amount), unit }
+    if is_hot { job.hot = tension } else { job.cold = tension }
+    expect notes(job, trial).any(note => note.text == units_warning) == (amount > limit)
+  }
 }
 
 test "stock is listed by length" {
@@ -213,6 +234,10 @@ test "the notes give each low span and each lifted pole, and nothing else" (_run
       text: "The hot tension is above the cold one. Are they swapped?",
       tone: :warning,
     })
+  }
+
+  if [job.hot, job.cold].any(tension => model.meters_of_wire(job, tension) > 5000) {
+    expected.push(Note { text: units_warning, tone: :warning })
   }
 
   expect Report(job, plan).notes == expected
