@@ -1,9 +1,6 @@
 # Notes
 
 ## Open questions about the spec
-- **Should an unlikely weight or tension get a warning?** Only a very slack wire is refused. In the
-  example, `0.43 N/m` for `0.43 kg/m`, or `1300 kN` and `3600 kN` for newtons, gives a 9 m pole where
-  it needs 11 m. A warning would need the owner's limits for real wire.
 - **Should the report list the crossings and count the ground points?** A line that's run into the
   end of a comment, a title or a crossing's name becomes part of it, as when two files are joined
   and the first has no final line break. A crossing or a ground point can be lost that way, and only
@@ -20,6 +17,8 @@
 5. Every pole that the cold wire would pull upward is marked, and no other.
 6. Every sheet prints both of its scales, and a ruler laid on the drawing agrees with them.
 7. A mistake in my job file is refused and pointed out. Nothing is guessed or skipped.
+8. I'm warned about units whenever a tension is more than the weight of 5,000 m of the wire, and
+   never otherwise.
 
 ## Other rules
 - Uplift alone is a warning, and rules no pole out.
@@ -42,6 +41,7 @@
 - A row of the stock table covers only the spans beside the new pole and the poles at their ends,
   apart from its result, which covers the whole line.
 - A hot tension above the cold one is accepted, with a warning.
+- The warning about units is given once, after all the others. A job that's refused gets no warnings.
 - A job is refused if a span would sag by more than about its own length, if the wire doesn't pass
   over a crossing, if two poles share a name, or if it has a control character other than a tab,
   even in a comment. A line ends with LF or CR LF.

@@ -9,9 +9,9 @@ pub type Figure = Decimal(6)
 pub type Amount = Figure where 0 < it <= 1_000_000
 
 // A factor converts to newtons per meter, or to newtons.
-pub table WeightUnit  | symbol: Str | factor: F64 {
+pub table WeightUnit  | symbol: Str | factor: Figure {
   kilograms_per_meter | "kg/m"      | 9.80665
-  newtons_per_meter   | "N/m"       | 1.0
+  newtons_per_meter   | "N/m"       | 1
 }
 
 pub table TensionUnit | symbol: Str | factor: Int {
@@ -23,10 +23,17 @@ pub table TensionUnit | symbol: Str | factor: Int {
 pub data Weight { amount: Amount, unit: WeightUnit }
 pub data Tension { amount: Amount, unit: TensionUnit }
 
-pub fn Weight.newtons_per_meter(self) -> F64 { F64(@amount) * @unit.factor }
+pub fn Weight.newtons_per_meter(self) -> F64 { F64(@amount) * F64(@unit.factor) }
 
 // The product is exact, so equal tensions give the same float in either unit.
 pub fn Tension.newtons(self) -> F64 { F64(@amount * @unit.factor) }
+
+// Whether it's more than the weight of this much wire. A tension is a whole number of micronewtons,
+// so rounding the weight down to one keeps the answer exact.
+pub fn Tension.exceeds_weight_of(self, meters: Int, wire: Weight) -> Bool {
+  newtons = (wire.amount * meters).mul(wire.unit.factor, :floor) else panic("a weight fits")
+  @amount * @unit.factor > newtons
+}
 
 // `height` is the wire's, above the ground. It's none for the pole that's being replaced.
 pub data Pole { name: Text, station: Station, height: Height? }

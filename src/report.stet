@@ -83,6 +83,8 @@ fn advice(job: Job, span: Size) -> Text {
 }
 
 fn low_span_notes(job: Job, trial: Trial) -> List<Note> {
+  claim every note in result { note.tone == :bad }
+
   var notes = List<Note>()
   for span, check in trial.spans {
     if check.is_clear() { continue }
@@ -96,6 +98,8 @@ fn low_span_notes(job: Job, trial: Trial) -> List<Note> {
 }
 
 fn uplift_notes(job: Job, trial: Trial) -> List<Note> {
+  claim every note in result { note.text.starts_with("The cold wire ") }
+
   var notes = List<Note>()
   for pole, uplift in trial.uplifts {
     newtons = uplift else continue
@@ -131,6 +135,10 @@ fn notes(job: Job, trial: Trial) -> List<Note> {
       text: "The hot tension is above the cold one. Are they swapped?",
       tone: :warning,
     })
+  }
+
+  if Weather.all.any(weather => job.tension(weather).exceeds_weight_of(5000, job.weight)) {
+    all.push(Note { text: units_warning, tone: :warning })
   }
 
   all

@@ -103,6 +103,13 @@ test "the weight of exactly 5 km of wire isn't questioned, and a micronewton mor
   expect report_after("cold 3.6 kN", "cold 21084.297501 N").findings().ends_with(units_warning)
 }
 
+test "the heaviest and the lightest wire are judged against the greatest tension" {
+  (weight, is_questioned) = each(("1000000 kg/m", false), ("0.000001 N/m", true))
+  entered = "{weight}\nhot 1000000 kN\ncold 1000000 kN"
+  report = report_after("0.43 kg/m\nhot 1.3 kN\ncold 3.6 kN", entered)
+  expect report.findings().contains(units_warning) == is_questioned
+}
+
 test "units are questioned from one step over the limit, on either day, in any units" (_run: u32) {
   var job = job_file.parse(mill_road)
   trial = Plan(job).trials[0]
