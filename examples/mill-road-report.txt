@@ -23,3 +23,6 @@ Pole  Buried  Wire at  Spare, hot  Spare, cold  Result   Uplift
 14 m     2 m   11.7 m       +1.54        +2.90  passes   none
 
 Wire 0.43 kg/m. Horizontal tension 1.3 kN hot, 3.6 kN cold. Lengths are in meters, and clearances are rounded down to whole centimeters.
+Read from the job: poles 5, stock 5, ground points 21, crossings 2.
+From 168 to 184, needs 6.50: Mill Road
+From 262 to 268, needs 5.80: Farm track

@@ -7,10 +7,12 @@ import ./span { Spot }
 
 const mill_road: Str = embed "../examples/mill-road.txt"
 
-fn report_after(from: Str, to: Str) -> Report {
-  job = job_file.parse(mill_road.replace(from, to))
+fn report_for(text: Str) -> Report {
+  job = job_file.parse(text)
   Report(job, Plan(job))
 }
+
+fn report_after(from: Str, to: Str) -> Report { report_for(mill_road.replace(from, to)) }
 
 fn stock_results(report: Report) -> List<Text> { report.tables[1].rows.map(row => row.cells[5]) }
 
@@ -130,6 +132,57 @@ test "units are questioned from one step over the limit, on either day, in any u
     if is_hot { job.hot = tension } else { job.cold = tension }
     expect notes(job, trial).any(note => note.text == units_warning) == (amount > limit)
   }
+}
+
+// Returns the lines of a plain report that follow the one about the wire.
+fn what_was_read(report: Report) -> List<Text> {
+  after = report.plain_text().cut_text("whole centimeters.\n").1 else panic("it gives the wire")
+  after.lines().map(line => copy line)
+}
+
+test "a crossing that's run into a comment is seen to be missing" {
+  report = report_after("5.2\nclearance 6.5", "5.2 # fieldsclearance 6.5")
+  expect report.verdict.text.starts_with("Set the 9 m pole")
+  expect what_was_read(report) == [
+    "Read from the job: poles 5, stock 5, ground points 21, crossings 1.",
+    "From 262 to 268, needs 5.80: Farm track",
+  ]
+}
+
+const lane = """
+  weight 0.43 kg/m
+  hot 1.3 kN
+  cold 3.6 kN
+  clearance 5.2
+  pole A at 0 wire 8.1
+  replace B at 70
+  pole C at 135 wire 8.1
+  attach 0.3 below top
+  stock 10 buried 1.6
+  stock 12 buried 1.8
+  ground 0 104.1
+  ground 36 104.4
+  ground 135 103.2
+  """
+
+test "a job with no crossings says so" {
+  expect what_was_read(report_for(lane))
+    == ["Read from the job: poles 3, stock 2, ground points 3, crossings 0."]
+}
+
+test "crossings are listed in the file's order, with their own stations and clearances" {
+  report = report_for("""
+    {lane}
+    clearance 5.8 from 120.240 to 150 Yard
+    clearance 6.5 from 30 to 42.5 Lane
+    clearance 4 from -5 to 3
+    """)
+  expect what_was_read(report) == [
+    "Read from the job: poles 3, stock 2, ground points 3, crossings 3.",
+    "From 120.24 to 150, needs 5.80: Yard",
+    "From 30 to 42.5, needs 6.50: Lane",
+    "From -5 to 3, needs 4.00: Crossing",
+  ]
 }
 
 test "stock is listed by length" {

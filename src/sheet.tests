@@ -58,6 +58,13 @@ test "the sheet has the verdict, the warnings, both tables and the inputs" {
   )
 }
 
+test "the sheet counts what was read, under the wire, and doesn't list the crossings again" {
+  [.., wire, counts] = Sheet(sheet_for(mill_road)).rest else panic("a sheet has a foot")
+  expect counts.words == "Read from the job: poles 5, stock 5, ground points 21, crossings 2."
+  expect wire.words.starts_with("Wire ") and wire.places[0].1 < counts.places[0].1
+  expect not sheet_for(mill_road).contains("From 168")
+}
+
 test "a short line fits on A3, and a sheet grows for what doesn't" {
   expect sheet_for(mill_road).contains("width='420.00mm' height='297.00mm'")
   expect not sheet_for(mill_road.replace("P2", "P2".repeat(100))).contains("width='420.00mm'")
