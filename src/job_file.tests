@@ -1,5 +1,7 @@
 import sim
+import ./plan { Plan }
 import ./random_job
+import ./report { Report }
 
 const valid: Str = """
   weight 0.5 kg/m
@@ -215,5 +217,38 @@ test "every range that's written is read as a crossing, or its line is refused" 
   } else {
     expect parse(text).requirements.crossings.map(each => (each.from, each.to, each.required))
       == crossings.map(each => (each.from, each.to, each.required))
+  }
+}
+
+// What a plain report should end with, going by nothing but the lines of its job.
+fn account_of(lines: [Text]) -> Text {
+  var crossings = List<Text>()
+  for line in lines {
+    words = line.words().list()
+    ["clearance", needs, "from", from, "to", to, ..] = words else continue
+    (start, end) = (F64(station(from)), F64(station(to)))
+    crossings.push("From {start} to {end}, needs {needs}: {words[6..].join(" ")}\n")
+  }
+
+  poles = lines.count(line => line.starts_with("pole ") or line.starts_with("replace "))
+  stock = lines.count(line => line.starts_with("stock "))
+  points = lines.count(line => line.starts_with("ground "))
+  "centimeters.\nRead from the job: poles {poles}, stock {stock}, ground points {points}, "
+    + "crossings {crossings.size}.\n{crossings.join("")}"
+}
+
+test "the plain report accounts for just the lines that were read, whichever is lost" (_run: u32) {
+  lines = written(random_job.new()).flat_map(kind => kind)
+  for lost in 0..lines.size {
+    (before, after) = (lines[..lost], lines[lost + 1..])
+    text = (before + ["# a note{lines[lost]}"] + after).join("\n")
+
+    // A job can do without its title, which comes first, so at least that one is accepted.
+    job = parse(text) catch _ {
+      expect lost > 0
+      continue
+    }
+
+    expect Report(job, Plan(job)).plain_text().ends_with(account_of(before + after))
   }
 }
