@@ -1,10 +1,6 @@
 # Notes
 
 ## Open questions about the spec
-- **Should the report list the crossings and count the ground points?** A line that's run into the
-  end of a comment, a title or a crossing's name becomes part of it, as when two files are joined
-  and the first has no final line break. A crossing or a ground point can be lost that way, and only
-  the drawing shows it.
 - **Are names in Hebrew or Arabic needed?** They're accepted, but on the sheet a number that follows
   one is shown before it. Marks that set the direction of text are refused as control characters.
 
@@ -19,6 +15,7 @@
 7. A mistake in my job file is refused and pointed out. Nothing is guessed or skipped.
 8. I'm warned about units whenever a tension is more than the weight of 5,000 m of the wire, and
    never otherwise.
+9. Every crossing that the poles were judged by is listed in the plain report, and no other.
 
 ## Other rules
 - Uplift alone is a warning, and rules no pole out.
@@ -47,6 +44,9 @@
   even in a comment. A line ends with LF or CR LF.
 - A crossing's name is the rest of its line. It's refused if it has a range such as `40 to 60`,
   since that's probably a second crossing.
+- The report's counts are of the job's lines, so they include the replaced pole and any ground beyond
+  the end poles. Its crossings are in the file's order, each with its own stations and its own
+  clearance, even where a greater one applies. One with no name is "Crossing".
 - Lengths have at most 3 decimals, required clearances 2, and weights and tensions 6. Stations are
   within 1,000 km of zero and elevations within 10 km. Other lengths go up to 1,000 m, and weights
   and tensions up to a million of their unit.

@@ -3,7 +3,7 @@ import unicode
 import ./ground { Meters }
 import ./job { Figure, Job, Stock, Tension, Weather, Weight }
 import ./plan { Plan, SpanCheck, Trial }
-import ./requirements { Clearance }
+import ./requirements { Clearance, Crossing }
 
 pub type Tone = plain | strong | good | bad | warning
 
@@ -12,9 +12,20 @@ pub data Column { heading: Text, align: unicode.Align }
 pub data Row { cells: List<Text>, tone: Tone }
 pub data Table { caption: Text, columns: List<Column>, rows: List<Row> }
 
-pub data Report { title: Text, verdict: Note, notes: List<Note>, basis: Text, tables: List<Table> }
+// `counts` and `crossings` say what was read, for the crew to check against their field notes.
+pub data Report {
+  title: Text,
+  verdict: Note,
+  notes: List<Note>,
+  basis: Text,
+  counts: Text,
+  crossings: List<Text>,
+  tables: List<Table>,
+}
 
-pub fn meters(length: Meters) -> Text { "{length.text().without_trailing_zeros()} m" }
+fn bare_meters(length: Meters) -> Text { length.text().without_trailing_zeros() }
+
+pub fn meters(length: Meters) -> Text { "{bare_meters(length)} m" }
 
 pub fn signed(margin: Clearance) -> Text {
   if margin > 0 { "+{margin}" } else { "{margin}" }
@@ -151,6 +162,16 @@ fn basis(job: Job) -> Text {
     + "Lengths are in meters, and clearances are rounded down to whole centimeters."
 }
 
+fn counts(job: Job) -> Text {
+  "Read from the job: poles {job.poles.size}, stock {job.stock.size}, "
+    + "ground points {job.ground.points.size}, crossings {job.requirements.crossings.size}."
+}
+
+fn crossing_line(crossing: Crossing) -> Text {
+  "From {bare_meters(crossing.from)} to {bare_meters(crossing.to)}, "
+    + "needs {crossing.required}: {crossing.name}"
+}
+
 fn span_row(name: Str, weather: Weather, check: SpanCheck) -> Row {
   spot = check.spot(weather)
   is_clear = spot.margin() >= 0
@@ -250,12 +271,20 @@ pub fn Report.new(job: Job, plan: Plan) -> Report {
   claim result.notes == notes(job, plan.trials[plan.shown()])
   claim result.tables == [span_table(job, plan.trials[plan.shown()]), stock_table(job, plan)]
 
+  // It has a line for each crossing that the poles are judged by, in order, and for no other.
+  claim result.crossings.size == job.requirements.crossings.size
+  claim every index, crossing in job.requirements.crossings {
+    result.crossings[index] == crossing_line(crossing)
+  }
+
   trial = plan.trials[plan.shown()]
   Report {
     title: job.title,
     verdict: verdict(job, plan),
     notes: notes(job, trial),
     basis: basis(job),
+    counts: counts(job),
+    crossings: job.requirements.crossings.map(crossing => crossing_line(crossing)),
     tables: [span_table(job, trial), stock_table(job, plan)],
   }
 }
@@ -269,6 +298,10 @@ fn Table.plain_text(self) -> Text {
 }
 
 pub fn Report.plain_text(self) -> Text {
+  // It ends with the counts and then the crossings, each on its own line.
+  claim result.ends_with("\n" + ([@counts] + @crossings).join("\n") + "\n")
+
   tables = @tables.map(table => table.plain_text()).join("\n")
-  "{@title}\n\n{@findings()}\n\n{tables}\n{@basis}\n"
+  what_was_read = ([@counts] + @crossings).join("\n")
+  "{@title}\n\n{@findings()}\n\n{tables}\n{@basis}\n{what_was_read}\n"
 }

@@ -111,7 +111,7 @@ pub fn draw(job: Job, plan: Plan, report: Report) -> Text {
 
   trial = plan.trials[plan.shown()]
   head = heading(report)
-  foot: List<Line> = [Line { class: "faint", size: 3.0, words: report.basis }]
+  foot = [report.basis, report.counts].map(words => Line { class: "faint", size: 3.0, words })
   labels = marks.width_needed(job, trial)
   along = profile.horizontal_axis(job, paper_width - 2.0 * (margin + gutter), labels)
 
@@ -139,7 +139,8 @@ pub fn draw(job: Job, plan: Plan, report: Report) -> Text {
     bottom = max(bottom, tables_top + tables.height(table))
   }
 
-  shapes += draw_lines(foot, bottom + 3.0)
-  height = max(paper_height, bottom + 6.0 + margin).ceil()
+  foot_top = bottom + 3.0
+  shapes += draw_lines(foot, foot_top)
+  height = max(paper_height, foot_top + foot.sum(line => line.height()) + margin).ceil()
   svg.document(report.title, width, height, shapes)
 }
