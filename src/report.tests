@@ -46,6 +46,26 @@ test "the stock table gives the uplift of the new pole's neighbors too" {
   expect rows[4].cells[6] == "P2 79 N, P4 58 N"
 }
 
+test "a pole that's named by a number is kept apart from its uplift" {
+  report = report_for("""
+    weight 0.216 kg/m
+    hot 0.75 kN
+    cold 4.2 kN
+    clearance 5.2
+    pole 4472 at 0 wire 8.2
+    replace 4473 at 60
+    pole 4474 at 125 wire 8.2
+    attach 0.2 below top
+    stock 9 buried 1.5
+    stock 14 buried 2
+    ground 0 60
+    ground 60 58.5
+    ground 125 60.5
+    """)
+  expect report.tables[1].rows.map(row => row.cells[6])
+    == ["223 N at 4473", "84 N at 4472, 35 N at 4474"]
+}
+
 test "uplift at an end pole comes with a caution" {
   expect report_after("P1 at 0 wire 8.1", "P1 at 0 wire 4").notes[1].text
     .ends_with("N. That leaves out any span beyond it.")
