@@ -384,3 +384,21 @@ test "the stock table gives all that each pole would change" (_run: u32) {
   expect Report(job, plan).tables[1].rows
     == order.map(index => expected_stock_row(job, plan.trials[index], choice(plan) == index))
 }
+
+const stops = ascii_set(",.")
+
+fn is_number(word: Str) -> Bool { word.to_float() is not none }
+
+test "no name stands beside a number with only a space between them" (_run: u32) {
+  var job = random_job.new()
+  for index in 0..job.poles.size { job.poles[index].name = "{4470 + index}" }
+  for edit crossing in job.requirements.crossings { crossing.name = "66" }
+
+  // Two spaces part the columns of a table.
+  for line in Report(job, Plan(job)).plain_text().lines() {
+    words = line.split(' ').list()
+    for index in 1..words.size {
+      expect not (is_number(words[index - 1]) and is_number(words[index].trim_chars(stops)))
+    }
+  }
+}
