@@ -36,7 +36,8 @@
 - Uplift is the sum of the cold wire's vertical pulls on a pole, rounded up to whole newtons. An end
   pole is judged by its one span, and its warning says so.
 - A row of the stock table covers only the spans beside the new pole and the poles at their ends,
-  apart from its result, which covers the whole line.
+  apart from its result, which covers the whole line. Its uplift is written as `223 N at 4473`, and
+  several as `84 N at 4472, 35 N at 4474`.
 - A hot tension above the cold one is accepted, with a warning.
 - The warning about units is given once, after all the others. A job that's refused gets no warnings.
 - A job is refused if a span would sag by more than about its own length, if the wire doesn't pass

@@ -16,9 +16,9 @@ P4 to P5  cold    262.0       7.51      5.80     +1.71  clear
 
 Poles in stock, and the spans beside P3 with each
 Pole  Buried  Wire at  Spare, hot  Spare, cold  Result   Uplift
- 9 m   1.5 m    7.2 m       -1.14        +0.27  too low  P3 215 N
-10 m   1.6 m    8.1 m       -0.54        +0.87  too low  P3 130 N
-11 m   1.7 m      9 m       +0.01        +1.47  chosen   P3 45 N
+ 9 m   1.5 m    7.2 m       -1.14        +0.27  too low  215 N at P3
+10 m   1.6 m    8.1 m       -0.54        +0.87  too low  130 N at P3
+11 m   1.7 m      9 m       +0.01        +1.47  chosen   45 N at P3
 12 m   1.8 m    9.9 m       +0.53        +2.07  passes   none
 14 m     2 m   11.7 m       +1.54        +2.90  passes   none
 

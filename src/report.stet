@@ -222,7 +222,7 @@ fn stock_row(job: Job, trial: Trial, is_chosen: Bool) -> Row {
   var lifted = List<Text>()
   for pole in first..=last {
     if trial.uplifts[pole] is some(newtons) {
-      lifted.push("{job.poles[pole].name} {force(newtons)}")
+      lifted.push("{force(newtons)} at {job.poles[pole].name}")
     }
   }
 

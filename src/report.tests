@@ -43,7 +43,7 @@ test "a longer pole isn't ruled out for the span on either side of the new one" 
 
 test "the stock table gives the uplift of the new pole's neighbors too" {
   rows = report_after("stock 14 ", "stock 22 ").tables[1].rows
-  expect rows[4].cells[6] == "P2 79 N, P4 58 N"
+  expect rows[4].cells[6] == "79 N at P2, 58 N at P4"
 }
 
 test "a pole that's named by a number is kept apart from its uplift" {
@@ -352,7 +352,7 @@ fn expected_stock_row(job: Job, trial: Trial, is_chosen: Bool) -> Row {
   for pole in 0..job.poles.size {
     pull = -model.load(job, pole, trial.stock)
     if pull > 0.0 and (raised.has(pole - 1) or raised.has(pole)) {
-      lifted.push("P{pole} {pull.ceil()} N")
+      lifted.push("{pull.ceil()} N at P{pole}")
     }
   }
 
