@@ -1,0 +1,66 @@
+#!/usr/bin/env python3
+"""Renders sheets in Chromium, and checks that no name changes the order of the words around it."""
+import html
+import json
+import os
+import re
+import shutil
+import subprocess
+import sys
+
+# Replaces the page with each text's visible characters, and the place where each is drawn.
+MEASURE = r"""<script>
+document.body.textContent = JSON.stringify([...document.querySelectorAll("text")].map(text =>
+  [...text.textContent.matchAll(/[^\s\p{Default_Ignorable_Code_Point}]/gu)].map(found => {
+    const box = text.getExtentOfChar(found.index)
+    return [found[0], box.x + box.width / 2]
+  })))
+</script>"""
+
+
+def sheet_for(names, clearance):
+    """The second pole is replaced. It and every other one after it stand low, and are pulled up."""
+    lines = ["weight 0.43 kg/m", "hot 1.3 kN", "cold 9 kN", f"clearance {clearance}",
+             "attach 0.3 below top", "stock 11 buried 1.7", "stock 22 buried 2"]
+    for index, name in enumerate(names):
+        lines.append(f"replace {name} at 70" if index == 1 else f"pole {name} at {70 * index} wire 9")
+        lines.append(f"ground {70 * index} {98 if index % 2 else 100}")
+    done = subprocess.run([os.environ["PROGRAM"], "-"], input="\n".join(lines), capture_output=True,
+                          encoding="utf-8", timeout=50)
+    assert done.returncode in (0, 1), done.stderr
+    return done.stdout
+
+
+def render(sheets):
+    with open("page.html", "w", encoding="utf-8") as page:
+        page.write("<!doctype html><meta charset='utf-8'><body>" + "".join(sheets) + MEASURE)
+
+    # Chromium's sandbox won't start as root, and the page is all our own.
+    done = subprocess.run(["chromium", "--headless", "--no-sandbox", "--user-data-dir=profile",
+                           "--dump-dom", os.path.abspath("page.html")],
+                          capture_output=True, encoding="utf-8", timeout=120, check=True)
+    return json.loads(html.unescape(re.search("<body>(.*)</body>", done.stdout, re.S)[1]))
+
+
+def check_order(names, sheets):
+    """Each name is drawn in one piece, and the pieces of every text run from left to right."""
+    piece = re.compile("|".join(map(re.escape, sorted(names, key=len, reverse=True))) + "|.")
+    seen = set()
+    for drawn in render(sheets):
+        text = "".join(char for char, _ in drawn)
+        reached = float("-inf")
+        for found in piece.finditer(text):
+            places = [x for _, x in drawn[found.start():found.end()]]
+            assert min(places) >= reached, f"{found[0]!a} is out of place in {text!a}"
+            reached = max(places)
+            seen.add(found[0])
+    assert seen >= set(names)
+
+
+if not shutil.which("chromium"):
+    with open(os.environ["SKIP_FILE"], "w") as reason:
+        reason.write("it needs Chromium")
+    sys.exit()
+
+names = ["P2", "עמוד", "P4"]
+check_order(names, [sheet_for(names, clearance=5)])
