@@ -76,6 +76,22 @@ test "a warning about units goes where the others do, and leaves the exit code" 
   })
 }
 
+test "a right-to-left name adds nothing invisible to plain text or standard error" with scenarios {
+  // Each takes as many columns as the name that it stands in for.
+  name = each("עמוד", "عمود", "12אב", "تیر\u{200c}ب")
+  stand_in = "Q__Q"
+  job = mill_road
+    .replace(each("P1", "P2", "P3"), stand_in)
+    .replace("clearance 5.2", each("clearance 5.2", "clearance 9"))
+  named = job.replace(stand_in, name)
+  with_tool(() => {
+    expect run_command("- --text", input: named).stdout
+      == run_command("- --text", input: job).stdout.replace(stand_in, name)
+    expect run_command("-", input: named).stderr
+      == run_command("-", input: job).stderr.replace(stand_in, name)
+  })
+}
+
 test "the job file is never overwritten" with scenarios {
   with_tool(() => {
     expect run_command("job -o ./job") == refused("--out is the job file")

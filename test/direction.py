@@ -7,6 +7,7 @@ import re
 import shutil
 import subprocess
 import sys
+import unicodedata
 
 # Replaces the page with each text's visible characters, and the place where each is drawn.
 MEASURE = r"""<script>
@@ -64,3 +65,14 @@ if not shutil.which("chromium"):
 
 names = ["P2", "עמוד", "P4"]
 check_order(names, [sheet_for(names, clearance=5)])
+
+# Each kind of name stands before, at and after the gap, both when a pole is chosen and when none is.
+names = ["עמוד", "عمود", "עמוד12", "12א", "P-ג", "(ד)", "ה.", "עַמּוּד", "عمود٧", "٤٢", "تیر\u200cبرق", "4473"]
+turns = [(names[start:] + names[:start])[:5] for start in range(len(names))]
+check_order(names, [sheet_for(turn, clearance) for turn in turns for clearance in (5, 30)])
+
+# A letter or a digit from each run of 16 characters that has any that are written right to left.
+samples = {code // 16: chr(code) for code in range(sys.maxunicode)
+           if unicodedata.bidirectional(chr(code)) in ("R", "AL", "AN") and chr(code).isalnum()}
+names = list(samples.values())
+check_order(names, [sheet_for(["P2", name, "P4"], clearance=5) for name in names])
