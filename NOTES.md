@@ -1,8 +1,7 @@
 # Notes
 
 ## Open questions about the spec
-- **Are names in Hebrew or Arabic needed?** They're accepted, but on the sheet a number that follows
-  one is shown before it. Marks that set the direction of text are refused as control characters.
+None.
 
 ## Rules that must always hold
 1. The pole that I'm told to set keeps the wire as high as I asked, everywhere along the line, on
@@ -51,6 +50,10 @@
 - Lengths have at most 3 decimals, required clearances 2, and weights and tensions 6. Stations are
   within 1,000 km of zero and elevations within 10 km. Other lengths go up to 1,000 m, and weights
   and tensions up to a million of their unit.
+- On the sheet, a pole's name in Hebrew, Arabic or another right-to-left script leaves the words and
+  numbers around it in their order. That takes an invisible mark on each side of it, which other
+  names don't get. The plain report and standard error have no such marks, and a job may not.
+  A title or a crossing's name stands alone, so the order of its own words is left to the viewer.
 - A comment starts at a `#` that begins a line or stands alone, so a pole can be named `#12`.
 - A job makes one sheet, which shows the ground between the end poles. Its scales are round ones, of
   1:100 or smaller.

@@ -1,5 +1,6 @@
 // Puts a plan into words and tables, for the sheet or for plain text.
 import unicode
+import ./direction
 import ./ground { Meters }
 import ./job { Figure, Job, Stock, Tension, Weather, Weight }
 import ./plan { Plan, SpanCheck, Trial }
@@ -40,8 +41,11 @@ fn station(meters: F64) -> Text {
   if meters.abs() < 0.05 { "0.0" } else { meters.to_fixed(1) }  // This avoids -0.0.
 }
 
+// A name that stands among other words has to come from here. Plain text leaves its marks out.
+fn pole_name(job: Job, pole: Size) -> Text { direction.marked(job.poles[pole].name) }
+
 fn span_name(job: Job, span: Size) -> Text {
-  "{job.poles[span].name} to {job.poles[span + 1].name}"
+  "{pole_name(job, span)} to {pole_name(job, span + 1)}"
 }
 
 fn left(heading: Str) -> Column { Column { heading, align: :left } }
@@ -50,7 +54,7 @@ fn right(heading: Str) -> Column { Column { heading, align: :right } }
 fn verdict(job: Job, plan: Plan) -> Note {
   // It tells the crew to set the pole that was chosen, in the gap and at that pole's depth, or else
   // says that none passes.
-  spec gap = job.poles[job.replaced()].name
+  spec gap = direction.marked(job.poles[job.replaced()].name)
   claim if plan.chosen is some(chosen) {
     pole = plan.trials[chosen].stock
     result.tone == :good
@@ -61,7 +65,7 @@ fn verdict(job: Job, plan: Plan) -> Note {
     result.tone == :bad and result.text.starts_with("No pole in stock passes at ")
   }
 
-  name = job.poles[job.replaced()].name
+  name = pole_name(job, job.replaced())
   stock = plan.trials[plan.shown()].stock
   length = meters(stock.length)
   if plan.chosen is none {
@@ -90,7 +94,7 @@ fn advice(job: Job, span: Size) -> Text {
 
   replaced = job.replaced()
   if span == replaced or span + 1 == replaced { return "" }
-  " A longer pole at {job.poles[replaced].name} wouldn't help."
+  " A longer pole at {pole_name(job, replaced)} wouldn't help."
 }
 
 fn low_span_notes(job: Job, trial: Trial) -> List<Note> {
@@ -114,7 +118,7 @@ fn uplift_notes(job: Job, trial: Trial) -> List<Note> {
   var notes = List<Note>()
   for pole, uplift in trial.uplifts {
     newtons = uplift else continue
-    var text = "The cold wire would pull {job.poles[pole].name} upward with {force(newtons)}."
+    var text = "The cold wire would pull {pole_name(job, pole)} upward with {force(newtons)}."
     if pole == 0 or pole == job.span_count() { text += " That leaves out any span beyond it." }
     notes.push(Note { text, tone: :warning })
   }
@@ -222,7 +226,7 @@ fn stock_row(job: Job, trial: Trial, is_chosen: Bool) -> Row {
   var lifted = List<Text>()
   for pole in first..=last {
     if trial.uplifts[pole] is some(newtons) {
-      lifted.push("{force(newtons)} at {job.poles[pole].name}")
+      lifted.push("{force(newtons)} at {pole_name(job, pole)}")
     }
   }
 
@@ -252,7 +256,7 @@ fn stock_table(job: Job, plan: Plan) -> Table {
   var order = List.filled_by(plan.trials.size, index => index)
   order.sort_by(index => plan.trials[index].stock.length)
   Table {
-    caption: "Poles in stock, and the spans beside {job.poles[job.replaced()].name} with each",
+    caption: "Poles in stock, and the spans beside {pole_name(job, job.replaced())} with each",
     columns: [
       right("Pole"),
       right("Buried"),
@@ -290,11 +294,14 @@ pub fn Report.new(job: Job, plan: Plan) -> Report {
 }
 
 // The verdict and the notes, with one on each line.
-pub fn Report.findings(self) -> Text { ([@verdict] + @notes).map(note => note.text).join("\n") }
+pub fn Report.findings(self) -> Text {
+  direction.without_marks(([@verdict] + @notes).map(note => note.text).join("\n"))
+}
 
 fn Table.plain_text(self) -> Text {
   rows = [@columns.map(column => column.heading)] + @rows.map(row => row.cells)
-  "{@caption}\n{unicode.format_table(rows, @columns.map(column => column.align))}"
+  body = unicode.format_table(rows, @columns.map(column => column.align))
+  direction.without_marks("{@caption}\n{body}")
 }
 
 pub fn Report.plain_text(self) -> Text {

@@ -45,6 +45,7 @@ def render(sheets):
 
 def check_order(names, sheets):
     """Each name is drawn in one piece, and the pieces of every text run from left to right."""
+    names = [name.replace("\u200c", "") for name in names]  # It's invisible, so it isn't measured.
     piece = re.compile("|".join(map(re.escape, sorted(names, key=len, reverse=True))) + "|.")
     seen = set()
     for drawn in render(sheets):
