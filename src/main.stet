@@ -71,6 +71,10 @@ fn main() -> u8 {
     }
   }
 
+  claim before Report.plain_text(report) {
+    any Report.new(_, _) returned made { identical(report, made) }
+  }
+
   claim before deliver(output, _) {
     sheet.draw returned output or Report.plain_text returned output
   }
