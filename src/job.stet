@@ -1,7 +1,7 @@
 // All that the crew enters.
 import ./ground { Ground, Meters, Station }
 import ./requirements { Requirements }
-import ./span { Height, Support, Wire }
+import ./span { Height, Support, Curve }
 
 pub type Weather = hot | cold
 
@@ -90,7 +90,7 @@ pub fn Job.support(self, pole: Size, stock: Stock) -> Support {
 }
 
 // Returns the wire across a span, if the new pole were `stock`.
-pub fn Job.wire(self, span: Size, stock: Stock, weather: Weather) -> Wire {
+pub fn Job.curve(self, span: Size, stock: Stock, weather: Weather) -> Curve {
   // It hangs from that span's two poles. Only the one that's being replaced takes the stock's
   // height.
   claim result.left.station == @poles[span].station
@@ -98,5 +98,5 @@ pub fn Job.wire(self, span: Size, stock: Stock, weather: Weather) -> Wire {
   claim result.left.height == (@poles[span].height else stock.height)
   claim result.right.height == (@poles[span + 1].height else stock.height)
 
-  Wire(@ground, @support(span, stock), @support(span + 1, stock), @parameter(weather))
+  Curve(@ground, @support(span, stock), @support(span + 1, stock), @parameter(weather))
 }

@@ -60,7 +60,7 @@ fn spot_label(check: SpanCheck) -> Label {
       Note { text: margin, tone },
     ],
     station: spot.station,
-    elevation: spot.wire,
+    elevation: spot.upper,
     standoff: 1.5,
   }
 }
@@ -159,8 +159,8 @@ pub fn draw(job: Job, trial: Trial, view: View, left: F64, right: F64) -> List<H
   for check in trial.spans {
     spot = check.tightest()
     shapes += spot_mark(
-      view.place(spot.station, spot.ground),
-      view.place(spot.station, spot.wire),
+      view.place(spot.station, spot.lower),
+      view.place(spot.station, spot.upper),
       check.is_clear(),
     )
   }

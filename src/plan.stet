@@ -66,8 +66,8 @@ fn check_span(job: Job, span: Size, stock: Stock) -> SpanCheck {
   // A span is never called clear if the wire comes too close in any stretch of it, on either day.
   spec all =
     job.requirements.stretches(job.ground, job.poles[span].station, job.poles[span + 1].station)
-  spec hot_wire = job.wire(span, stock, :hot)
-  spec cold_wire = job.wire(span, stock, :cold)
+  spec hot_wire = job.curve(span, stock, :hot)
+  spec cold_wire = job.curve(span, stock, :cold)
   claim every stretch in all {
     if hot_wire.closest_spot(job.ground, stretch) returns spot {
       not result.is_clear() or spot.clearance >= stretch.required
@@ -89,16 +89,19 @@ fn check_span(job: Job, span: Size, stock: Stock) -> SpanCheck {
   stretches =
     job.requirements.stretches(job.ground, job.poles[span].station, job.poles[span + 1].station)
   SpanCheck {
-    hot: job.wire(span, stock, :hot).tightest_spot(job.ground, stretches),
-    cold: job.wire(span, stock, :cold).tightest_spot(job.ground, stretches),
+    hot: job.curve(span, stock, :hot).tightest_spot(job.ground, stretches),
+    cold: job.curve(span, stock, :cold).tightest_spot(job.ground, stretches),
   }
 }
 
 // The cold wire's upward pull on a pole, in newtons. An end pole has wire on only one side.
 fn upward_pull(job: Job, pole: Size, stock: Stock) -> F64 {
   var climb = 0.0
-  if pole > 0 { climb += job.wire(pole - 1, stock, :cold).climb_from_right() }
-  if pole < job.span_count() { climb += job.wire(pole, stock, :cold).climb_from_left() }
+  if pole > 0 {
+    climb += job.curve(pole - 1, stock, :cold).climb_from_right()
+  }
+
+  if pole < job.span_count() { climb += job.curve(pole, stock, :cold).climb_from_left() }
   climb * job.cold.newtons()
 }
 

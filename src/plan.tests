@@ -115,8 +115,8 @@ fn expect_trial_matches_model(job: Job, trial: Trial) -> F64 {
       expect -1e-7 <= margin - F64(spot.margin()) < 0.0102
       expect model.margin_at(job, wire, spot.station) <= margin + 1e-7
       expect wire.from - 1e-9 <= spot.station <= wire.to + 1e-9
-      expect spot.wire.is_near(wire.at(spot.station), 1e-7)
-      expect spot.ground.is_near(model.ground(job, spot.station), 1e-7)
+      expect spot.upper.is_near(wire.at(spot.station), 1e-7)
+      expect spot.lower.is_near(model.ground(job, spot.station), 1e-7)
       expect F64(spot.required) == model.required(job, wire, spot.station)
       least = min(least, margin)
     }

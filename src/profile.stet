@@ -39,7 +39,7 @@ fn required_line(job: Job) -> List<Position> {
 fn wire_line(job: Job, stock: Stock, weather: Weather) -> List<Position> {
   var positions = List<Position>()
   for span in 0..job.span_count() {
-    wire = job.wire(span, stock, weather)
+    wire = job.curve(span, stock, weather)
     start = job.poles[span].station
     run = F64(job.poles[span + 1].station - start)
     for piece in 0..=pieces_per_wire {

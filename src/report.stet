@@ -89,7 +89,7 @@ fn advice(job: Job, span: Size) -> Text {
   claim (result != "")
     == (job.poles[span].height is not none and job.poles[span + 1].height is not none)
   claim every one: Stock, other: Stock, weather: Weather {
-    result == "" or identical(job.wire(span, one, weather), job.wire(span, other, weather))
+    result == "" or identical(job.curve(span, one, weather), job.curve(span, other, weather))
   }
 
   replaced = job.replaced()

@@ -307,7 +307,7 @@ test "each pole, spot and crossing has a label that points to it" (_run: u32) {
     margin = if spare < 0 { "{-spare} TOO LOW" } else { "{spare} to spare" }
     label = labels[2 * span + 1]
     expect label.lines == ["{spot.clearance} m {day.name}", "needs {spot.required}", margin]
-    expect drawing.points_to(label, 1.5, spot.station, spot.wire)
+    expect drawing.points_to(label, 1.5, spot.station, spot.upper)
   }
 
   for crossing in job.requirements.crossings {

@@ -1,4 +1,4 @@
-// The wire between two poles on one day, and the spot where it has least to spare.
+// A wire between two poles on one day, and the spot where it has least to spare.
 part proofs/span
 
 import ./catenary { Catenary }
@@ -14,30 +14,33 @@ pub fn Support.elevation(self, ground: Ground) -> F64 {
   ground.elevation_at(@station) + F64(@height)
 }
 
-pub type Wire {
+pub type Curve {
   pub readonly left: Support,
   pub readonly right: Support,
   left_elevation: F64,
-  curve: Catenary,
+  catenary: Catenary,
 }
 
 // `parameter` is the horizontal tension divided by the weight per meter.
-pub fn Wire.new(ground: Ground, left: Support, right: Support, parameter: F64) -> Wire {
+pub fn Curve.new(ground: Ground, left: Support, right: Support, parameter: F64) -> Curve {
   left_elevation = left.elevation(ground)
   rise = right.elevation(ground) - left_elevation
   curve = Catenary(F64(right.station - left.station), rise, parameter)
-  Wire { left, right, left_elevation, curve }
+  Curve { left, right, left_elevation, catenary: curve }
 }
 
 // `along` is the horizontal distance from the left pole.
-pub fn Wire.elevation_at(self, along: F64) -> F64 { @left_elevation + @curve.height_at(along) }
+pub fn Curve.elevation_at(self, along: F64) -> F64 { @left_elevation + @catenary.height_at(along) }
 
 // How steeply the wire climbs as it leaves each pole. It's negative where the wire hangs down.
-pub fn Wire.climb_from_left(self) -> F64 { @curve.slope_at(0.0) }
-pub fn Wire.climb_from_right(self) -> F64 { -@curve.slope_at(F64(@right.station - @left.station)) }
+pub fn Curve.climb_from_left(self) -> F64 { @catenary.slope_at(0.0) }
 
-// A place under the wire. `ground` and `wire` are elevations.
-pub data Spot { station: F64, ground: F64, wire: F64, clearance: Clearance, required: Required }
+pub fn Curve.climb_from_right(self) -> F64 {
+  -@catenary.slope_at(F64(@right.station - @left.station))
+}
+
+// A place where a wire passes over something. `lower` and `upper` are their elevations.
+pub data Spot { station: F64, lower: F64, upper: F64, clearance: Clearance, required: Required }
 
 // What there is to spare, which is negative if the wire is too low.
 pub fn Spot.margin(self) -> Clearance {
@@ -46,10 +49,10 @@ pub fn Spot.margin(self) -> Clearance {
   @clearance - @required
 }
 
-// The clearance is the wire less the ground, rounded down. The 10 nanometers by which it may be
-// over are the rounding of those two elevations at a pole.
+// The clearance is the upper elevation less the lower, rounded down. The 10 nanometers by which it
+// may be over are the rounding of those two at a pole.
 pub spec fn Spot.is_rounded_down(self) -> Bool {
-  centimeters = (@wire - @ground) * 100.0
+  centimeters = (@upper - @lower) * 100.0
   centimeters - 1.0002 <= F64(@clearance.units) <= centimeters + 1e-6
 }
 
@@ -62,8 +65,8 @@ pub spec fn Spot.lies_between(self, from: Station, to: Station) -> Bool {
 spec fn Spot.is_at(self, pole: Support, ground: Ground) -> Bool {
   ground.covers(pole.station)
     and @station == F64(pole.station)
-    and @ground == ground.elevation_at(pole.station)
-    and @wire == @ground + F64(pole.height)
+    and @lower == ground.elevation_at(pole.station)
+    and @upper == @lower + F64(pole.height)
     and @clearance.units * 10 <= pole.height.units < @clearance.units * 10 + 10
 }
 
@@ -91,15 +94,15 @@ fn Support.spot(self, ground: Ground, required: Required) -> Spot {
   proof height_survives(foot, @height)
   Spot {
     station: F64(@station),
-    ground: foot,
-    wire: @elevation(ground),
+    lower: foot,
+    upper: @elevation(ground),
     clearance: Clearance.units(@height.units / 10),
     required,
   }
 }
 
 // `below` is the ground's elevation, at the horizontal distance `along` from the left pole.
-fn Wire.spot_at(self, along: F64, below: F64, required: Required) -> Spot {
+fn Curve.spot_at(self, along: F64, below: F64, required: Required) -> Spot {
   require not along.is_nan()
 
   // A spot at a pole would lose a centimeter here to the allowance for error, and a pole that holds
@@ -107,22 +110,22 @@ fn Wire.spot_at(self, along: F64, below: F64, required: Required) -> Spot {
   proved require along != 0.0 and along != F64(@right.station - @left.station)
 
   claim identical(result.station, F64(@left.station) + along)
-  claim identical(result.wire, @elevation_at(along)) and identical(result.ground, below)
+  claim identical(result.upper, @elevation_at(along)) and identical(result.lower, below)
   claim result.is_rounded_down()
-  claim F64(result.clearance.units) <= (result.wire - result.ground) * 100.0 - 0.00005
+  claim F64(result.clearance.units) <= (result.upper - result.lower) * 100.0 - 0.00005
 
   above = @elevation_at(along)
   Spot {
     station: F64(@left.station) + along,
-    ground: below,
-    wire: above,
+    lower: below,
+    upper: above,
     clearance: rounded_down(above - below),
     required,
   }
 }
 
 // The elevation of a straight line between the ground at a stretch's ends.
-spec fn Wire.straight_ground(self, ground: Ground, stretch: Stretch, along: F64) -> F64 {
+spec fn Curve.straight_ground(self, ground: Ground, stretch: Stretch, along: F64) -> F64 {
   (start, end) = (F64(stretch.from - @left.station), F64(stretch.to - @left.station))
   (first, last) = (ground.elevation_at(stretch.from), ground.elevation_at(stretch.to))
   first + (last - first) * ((along - start) / (end - start))
@@ -130,7 +133,7 @@ spec fn Wire.straight_ground(self, ground: Ground, stretch: Stretch, along: F64)
 
 // The wire curves upward and the ground is straight, so they're closest where they're parallel, or
 // else at the end of the stretch that's nearest to there.
-pub fn Wire.closest_spot(self, ground: Ground, stretch: Stretch) -> Spot {
+pub fn Curve.closest_spot(self, ground: Ground, stretch: Stretch) -> Spot {
   require @left.station <= stretch.from, stretch.to <= @right.station
 
   claim result.required == stretch.required
@@ -139,13 +142,13 @@ pub fn Wire.closest_spot(self, ground: Ground, stretch: Stretch) -> Spot {
 
   // Only a pole's own height goes without the allowance for error.
   spec is_at_pole = result.is_at(@left, ground) or result.is_at(@right, ground)
-  claim is_at_pole or F64(result.clearance.units) <= (result.wire - result.ground) * 100.0 - 0.00005
+  claim is_at_pole or F64(result.clearance.units) <= (result.upper - result.lower) * 100.0 - 0.00005
 
   // The wire and the ground are both taken at the spot's own station.
   claim is_at_pole or any along: F64 {
     identical(result.station, F64(@left.station) + along)
-      and identical(result.wire, @elevation_at(along))
-      and (result.ground - @straight_ground(ground, stretch, along)).abs() <= 1e-6
+      and identical(result.upper, @elevation_at(along))
+      and (result.lower - @straight_ground(ground, stretch, along)).abs() <= 1e-6
   }
 
   start = F64(stretch.from - @left.station)
@@ -153,7 +156,7 @@ pub fn Wire.closest_spot(self, ground: Ground, stretch: Stretch) -> Spot {
   ground_at_start = ground.elevation_at(stretch.from)
   ground_at_end = ground.elevation_at(stretch.to)
   slope = (ground_at_end - ground_at_start) / (end - start)
-  parallel = @curve.where_slope_is(slope)
+  parallel = @catenary.where_slope_is(slope)
   if parallel <= start and stretch.from == @left.station {
     return @left.spot(ground, stretch.required)
   }
@@ -178,11 +181,11 @@ pub fn Wire.closest_spot(self, ground: Ground, stretch: Stretch) -> Spot {
 // Spots with the same margin in centimeters are told apart by what was rounded away.
 fn Spot.is_tighter_than(self, other: Spot) -> Bool {
   if @margin() != other.margin() { return @margin() < other.margin() }
-  @wire - @ground - F64(@required) < other.wire - other.ground - F64(other.required)
+  @upper - @lower - F64(@required) < other.upper - other.lower - F64(other.required)
 }
 
 // Returns the spot with the least margin. `stretches` have to run from one pole to the other.
-pub fn Wire.tightest_spot(self, ground: Ground, stretches: [Stretch]) -> Spot {
+pub fn Curve.tightest_spot(self, ground: Ground, stretches: [Stretch]) -> Spot {
   require stretches.size > 0
 
   claim every stretch in stretches { result.margin() <= @closest_spot(ground, stretch).margin() }

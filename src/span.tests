@@ -11,7 +11,7 @@ fn tightest(
   left = Support { station: 0, height: heights.0 }
   right = Support { station: 100, height: heights.1 }
   stretches = Requirements { everywhere: 5, crossings }.stretches(ground, 0, 100)
-  Wire(ground, left, right, 1000.0).tightest_spot(ground, stretches)
+  Curve(ground, left, right, 1000.0).tightest_spot(ground, stretches)
 }
 
 test "over level ground the tightest spot is halfway, where nothing was measured" {
