@@ -1,6 +1,6 @@
 // All that the crew enters.
 import ./ground { Ground, Meters, Station }
-import ./requirements { Requirements }
+import ./requirements { Crossing, Required, Requirements }
 import ./span { Height, Support, Curve }
 
 pub type Weather = hot | cold
@@ -41,23 +41,12 @@ pub data Pole { name: Text, station: Station, height: Height? }
 // A pole of this length, buried this deep, would hold the wire at this height above the ground.
 pub data Stock { length: Height, buried: Meters, height: Height }
 
-pub data Job {
-  title: Text,
-  weight: Weight,
-  hot: Tension,
-  cold: Tension,
-  ground: Ground,
-  requirements: Requirements,
-  poles: List<Pole>,
-  stock: List<Stock>,
-}
-  where poles.size >= 2,
-    every i in 1..poles.size { poles[i - 1].station < poles[i].station },
-    every pole in poles { ground.covers(pole.station) },
-    poles.count(pole => pole.height is none) == 1,
-    stock.size >= 1
+pub const top_name = "Top"
 
-pub fn Job.tension(self, weather: Weather) -> Tension {
+// One of the wires on the poles. `clearance` is what it needs everywhere.
+pub data Wire { name: Text, weight: Weight, hot: Tension, cold: Tension, clearance: Required }
+
+pub fn Wire.tension(self, weather: Weather) -> Tension {
   match weather {
     :hot => @hot
     :cold => @cold
@@ -65,8 +54,28 @@ pub fn Job.tension(self, weather: Weather) -> Tension {
 }
 
 // The catenary's parameter, in meters.
-pub fn Job.parameter(self, weather: Weather) -> F64 {
+pub fn Wire.parameter(self, weather: Weather) -> F64 {
   @tension(weather).newtons() / @weight.newtons_per_meter()
+}
+
+// The wires go from the top down.
+pub data Job {
+  title: Text,
+  wires: List<Wire>,
+  ground: Ground,
+  crossings: List<Crossing>,
+  poles: List<Pole>,
+  stock: List<Stock>,
+}
+  where poles.size >= 2,
+    every i in 1..poles.size { poles[i - 1].station < poles[i].station },
+    every pole in poles { ground.covers(pole.station) },
+    poles.count(pole => pole.height is none) == 1,
+    stock.size >= 1,
+    wires.size >= 1
+
+pub fn Job.requirements(self, wire: Wire) -> Requirements {
+  Requirements { everywhere: wire.clearance, crossings: @crossings }
 }
 
 pub fn Job.start(self) -> Station { @poles[0].station }
@@ -89,8 +98,8 @@ pub fn Job.support(self, pole: Size, stock: Stock) -> Support {
   Support { station: @poles[pole].station, height: @poles[pole].height else stock.height }
 }
 
-// Returns the wire across a span, if the new pole were `stock`.
-pub fn Job.curve(self, span: Size, stock: Stock, weather: Weather) -> Curve {
+// Returns a wire across a span, if the new pole were `stock`.
+pub fn Job.curve(self, wire: Wire, span: Size, stock: Stock, weather: Weather) -> Curve {
   // It hangs from that span's two poles. Only the one that's being replaced takes the stock's
   // height.
   claim result.left.station == @poles[span].station
@@ -98,5 +107,5 @@ pub fn Job.curve(self, span: Size, stock: Stock, weather: Weather) -> Curve {
   claim result.left.height == (@poles[span].height else stock.height)
   claim result.right.height == (@poles[span + 1].height else stock.height)
 
-  Curve(@ground, @support(span, stock), @support(span + 1, stock), @parameter(weather))
+  Curve(@ground, @support(span, stock), @support(span + 1, stock), wire.parameter(weather))
 }

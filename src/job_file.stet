@@ -1,8 +1,11 @@
 // Reads a job file, which has one fact on each line. README.md describes the format.
 import unicode
 import ./ground { Elevation, Ground, Meters, Point, Station }
-import ./job { Amount, Figure, Job, Pole, Stock, Tension, TensionUnit, Weather, Weight, WeightUnit }
-import ./requirements { Clearance, Crossing, Required, Requirements }
+import ./job {
+  Amount, Figure, Job, Pole, Stock, Tension, TensionUnit, Weather, Weight, WeightUnit, Wire,
+  top_name,
+}
+import ./requirements { Clearance, Crossing, Required }
 import ./span { Height }
 
 // `line` is none if no one line is at fault.
@@ -211,10 +214,10 @@ fn Draft.checked_stock(self) -> List<Stock> {
 
 // A span of five times the catenary's parameter sags by more than its own length. No line is strung
 // like that, and the sag soon grows past what a float can hold.
-fn refuse_slack_wire(job: Job, weather: Weather) {
+fn refuse_slack_wire(job: Job, wire: Wire, weather: Weather) {
   for span in 0..job.span_count() {
     (left, right) = (job.poles[span], job.poles[span + 1])
-    if F64(right.station - left.station) > 5.0 * job.parameter(weather) {
+    if F64(right.station - left.station) > 5.0 * wire.parameter(weather) {
       fail Mistake {
         message: "from {left.name} to {right.name}, the {weather.name} wire would sag by more than "
           + "the span is long, so check the weight, the tension and their units",
@@ -230,23 +233,26 @@ fn Draft.finish(self) -> Job {
 
   ground = Ground { points: @points }
   poles = @checked_poles(ground)
-  requirements = Requirements {
-    everywhere: @everywhere else fail Mistake { message: "a line is missing: clearance METERS" },
-    crossings: @checked_crossings(poles[0].station, poles[poles.size - 1].station),
+  clearance = @everywhere else fail Mistake { message: "a line is missing: clearance METERS" }
+  crossings = @checked_crossings(poles[0].station, poles[poles.size - 1].station)
+  top = Wire {
+    name: top_name,
+    weight: @weight else fail Keyword.weight.missing(),
+    hot: @hot else fail Keyword.hot.missing(),
+    cold: @cold else fail Keyword.cold.missing(),
+    clearance,
   }
 
   job = Job {
     title: @title else "Overhead line sag profile",
-    weight: @weight else fail Keyword.weight.missing(),
-    hot: @hot else fail Keyword.hot.missing(),
-    cold: @cold else fail Keyword.cold.missing(),
+    wires: [top],
     ground,
-    requirements,
+    crossings,
     poles,
     stock: @checked_stock(),
   }
 
-  for weather in Weather.all { refuse_slack_wire(job, weather) }
+  for weather in Weather.all { refuse_slack_wire(job, top, weather) }
   job
 }
 

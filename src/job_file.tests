@@ -27,14 +27,14 @@ fn changing(from: Str, to: Str) -> Text { refusal(valid.replace(from, to)) }
 test "a job is read" {
   job = parse("{valid}\n\n#note\n\ttitle  Job #7\nclearance 7 from 40 to 52.5 Mill Road")
   expect job.title == "Job #7"
-  expect job.weight.newtons_per_meter() == 4.903325
-  expect job.hot.newtons() == 1500.0 and job.cold.newtons() == 4200.0
+  expect job.wires[0].weight.newtons_per_meter() == 4.903325
+  expect job.wires[0].hot.newtons() == 1500.0 and job.wires[0].cold.newtons() == 4200.0
   expect job.ground.points[1] == Point { station: 100, elevation: 12.345 }
   expect job.poles[0] == Pole { name: "#1", station: 0, height: 8 }
   expect job.poles[1] == Pole { name: "B", station: 100, height: none }
   expect job.stock == [Stock { length: 10, buried: 1.6, height: 8.1 }]
   road = Crossing { name: "Mill Road", from: 40, to: 52.5, required: 7 }
-  expect job.requirements == Requirements { everywhere: 5.5, crossings: [road] }
+  expect job.wires[0].clearance == 5.5 and job.crossings == [road]
 }
 
 test "a file from Windows reads the same" {
@@ -94,7 +94,7 @@ expect changing("#1 at 0", "#1 at -0.001") == "7: #1 is beyond the measured grou
 
 expect changing("stock 10 buried 1.6", "stock 10 buried 1000").starts_with("10: this pole wouldn't")
 expect changing("1.6", "1000.001") == "10: '1000.001' isn't a length from 0 to 1000"
-expect parse("{valid}\nclearance 7 from 40 to 60").requirements.crossings[0].name == "Crossing"
+expect parse("{valid}\nclearance 7 from 40 to 60").crossings[0].name == "Crossing"
 
 test "a wire is too slack once its span is five times its tension over its weight" {
   (tension, day) = each(("1500 N", "hot"), ("4.2 kN", "cold"))
@@ -150,12 +150,12 @@ test "a word that's added, dropped or mistyped is refused at its line" {
 fn written(job: Job) -> List<List<Text>> {
   [
     ["title {job.title}"],
-    ["weight {job.weight.amount} {job.weight.unit.symbol}"],
-    ["hot {job.hot.amount} {job.hot.unit.symbol}"],
-    ["cold {job.cold.amount} {job.cold.unit.symbol}"],
+    ["weight {job.wires[0].weight.amount} {job.wires[0].weight.unit.symbol}"],
+    ["hot {job.wires[0].hot.amount} {job.wires[0].hot.unit.symbol}"],
+    ["cold {job.wires[0].cold.amount} {job.wires[0].cold.unit.symbol}"],
     ["attach {random_job.below_top} below top"],
-    ["clearance {job.requirements.everywhere}"],
-    job.requirements.crossings.map(
+    ["clearance {job.wires[0].clearance}"],
+    job.crossings.map(
       each => "clearance {each.required} from {each.from} to {each.to} {each.name}"
     ),
     job.ground.points.map(point => "ground {point.station} {point.elevation}"),
@@ -208,14 +208,14 @@ fn run_together(crossings: [Crossing]) -> (List<Text>, Int?) {
 
 test "every range that's written is read as a crossing, or its line is refused" (_run: u32) {
   job = random_job.new()
-  crossings = job.requirements.crossings
+  crossings = job.crossings
   (lines, first_shared) = run_together(crossings)
-  rest = written(Job { ..job, requirements: Requirements { ..job.requirements, crossings: [] } })
+  rest = written(Job { ..job, crossings: [] })
   text = (lines + rest.flat_map(kind => kind)).join("\n")
   if first_shared is some(index) {
     expect refusal(text).starts_with("{index + 1}: ")
   } else {
-    expect parse(text).requirements.crossings.map(each => (each.from, each.to, each.required))
+    expect parse(text).crossings.map(each => (each.from, each.to, each.required))
       == crossings.map(each => (each.from, each.to, each.required))
   }
 }

@@ -40,7 +40,7 @@ fn pole_label(job: Job, trial: Trial, index: Size) -> Label {
   }
 
   var standoff = 1.5
-  if trial.uplifts[index] is some(newtons) {
+  if trial.wires[0].uplifts[index] is some(newtons) {
     lines.push(Note { text: "uplift {report.force(newtons)}", tone: :warning })
     standoff += arrow_length
   }
@@ -68,7 +68,7 @@ fn spot_label(check: SpanCheck) -> Label {
 // Poles and tightest spots alternate along the line.
 fn upper_labels(job: Job, trial: Trial) -> List<Label> {
   var labels: List<Label> = [pole_label(job, trial, 0)]
-  for span, check in trial.spans {
+  for span, check in trial.wires[0].spans {
     labels.push(spot_label(check))
     labels.push(pole_label(job, trial, span + 1))
   }
@@ -77,13 +77,13 @@ fn upper_labels(job: Job, trial: Trial) -> List<Label> {
 }
 
 fn crossing_labels(job: Job) -> List<Label> {
-  labels = job.requirements.crossings.map(crossing => {
+  labels = job.crossings.map(crossing => {
     (from, to) = (max(crossing.from, job.start()), min(crossing.to, job.end()))
     middle = from + (to - from).div(2, :floor)
     Label {
       lines: [
         Note { text: crossing.name, tone: :strong },
-        Note { text: "needs {max(crossing.required, job.requirements.everywhere)}", tone: :plain },
+        Note { text: "needs {max(crossing.required, job.wires[0].clearance)}", tone: :plain },
       ],
       station: F64(middle),
       elevation: job.ground.elevation_at(middle),
@@ -156,7 +156,7 @@ pub fn draw(job: Job, trial: Trial, view: View, left: F64, right: F64) -> List<H
   }
 
   var shapes = upper.draw(upper_labels(job, trial), view) + lower.draw(crossing_labels(job), view)
-  for check in trial.spans {
+  for check in trial.wires[0].spans {
     spot = check.tightest()
     shapes += spot_mark(
       view.place(spot.station, spot.lower),
@@ -165,7 +165,7 @@ pub fn draw(job: Job, trial: Trial, view: View, left: F64, right: F64) -> List<H
     )
   }
 
-  for index, uplift in trial.uplifts {
+  for index, uplift in trial.wires[0].uplifts {
     if uplift is none { continue }
     support = job.support(index, trial.stock)
     (x, y) = view.place(F64(support.station), support.elevation(job.ground))

@@ -12,7 +12,8 @@ pub fn ground(job: Job, x: F64) -> F64 {
 }
 
 fn weight(job: Job) -> F64 {
-  F64(job.weight.amount) * if job.weight.unit is :kilograms_per_meter { 9.80665 } else { 1.0 }
+  F64(job.wires[0].weight.amount)
+    * if job.wires[0].weight.unit is :kilograms_per_meter { 9.80665 } else { 1.0 }
 }
 
 pub fn newtons(tension: Tension) -> F64 {
@@ -21,9 +22,9 @@ pub fn newtons(tension: Tension) -> F64 {
 
 // The length of this wire that weighs as much as a tension, rounded up to whole meters.
 pub fn meters_of_wire(job: Job, tension: Tension) -> i128 {
-  var pull = i128(tension.amount.units), meter = i128(job.weight.amount.units)
+  var pull = i128(tension.amount.units), meter = i128(job.wires[0].weight.amount.units)
   if tension.unit is :kilonewtons { pull *= 1000 }
-  if job.weight.unit is :kilograms_per_meter {
+  if job.wires[0].weight.unit is :kilograms_per_meter {
     pull *= 100_000
     meter *= 980_665
   }
@@ -59,8 +60,8 @@ pub fn wire(job: Job, span: Size, stock: Stock, tension: Tension) -> Wire {
 }
 
 pub fn required(job: Job, under: Wire, x: F64) -> F64 {
-  var greatest = F64(job.requirements.everywhere)
-  for crossing in job.requirements.crossings {
+  var greatest = F64(job.wires[0].clearance)
+  for crossing in job.crossings {
     (from, to) = (F64(crossing.from), F64(crossing.to))
     is_under_span = from < under.to and to > under.from
     if is_under_span and from <= x <= to { greatest = max(greatest, F64(crossing.required)) }
@@ -88,11 +89,11 @@ pub fn load(job: Job, pole: Size, stock: Stock) -> F64 {
   x = F64(job.poles[pole].station)
   var length = 0.0
   if pole > 0 {
-    length += wire(job, pole - 1, stock, job.cold).length_from_vertex(x)
+    length += wire(job, pole - 1, stock, job.wires[0].cold).length_from_vertex(x)
   }
 
   if pole + 1 < job.poles.size {
-    length -= wire(job, pole, stock, job.cold).length_from_vertex(x)
+    length -= wire(job, pole, stock, job.wires[0].cold).length_from_vertex(x)
   }
 
   length * weight(job)

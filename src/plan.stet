@@ -1,5 +1,6 @@
 // Tries each pole in stock, and chooses one.
-import ./job { Job, Stock, Weather }
+import ./job { Job, Stock, Weather, Wire }
+import ./requirements { Requirements }
 import ./span { Spot }
 
 // A span's tightest spot on each day.
@@ -42,32 +43,44 @@ spec fn SpanCheck.is_sound(self, job: Job, span: Int) -> Bool {
     and @cold.is_rounded_down()
 }
 
-// The whole line, with one of the poles in stock in the gap. For each pole, `uplifts` has the
-// newtons with which the cold wire would pull it upward, or none if it wouldn't.
-pub data Trial { stock: Stock, spans: List<SpanCheck>, uplifts: List<F64?> }
+// One wire along the whole line. For each pole, `uplifts` has the newtons with which the cold wire
+// would pull it upward, or none if it wouldn't.
+pub data WireCheck { spans: List<SpanCheck>, uplifts: List<F64?> }
 
-spec fn keeps_clear(trial: Trial) -> Bool {
-  every span in trial.spans {
+// All the wires, in the job's order, with one of the poles in stock as the new one.
+pub data Trial { stock: Stock, wires: List<WireCheck> }
+
+spec fn has_enough(checks: [SpanCheck]) -> Bool {
+  every span in checks {
     span.hot.clearance >= span.hot.required and span.cold.clearance >= span.cold.required
   }
+}
+
+spec fn keeps_clear(trial: Trial) -> Bool {
+  every wire in trial.wires { has_enough(wire.spans) }
+}
+
+pub fn are_clear(checks: [SpanCheck]) -> Bool {
+  claim result == has_enough(checks)
+
+  checks.all(span => span.is_clear())
 }
 
 pub fn Trial.passes(self) -> Bool {
   claim result == keeps_clear(self)
 
-  @spans.all(span => span.is_clear())
+  @wires.all(wire => are_clear(wire.spans))
 }
 
 // There's a trial for each pole in stock, in the job's order, and `chosen` is a position in them.
 pub type Plan { pub readonly trials: List<Trial>, pub readonly chosen: Size? }
   claim is_right_choice(@trials, @chosen)
 
-fn check_span(job: Job, span: Size, stock: Stock) -> SpanCheck {
+fn check_span(job: Job, wire: Wire, needs: Requirements, span: Size, stock: Stock) -> SpanCheck {
   // A span is never called clear if the wire comes too close in any stretch of it, on either day.
-  spec all =
-    job.requirements.stretches(job.ground, job.poles[span].station, job.poles[span + 1].station)
-  spec hot_wire = job.curve(span, stock, :hot)
-  spec cold_wire = job.curve(span, stock, :cold)
+  spec all = needs.stretches(job.ground, job.poles[span].station, job.poles[span + 1].station)
+  spec hot_wire = job.curve(wire, span, stock, :hot)
+  spec cold_wire = job.curve(wire, span, stock, :cold)
   claim every stretch in all {
     if hot_wire.closest_spot(job.ground, stretch) returns spot {
       not result.is_clear() or spot.clearance >= stretch.required
@@ -86,40 +99,64 @@ fn check_span(job: Job, span: Size, stock: Stock) -> SpanCheck {
   claim identical(result.cold, cold_wire.tightest_spot(job.ground, all))
   claim result.is_sound(job, span)
 
-  stretches =
-    job.requirements.stretches(job.ground, job.poles[span].station, job.poles[span + 1].station)
+  stretches = needs.stretches(job.ground, job.poles[span].station, job.poles[span + 1].station)
   SpanCheck {
-    hot: job.curve(span, stock, :hot).tightest_spot(job.ground, stretches),
-    cold: job.curve(span, stock, :cold).tightest_spot(job.ground, stretches),
+    hot: job.curve(wire, span, stock, :hot).tightest_spot(job.ground, stretches),
+    cold: job.curve(wire, span, stock, :cold).tightest_spot(job.ground, stretches),
   }
 }
 
 // The cold wire's upward pull on a pole, in newtons. An end pole has wire on only one side.
-fn upward_pull(job: Job, pole: Size, stock: Stock) -> F64 {
+fn upward_pull(job: Job, wire: Wire, pole: Size, stock: Stock) -> F64 {
   var climb = 0.0
   if pole > 0 {
-    climb += job.curve(pole - 1, stock, :cold).climb_from_right()
+    climb += job.curve(wire, pole - 1, stock, :cold).climb_from_right()
   }
 
-  if pole < job.span_count() { climb += job.curve(pole, stock, :cold).climb_from_left() }
-  climb * job.cold.newtons()
+  if pole < job.span_count() {
+    climb += job.curve(wire, pole, stock, :cold).climb_from_left()
+  }
+
+  climb * wire.cold.newtons()
 }
 
-fn uplift(job: Job, pole: Size, stock: Stock) -> F64? {
-  pull = upward_pull(job, pole, stock)
+fn uplift(job: Job, wire: Wire, pole: Size, stock: Stock) -> F64? {
+  pull = upward_pull(job, wire, pole, stock)
   if pull > 0.0 { pull } else { none }
 }
 
-fn try_pole(job: Job, stock: Stock) -> Trial {
-  claim result.stock == stock and result.spans.size == job.poles.size - 1
-  claim every span, check in result.spans { identical(check, check_span(job, span, stock)) }
+fn check_wire(job: Job, index: Size, stock: Stock) -> WireCheck {
+  claim result.spans.size == job.poles.size - 1
+  claim every span, check in result.spans {
+    identical(
+      check,
+      check_span(job, job.wires[index], job.requirements(job.wires[index]), span, stock),
+    )
+  }
+
   claim every span, check in result.spans { check.is_sound(job, span) }
 
-  Trial {
-    stock,
-    spans: List.filled_by(job.span_count(), span => check_span(job, span, stock)),
-    uplifts: List.filled_by(job.poles.size, pole => uplift(job, pole, stock)),
+  wire = job.wires[index]
+  needs = job.requirements(wire)
+  WireCheck {
+    spans: List.filled_by(job.span_count(), span => check_span(job, wire, needs, span, stock)),
+    uplifts: List.filled_by(job.poles.size, pole => uplift(job, wire, pole, stock)),
   }
+}
+
+// It has a sound check for every span of every wire.
+spec fn Trial.covers(self, job: Job) -> Bool {
+  @wires.size == job.wires.size and every wire in @wires {
+    wire.spans.size == job.poles.size - 1
+      and every span, check in wire.spans { check.is_sound(job, span) }
+  }
+}
+
+fn try_pole(job: Job, stock: Stock) -> Trial {
+  claim result.stock == stock and result.covers(job)
+  claim every index, wire in result.wires { identical(wire, check_wire(job, index, stock)) }
+
+  Trial { stock, wires: List.filled_by(job.wires.size, index => check_wire(job, index, stock)) }
 }
 
 // The chosen trial passes and no shorter one does, or else none is chosen and none passes.
@@ -150,16 +187,13 @@ fn shortest_passing(trials: [Trial]) -> Size? {
 }
 
 pub fn Plan.new(job: Job) -> Plan {
-  // Every pole in stock is tried, in every span.
+  // Every pole in stock is tried, with every wire in every span.
   claim result.trials.size == job.stock.size
   claim every index, trial in result.trials {
-    trial.stock == job.stock[index] and trial.spans.size == job.poles.size - 1
+    trial.stock == job.stock[index] and trial.covers(job)
   }
 
   claim every index, trial in result.trials { identical(trial, try_pole(job, job.stock[index])) }
-  claim every trial in result.trials {
-    every span, check in trial.spans { check.is_sound(job, span) }
-  }
 
   trials = job.stock.map(stock => try_pole(job, stock))
   chosen = shortest_passing(trials)

@@ -2,24 +2,20 @@ import ./ground { Ground, Point }
 import ./job { Amount, Pole, Tension, Weight }
 import ./model
 import ./random_job
-import ./requirements { Crossing, Requirements }
+import ./requirements { Crossing }
 import ./span { Height }
 
 // Three level spans of 100 m, with the second pole missing, and 7 m required over a road halfway
 // along the first. The hot wire sags 1.25 m, and the cold one 0.25 m.
-fn level_job(lengths: [Height]) -> Job {
+fn level_job(lengths: [Height], hot: Amount = 1000, cold: Amount = 5000) -> Job {
+  weight = Weight { amount: 1, unit: :newtons_per_meter }
   Job {
     title: "",
-    weight: Weight { amount: 1, unit: :newtons_per_meter },
-    hot: newtons(1000),
-    cold: newtons(5000),
+    wires: [Wire { name: "Top", weight, hot: newtons(hot), cold: newtons(cold), clearance: 5 }],
     ground: Ground {
       points: [Point { station: 0, elevation: 0 }, Point { station: 300, elevation: 0 }],
     },
-    requirements: Requirements {
-      everywhere: 5,
-      crossings: [Crossing { name: "road", from: 45, to: 55, required: 7 }],
-    },
+    crossings: [Crossing { name: "road", from: 45, to: 55, required: 7 }],
     poles: [
       Pole { name: "A", station: 0, height: 8 },
       Pole { name: "B", station: 100, height: none },
@@ -58,42 +54,42 @@ test "the shortest pole that passes is chosen, and not the lowest" {
 test "a span's mark is for the hot day if both have the same centimeters to spare" {
   // With 1001 N hot and 1000 N cold, the wire sags 1.249 m and 1.2503 m.
   for (hot, day) in [(999, Weather.hot), (1000, :hot), (1001, :cold)] {
-    job = Job { ..level_job([10]), hot: newtons(Amount(hot)), cold: newtons(1000) }
-    expect Plan(job).trials[0].spans[0].tighter_day() == day
+    job = level_job([10], hot: Amount(hot), cold: 1000)
+    expect Plan(job).trials[0].wires[0].spans[0].tighter_day() == day
   }
 
   // The cold wire sags 1.249 m, and the hot one 1.244 m.
-  job = Job { ..level_job([10]), hot: newtons(1005), cold: newtons(1001) }
-  expect Plan(job).trials[0].spans[0].tighter_day() == :hot
+  job = level_job([10], hot: 1005, cold: 1001)
+  expect Plan(job).trials[0].wires[0].spans[0].tighter_day() == :hot
 }
 
 test "a pole has to pass on the cold day too" {
-  plan = Plan(Job { ..level_job([10, 11]), hot: newtons(5000), cold: newtons(1000) })
-  expect plan.trials[0].spans[0].tighter_day() == :cold
+  plan = Plan(level_job([10, 11], hot: 5000, cold: 1000))
+  expect plan.trials[0].wires[0].spans[0].tighter_day() == :cold
   expect plan.chosen == 1
 }
 
 test "exactly the required clearance passes, and a centimeter less doesn't" {
   var job = level_job([10])
-  job.requirements.crossings[0].required = 6.74
+  job.crossings[0].required = 6.74
   expect Plan(job).chosen == 0
-  job.requirements.crossings[0].required = 6.75
+  job.crossings[0].required = 6.75
   expect Plan(job).chosen is none
 }
 
 test "no pole is chosen if a span further along is too low" {
   var job = level_job([11, 20])
-  job.requirements.crossings.push(Crossing { name: "track", from: 240, to: 260, required: 7 })
+  job.crossings.push(Crossing { name: "track", from: 240, to: 260, required: 7 })
   expect Plan(job).chosen is none
 }
 
-fn lifted(trial: Trial) -> List<Bool> { trial.uplifts.map(uplift => uplift is not none) }
+fn lifted(trial: Trial) -> List<Bool> { trial.wires[0].uplifts.map(uplift => uplift is not none) }
 
 test "a short pole between two taller ones is pulled upward" {
   // Each span weighs down on it with 50 N, and lifts it by 5000 N * 2 m / 100 m.
   trial = try_pole(level_job([8]), Stock { length: 8, buried: 2, height: 6 })
   expect lifted(trial) == [false, true, false, false]
-  expect trial.uplifts[1] is some(newtons) and newtons.is_near(100.0, 0.1)
+  expect trial.wires[0].uplifts[1] is some(newtons) and newtons.is_near(100.0, 0.1)
 }
 
 test "a tall pole lifts an end pole first, as that has no other span to hold it down" {
@@ -108,8 +104,8 @@ test "uplift doesn't rule a pole out" { expect Plan(level_job([15])).chosen == 0
 // Returns the least margin in the whole line, by the model.
 fn expect_trial_matches_model(job: Job, trial: Trial) -> F64 {
   var least = F64.infinity()
-  for span, check in trial.spans {
-    for (spot, tension) in [(check.hot, job.hot), (check.cold, job.cold)] {
+  for span, check in trial.wires[0].spans {
+    for (spot, tension) in [(check.hot, job.wires[0].hot), (check.cold, job.wires[0].cold)] {
       wire = model.wire(job, span, trial.stock, tension)
       margin = model.least_margin(job, wire)
       expect -1e-7 <= margin - F64(spot.margin()) < 0.0102
@@ -122,8 +118,8 @@ fn expect_trial_matches_model(job: Job, trial: Trial) -> F64 {
     }
   }
 
-  expect trial.uplifts.size == job.poles.size
-  for pole, uplift in trial.uplifts {
+  expect trial.wires[0].uplifts.size == job.poles.size
+  for pole, uplift in trial.wires[0].uplifts {
     expect (uplift else 0.0).is_near(max(-model.load(job, pole, trial.stock), 0.0), 1e-5)
   }
 

@@ -26,7 +26,7 @@ fn ground_line(job: Job, from: Station, to: Station) -> List<Position> {
 // The lowest that the wire may hang.
 fn required_line(job: Job) -> List<Position> {
   var positions = List<Position>()
-  for stretch in job.requirements.stretches(job.ground, job.start(), job.end()) {
+  for stretch in job.requirements(job.wires[0]).stretches(job.ground, job.start(), job.end()) {
     for station in [stretch.from, stretch.to] {
       positions.push((F64(station), job.ground.elevation_at(station) + F64(stretch.required)))
     }
@@ -39,7 +39,7 @@ fn required_line(job: Job) -> List<Position> {
 fn wire_line(job: Job, stock: Stock, weather: Weather) -> List<Position> {
   var positions = List<Position>()
   for span in 0..job.span_count() {
-    wire = job.curve(span, stock, weather)
+    wire = job.curve(job.wires[0], span, stock, weather)
     start = job.poles[span].station
     run = F64(job.poles[span + 1].station - start)
     for piece in 0..=pieces_per_wire {
@@ -90,7 +90,7 @@ fn draw_ground(job: Job, view: View) -> List<Html> {
     svg.line("required", required),
     svg.line("ground", ground),
   ]
-  for crossing in job.requirements.crossings {
+  for crossing in job.crossings {
     surface = ground_line(job, max(crossing.from, job.start()), min(crossing.to, job.end()))
     shapes.push(svg.line("crossing", on_sheet(view, surface)))
   }

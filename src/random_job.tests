@@ -1,8 +1,8 @@
 // Makes jobs for tests. Their stations are whole steps of the model.
 import sim
 import ./ground { Elevation, Ground, Meters, Point, Station }
-import ./job { Amount, Job, Pole, Stock, Tension, TensionUnit, Weight }
-import ./requirements { Crossing, Required, Requirements }
+import ./job { Amount, Job, Pole, Stock, Tension, TensionUnit, Weight, Wire }
+import ./requirements { Crossing, Required }
 import ./span { Height }
 
 // In meters. Every job's new pole holds the wire this far below its top.
@@ -54,11 +54,7 @@ fn tension(newtons: Int) -> Tension {
   Tension { amount: Amount.units(newtons * if unit is :newtons { 1_000_000 } else { 1000 }), unit }
 }
 
-pub fn new() -> Job {
-  start = sim.one_of([0, draw(-2000, 8000)])
-  line = poles(start)
-  end = line[line.size - 1].station.units / 250
-
+fn wire(name: Str) -> Wire {
   // Each is about `heft` N/m.
   heft = draw(1, 10)
   weight = sim.one_of([
@@ -68,16 +64,24 @@ pub fn new() -> Job {
 
   // Now and then it's taut enough that its units may be questioned.
   tautest = sim.one_of([3000, 3000, 3000, 9000])
-  Job {
-    title: "A random job",
+  Wire {
+    name,
     weight,
     hot: tension(heft * draw(100, 1000)),
     cold: tension(heft * draw(100, tautest)),
+    clearance: Required.units(draw(300, 600)),
+  }
+}
+
+pub fn new() -> Job {
+  start = sim.one_of([0, draw(-2000, 8000)])
+  line = poles(start)
+  end = line[line.size - 1].station.units / 250
+  Job {
+    title: "A random job",
+    wires: [wire("Top")],
     ground: ground(start, end),
-    requirements: Requirements {
-      everywhere: Required.units(draw(300, 600)),
-      crossings: List.filled_by(draw(0, 3), index => crossing("Road {index}", start, end)),
-    },
+    crossings: List.filled_by(draw(0, 3), index => crossing("Road {index}", start, end)),
     poles: line,
     stock: List.filled_by(draw(1, 4), _ => stock()),
   }

@@ -89,7 +89,11 @@ fn advice(job: Job, span: Size) -> Text {
   claim (result != "")
     == (job.poles[span].height is not none and job.poles[span + 1].height is not none)
   claim every one: Stock, other: Stock, weather: Weather {
-    result == "" or identical(job.curve(span, one, weather), job.curve(span, other, weather))
+    result == ""
+      or identical(
+        job.curve(job.wires[0], span, one, weather),
+        job.curve(job.wires[0], span, other, weather),
+      )
   }
 
   replaced = job.replaced()
@@ -101,7 +105,7 @@ fn low_span_notes(job: Job, trial: Trial) -> List<Note> {
   claim every note in result { note.tone == :bad }
 
   var notes = List<Note>()
-  for span, check in trial.spans {
+  for span, check in trial.wires[0].spans {
     if check.is_clear() { continue }
     spot = check.tightest()
     text = "{span_name(job, span)} is {-spot.margin()} m too low at station "
@@ -116,7 +120,7 @@ fn uplift_notes(job: Job, trial: Trial) -> List<Note> {
   claim every note in result { note.text.starts_with("The cold wire ") }
 
   var notes = List<Note>()
-  for pole, uplift in trial.uplifts {
+  for pole, uplift in trial.wires[0].uplifts {
     newtons = uplift else continue
     var text = "The cold wire would pull {pole_name(job, pole)} upward with {force(newtons)}."
     if pole == 0 or pole == job.span_count() { text += " That leaves out any span beyond it." }
@@ -137,7 +141,8 @@ spec fn is_over_5_km(tension: Tension, weight: Weight) -> Bool {
 
 fn notes(job: Job, trial: Trial) -> List<Note> {
   // The units are questioned, once and last, just if either day's tension is over the limit.
-  spec is_over = is_over_5_km(job.hot, job.weight) or is_over_5_km(job.cold, job.weight)
+  spec is_over = is_over_5_km(job.wires[0].hot, job.wires[0].weight)
+    or is_over_5_km(job.wires[0].cold, job.wires[0].weight)
   spec warning = Note { text: units_warning, tone: :warning }
   claim if is_over { result.last() == warning }
   claim every index, note in result {
@@ -145,14 +150,16 @@ fn notes(job: Job, trial: Trial) -> List<Note> {
   }
 
   var all = low_span_notes(job, trial) + uplift_notes(job, trial)
-  if job.hot.newtons() > job.cold.newtons() {
+  if job.wires[0].hot.newtons() > job.wires[0].cold.newtons() {
     all.push(Note {
       text: "The hot tension is above the cold one. Are they swapped?",
       tone: :warning,
     })
   }
 
-  if Weather.all.any(weather => job.tension(weather).exceeds_weight_of(5000, job.weight)) {
+  if Weather.all.any(
+    weather => job.wires[0].tension(weather).exceeds_weight_of(5000, job.wires[0].weight)
+  ) {
     all.push(Note { text: units_warning, tone: :warning })
   }
 
@@ -160,15 +167,15 @@ fn notes(job: Job, trial: Trial) -> List<Note> {
 }
 
 fn basis(job: Job) -> Text {
-  "Wire {figure(job.weight.amount)} {job.weight.unit.symbol}. Horizontal tension "
-    + "{figure(job.hot.amount)} {job.hot.unit.symbol} hot, "
-    + "{figure(job.cold.amount)} {job.cold.unit.symbol} cold. "
+  "Wire {figure(job.wires[0].weight.amount)} {job.wires[0].weight.unit.symbol}. Horizontal tension "
+    + "{figure(job.wires[0].hot.amount)} {job.wires[0].hot.unit.symbol} hot, "
+    + "{figure(job.wires[0].cold.amount)} {job.wires[0].cold.unit.symbol} cold. "
     + "Lengths are in meters, and clearances are rounded down to whole centimeters."
 }
 
 fn counts(job: Job) -> Text {
   "Read from the job: poles {job.poles.size}, stock {job.stock.size}, "
-    + "ground points {job.ground.points.size}, crossings {job.requirements.crossings.size}."
+    + "ground points {job.ground.points.size}, crossings {job.crossings.size}."
 }
 
 fn crossing_line(crossing: Crossing) -> Text {
@@ -195,7 +202,7 @@ fn span_row(name: Str, weather: Weather, check: SpanCheck) -> Row {
 
 fn span_table(job: Job, trial: Trial) -> Table {
   var rows = List<Row>()
-  for span, check in trial.spans {
+  for span, check in trial.wires[0].spans {
     for weather in Weather.all { rows.push(span_row(span_name(job, span), weather, check)) }
   }
 
@@ -222,10 +229,10 @@ fn least_margin(spans: [SpanCheck], weather: Weather) -> Clearance {
 fn stock_row(job: Job, trial: Trial, is_chosen: Bool) -> Row {
   first = max(job.replaced() - 1, 0)
   last = min(job.replaced() + 1, job.span_count())
-  beside = trial.spans[first..last]
+  beside = trial.wires[0].spans[first..last]
   var lifted = List<Text>()
   for pole in first..=last {
-    if trial.uplifts[pole] is some(newtons) {
+    if trial.wires[0].uplifts[pole] is some(newtons) {
       lifted.push("{force(newtons)} at {pole_name(job, pole)}")
     }
   }
@@ -276,8 +283,8 @@ pub fn Report.new(job: Job, plan: Plan) -> Report {
   claim result.tables == [span_table(job, plan.trials[plan.shown()]), stock_table(job, plan)]
 
   // It has a line for each crossing that the poles are judged by, in order, and for no other.
-  claim result.crossings.size == job.requirements.crossings.size
-  claim every index, crossing in job.requirements.crossings {
+  claim result.crossings.size == job.crossings.size
+  claim every index, crossing in job.crossings {
     result.crossings[index] == crossing_line(crossing)
   }
 
@@ -288,7 +295,7 @@ pub fn Report.new(job: Job, plan: Plan) -> Report {
     notes: notes(job, trial),
     basis: basis(job),
     counts: counts(job),
-    crossings: job.requirements.crossings.map(crossing => crossing_line(crossing)),
+    crossings: job.crossings.map(crossing => crossing_line(crossing)),
     tables: [span_table(job, trial), stock_table(job, plan)],
   }
 }

@@ -94,8 +94,8 @@ test "tensions are questioned just when the hot one is greater, in any units" {
     for cold in hot - 1..=hot + 1 {
       for hot_tension in in_both_units(hot) {
         for cold_tension in in_both_units(cold) {
-          job.hot = hot_tension
-          job.cold = cold_tension
+          job.wires[0].hot = hot_tension
+          job.wires[0].cold = cold_tension
           expect notes(job, trial).any(note => note.text.ends_with("swapped?")) == (hot > cold)
         }
       }
@@ -135,21 +135,21 @@ test "the heaviest and the lightest wire are judged against the greatest tension
 test "units are questioned from one step over the limit, on either day, in any units" (_run: u32) {
   var job = job_file.parse(mill_road)
   trial = Plan(job).trials[0]
-  job.hot = Tension { amount: 0.000001, unit: :newtons }
-  job.cold = job.hot
+  job.wires[0].hot = Tension { amount: 0.000001, unit: :newtons }
+  job.wires[0].cold = job.wires[0].hot
 
   // In millionths of their units. A round weight makes a limit that a tension can equal exactly.
   weight = (1 + Sim.below(2000)) * sim.one_of([1, 4, 1000, 10_000])
-  job.weight = Weight { amount: Amount.units(weight), unit: sim.one_of(WeightUnit.all) }
+  job.wires[0].weight = Weight { amount: Amount.units(weight), unit: sim.one_of(WeightUnit.all) }
   unit = sim.one_of(TensionUnit.all)
-  is_mass = job.weight.unit is :kilograms_per_meter
+  is_mass = job.wires[0].weight.unit is :kilograms_per_meter
   micronewtons = if is_mass { weight * 4_903_325 / 100 } else { weight * 5000 }
   limit = micronewtons / if unit is :newtons { 1 } else { 1000 }
 
   is_hot = sim.one_of([true, false])
   for amount in limit - 1..=limit + 1 {
     tension = Tension { amount: Amount.units(amount), unit }
-    if is_hot { job.hot = tension } else { job.cold = tension }
+    if is_hot { job.wires[0].hot = tension } else { job.wires[0].cold = tension }
     expect notes(job, trial).any(note => note.text == units_warning) == (amount > limit)
   }
 }
@@ -236,7 +236,7 @@ fn shows_station(text: Str, spot: Spot) -> Bool {
 fn choice(plan: Plan) -> Int? {
   List
     .filled_by(plan.trials.size, index => index)
-    .filter(index => passes(plan.trials[index].spans))
+    .filter(index => passes(plan.trials[index].wires[0].spans))
     .min_by(index => (plan.trials[index].stock.length, index))
 }
 
@@ -244,7 +244,7 @@ fn choice(plan: Plan) -> Int? {
 fn is_raised(job: Job, span: Size) -> Bool {
   [low, high] = [8, 9].map(height => {
     stock = Stock { length: 12, buried: 2, height: Meters(height) }
-    wire = model.wire(job, span, stock, job.hot)
+    wire = model.wire(job, span, stock, job.wires[0].hot)
     wire.at((wire.from + wire.to) / 2.0)
   }) else panic("there are two heights")
 
@@ -274,7 +274,7 @@ test "the notes give each low span and each lifted pole, and nothing else" (_run
   plan = Plan(job)
   trial = plan.trials[plan.shown()]
   var expected = List<Note>()
-  for span, check in trial.spans {
+  for span, check in trial.wires[0].spans {
     (day, spot) = if spare(check.hot) <= spare(check.cold) {
       ("hot", check.hot)
     } else {
@@ -309,14 +309,16 @@ test "the notes give each low span and each lifted pole, and nothing else" (_run
     })
   }
 
-  if model.newtons(job.hot) > model.newtons(job.cold) {
+  if model.newtons(job.wires[0].hot) > model.newtons(job.wires[0].cold) {
     expected.push(Note {
       text: "The hot tension is above the cold one. Are they swapped?",
       tone: :warning,
     })
   }
 
-  if [job.hot, job.cold].any(tension => model.meters_of_wire(job, tension) > 5000) {
+  if [job.wires[0].hot, job.wires[0].cold].any(
+    tension => model.meters_of_wire(job, tension) > 5000
+  ) {
     expected.push(Note { text: units_warning, tone: :warning })
   }
 
@@ -329,13 +331,13 @@ test "the span table gives both days of every span" (_run: u32) {
   trial = plan.trials[plan.shown()]
   table = Report(job, plan).tables[0]
   expect table.caption.ends_with(" the {F64(trial.stock.length)} m pole")
-  expect table.rows.size == 2 * trial.spans.size
+  expect table.rows.size == 2 * trial.wires[0].spans.size
   for index, row in table.rows {
     span = index / 2
     (day, spot) = if index % 2 == 0 {
-      ("hot", trial.spans[span].hot)
+      ("hot", trial.wires[0].spans[span].hot)
     } else {
-      ("cold", trial.spans[span].cold)
+      ("cold", trial.wires[0].spans[span].cold)
     }
 
     expect row.cells[..2] == ["P{span} to P{span + 1}", day] and shows_station(row.cells[2], spot)
@@ -346,8 +348,9 @@ test "the span table gives both days of every span" (_run: u32) {
 }
 
 fn expected_stock_row(job: Job, trial: Trial, is_chosen: Bool) -> Row {
-  raised = List.filled_by(trial.spans.size, span => span).filter(span => is_raised(job, span))
-  beside = raised.map(span => trial.spans[span])
+  raised =
+    List.filled_by(trial.wires[0].spans.size, span => span).filter(span => is_raised(job, span))
+  beside = raised.map(span => trial.wires[0].spans[span])
   var lifted = List<Text>()
   for pole in 0..job.poles.size {
     pull = -model.load(job, pole, trial.stock)
@@ -356,7 +359,7 @@ fn expected_stock_row(job: Job, trial: Trial, is_chosen: Bool) -> Row {
     }
   }
 
-  (result, tone) = match (is_chosen, passes(trial.spans), passes(beside)) {
+  (result, tone) = match (is_chosen, passes(trial.wires[0].spans), passes(beside)) {
     (true, _, _) => ("chosen", Tone.good)
     (_, true, _) => ("passes", :plain)
     (_, _, true) => ("too low elsewhere", :bad)
@@ -392,7 +395,7 @@ fn is_number(word: Str) -> Bool { word.to_float() is not none }
 test "no name stands beside a number with only a space between them" (_run: u32) {
   var job = random_job.new()
   for index in 0..job.poles.size { job.poles[index].name = "{4470 + index}" }
-  for edit crossing in job.requirements.crossings { crossing.name = "66" }
+  for edit crossing in job.crossings { crossing.name = "66" }
 
   // Two spaces part the columns of a table.
   for line in Report(job, Plan(job)).plain_text().lines() {

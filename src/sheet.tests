@@ -100,7 +100,7 @@ fn Drawing.start(self) -> F64 { @station(0) }
 fn Drawing.end(self) -> F64 { @station(@job.poles.size - 1) }
 
 fn Drawing.wires(self, weather: Weather) -> List<model.Wire> {
-  tension = if weather is :hot { @job.hot } else { @job.cold }
+  tension = if weather is :hot { @job.wires[0].hot } else { @job.wires[0].cold }
   List.filled_by(@job.poles.size - 1, span => model.wire(@job, span, @trial.stock, tension))
 }
 
@@ -168,8 +168,8 @@ test "the ground and each crossing are drawn where they were measured" (_run: u3
   expect drawing.sheet.only("earth").places[..surface.size] == surface
 
   crossings = drawing.sheet.drawn(["crossing"])
-  expect crossings.size == job.requirements.crossings.size
-  for index, crossing in job.requirements.crossings {
+  expect crossings.size == job.crossings.size
+  for index, crossing in job.crossings {
     (from, to) = (max(F64(crossing.from), start), min(F64(crossing.to), end))
     drawing.expect_line(crossings[index].places, from, to, x => model.ground(job, x))
   }
@@ -215,7 +215,7 @@ test "the poles and both wires are drawn with the pole that's shown" (_run: u32)
 
 // The day and the spot that a span's mark should be for.
 fn Drawing.tightest(self, span: Size) -> (Weather, Spot) {
-  (hot, cold) = (@trial.spans[span].hot, @trial.spans[span].cold)
+  (hot, cold) = (@trial.wires[0].spans[span].hot, @trial.wires[0].spans[span].cold)
   if cold.clearance - cold.required < hot.clearance - hot.required {
     (:cold, cold)
   } else {
@@ -284,7 +284,7 @@ test "each pole, spot and crossing has a label that points to it" (_run: u32) {
   Drawing { job, trial, .. } = drawing
   labels = drawing.labels()
   below = labels[2 * job.poles.size - 1..]
-  expect below.size == job.requirements.crossings.size
+  expect below.size == job.crossings.size
 
   length = F64(trial.stock.length)
   is_chosen = drawing.report.verdict.tone is :good
@@ -310,11 +310,11 @@ test "each pole, spot and crossing has a label that points to it" (_run: u32) {
     expect drawing.points_to(label, 1.5, spot.station, spot.upper)
   }
 
-  for crossing in job.requirements.crossings {
+  for crossing in job.crossings {
     (from, to) = (max(F64(crossing.from), drawing.start()), min(F64(crossing.to), drawing.end()))
     middle = (from + to) / 2.0
     label = below.first_where(each => each.lines[0] == crossing.name) else panic("it has no label")
-    expect label.lines[1..] == ["needs {max(crossing.required, job.requirements.everywhere)}"]
+    expect label.lines[1..] == ["needs {max(crossing.required, job.wires[0].clearance)}"]
     expect drawing.points_to(label, -1.2, middle, model.ground(job, middle))
   }
 }
