@@ -5,6 +5,8 @@ import ./span { Height, Support, Curve }
 
 pub type Weather = hot | cold
 
+pub type Distance = Meters where 0 <= it <= 1000
+
 pub type Figure = Decimal(6)
 pub type Amount = Figure where 0 < it <= 1_000_000
 
@@ -35,16 +37,31 @@ pub fn Tension.exceeds_weight_of(self, meters: Int, wire: Weight) -> Bool {
   @amount * @unit.factor > newtons
 }
 
-// `height` is the wire's, above the ground. It's none for the pole that's being replaced.
+// `height` is the top wire's, above the ground. It's none for the pole that's being replaced.
 pub data Pole { name: Text, station: Station, height: Height? }
 
-// A pole of this length, buried this deep, would hold the wire at this height above the ground.
+// A pole of this length, buried this deep, would hold the top wire this high above the ground.
 pub data Stock { length: Height, buried: Meters, height: Height }
 
 pub const top_name = "Top"
 
-// One of the wires on the poles. `clearance` is what it needs everywhere.
-pub data Wire { name: Text, weight: Weight, hot: Tension, cold: Tension, clearance: Required }
+// One of the wires on the poles. It hangs `below` the top one, except at its fixed heights, which
+// go by the pole's position. `clearance` is what it needs everywhere, and its own figures replace
+// those of the crossings between the same two stations.
+pub data Wire {
+  name: Text,
+  weight: Weight,
+  hot: Tension,
+  cold: Tension,
+  clearance: Required,
+  below: Distance = 0,
+  fixed_heights: Map<Size, Height> = Map(),
+  own_figures: Map<(Station, Station), Required> = Map(),
+}
+
+pub fn Wire.own_figure(self, crossing: Crossing) -> Required? {
+  @own_figures.get((crossing.from, crossing.to))
+}
 
 pub fn Wire.tension(self, weather: Weather) -> Tension {
   match weather {
@@ -72,10 +89,27 @@ pub data Job {
     every pole in poles { ground.covers(pole.station) },
     poles.count(pole => pole.height is none) == 1,
     stock.size >= 1,
-    wires.size >= 1
+    wires.size >= 1,
+    wires[0].below == 0 and wires[0].fixed_heights.is_empty() and wires[0].own_figures.is_empty(),
+    every i in 1..wires.size { wires[i - 1].below < wires[i].below }
 
 pub fn Job.requirements(self, wire: Wire) -> Requirements {
-  Requirements { everywhere: wire.clearance, crossings: @crossings }
+  // Every crossing binds the wire, with the crossing's figure unless the wire has its own.
+  claim result.everywhere == wire.clearance and result.crossings.size == @crossings.size
+  claim every index, crossing in @crossings {
+    binding = result.crossings[index]
+    binding.from == crossing.from
+      and binding.to == crossing.to
+      and binding.required
+        == (wire.own_figures.get((crossing.from, crossing.to)) else crossing.required)
+  }
+
+  crossings = @crossings.map(crossing => Crossing {
+    ..crossing,
+    required: wire.own_figure(crossing) else crossing.required,
+  })
+
+  Requirements { everywhere: wire.clearance, crossings }
 }
 
 pub fn Job.start(self) -> Station { @poles[0].station }
@@ -94,18 +128,32 @@ pub fn Job.replaced(self) -> Size {
   @poles.find_where(pole => pole.height is none) else panic("a job replaces one pole")
 }
 
-pub fn Job.support(self, pole: Size, stock: Stock) -> Support {
-  Support { station: @poles[pole].station, height: @poles[pole].height else stock.height }
+// How far above the ground a pole holds a wire, if the new pole were `stock`.
+pub fn Job.height(self, wire: Wire, pole: Size, stock: Stock) -> Meters {
+  // Only the pole that's being replaced takes the stock's height, and a fixed height overrides
+  // both.
+  claim result.units == match (wire.fixed_heights.get(pole), @poles[pole].height) {
+    (some(fixed), _) => fixed.units
+    (none, some(top)) => top.units - wire.below.units
+    (none, none) => stock.height.units - wire.below.units
+  }
+
+  if wire.fixed_heights.get(pole) is some(fixed) { return fixed }
+  (@poles[pole].height else stock.height) - wire.below
+}
+
+pub fn Job.support(self, wire: Wire, pole: Size, stock: Stock) -> Support {
+  Support { station: @poles[pole].station, height: @height(wire, pole, stock) }
 }
 
 // Returns a wire across a span, if the new pole were `stock`.
 pub fn Job.curve(self, wire: Wire, span: Size, stock: Stock, weather: Weather) -> Curve {
-  // It hangs from that span's two poles. Only the one that's being replaced takes the stock's
-  // height.
+  // It hangs from that span's two poles.
   claim result.left.station == @poles[span].station
     and result.right.station == @poles[span + 1].station
-  claim result.left.height == (@poles[span].height else stock.height)
-  claim result.right.height == (@poles[span + 1].height else stock.height)
+  claim result.left.height == @height(wire, span, stock)
+  claim result.right.height == @height(wire, span + 1, stock)
 
-  Curve(@ground, @support(span, stock), @support(span + 1, stock), wire.parameter(weather))
+  (left, right) = (@support(wire, span, stock), @support(wire, span + 1, stock))
+  Curve(@ground, left, right, wire.parameter(weather))
 }

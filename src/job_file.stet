@@ -2,8 +2,8 @@
 import unicode
 import ./ground { Elevation, Ground, Meters, Point, Station }
 import ./job {
-  Amount, Figure, Job, Pole, Stock, Tension, TensionUnit, Weather, Weight, WeightUnit, Wire,
-  top_name,
+  Amount, Distance, Figure, Job, Pole, Stock, Tension, TensionUnit, Weather, Weight, WeightUnit,
+  Wire, top_name,
 }
 import ./requirements { Clearance, Crossing, Required }
 import ./span { Height }
@@ -31,7 +31,6 @@ table Keyword | form: Str {
 fn Keyword.misused(self) -> Mistake { Mistake { message: "expected: {@form}" } }
 fn Keyword.missing(self) -> Mistake { Mistake { message: "a line is missing: {@form}" } }
 
-type Distance = Meters where 0 <= it <= 1000
 data StockEntry { length: Height, buried: Distance }
 
 // A fact that can only be checked once the whole file is read.

@@ -45,7 +45,7 @@ fn pole_label(job: Job, trial: Trial, index: Size) -> Label {
     standoff += arrow_length
   }
 
-  elevation = job.support(index, trial.stock).elevation(job.ground)
+  elevation = job.support(job.wires[0], index, trial.stock).elevation(job.ground)
   Label { lines, station: F64(pole.station), elevation, standoff }
 }
 
@@ -167,7 +167,7 @@ pub fn draw(job: Job, trial: Trial, view: View, left: F64, right: F64) -> List<H
 
   for index, uplift in trial.wires[0].uplifts {
     if uplift is none { continue }
-    support = job.support(index, trial.stock)
+    support = job.support(job.wires[0], index, trial.stock)
     (x, y) = view.place(F64(support.station), support.elevation(job.ground))
     shapes.push(uplift_arrow((x, y - 1.5), arrow_length - 0.5))
   }

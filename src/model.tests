@@ -1,6 +1,6 @@
 // A slow model, which shares no arithmetic with the program. It finds the textbook curve by
 // bisection, and walks under it in steps that land on every ground point and edge of a crossing.
-import ./job { Job, Stock, Tension }
+import ./job { Job, Stock, Tension, Weather, Wire }
 
 pub const step = 0.25
 
@@ -11,9 +11,8 @@ pub fn ground(job: Job, x: F64) -> F64 {
   (y0 * (x1 - x) + y1 * (x - x0)) / (x1 - x0)
 }
 
-fn weight(job: Job) -> F64 {
-  F64(job.wires[0].weight.amount)
-    * if job.wires[0].weight.unit is :kilograms_per_meter { 9.80665 } else { 1.0 }
+fn weight(wire: Wire) -> F64 {
+  F64(wire.weight.amount) * if wire.weight.unit is :kilograms_per_meter { 9.80665 } else { 1.0 }
 }
 
 pub fn newtons(tension: Tension) -> F64 {
@@ -21,10 +20,10 @@ pub fn newtons(tension: Tension) -> F64 {
 }
 
 // The length of this wire that weighs as much as a tension, rounded up to whole meters.
-pub fn meters_of_wire(job: Job, tension: Tension) -> i128 {
-  var pull = i128(tension.amount.units), meter = i128(job.wires[0].weight.amount.units)
+pub fn meters_of_wire(wire: Wire, tension: Tension) -> i128 {
+  var pull = i128(tension.amount.units), meter = i128(wire.weight.amount.units)
   if tension.unit is :kilonewtons { pull *= 1000 }
-  if job.wires[0].weight.unit is :kilograms_per_meter {
+  if wire.weight.unit is :kilograms_per_meter {
     pull *= 100_000
     meter *= 980_665
   }
@@ -32,23 +31,27 @@ pub fn meters_of_wire(job: Job, tension: Tension) -> i128 {
   (pull + meter - 1) / meter
 }
 
-// The elevation at which a pole holds the wire.
-pub fn head(job: Job, pole: Size, stock: Stock) -> F64 {
-  ground(job, F64(job.poles[pole].station)) + F64(job.poles[pole].height else stock.height)
+// The elevation at which a pole holds a wire.
+pub fn head(job: Job, wire: Wire, pole: Size, stock: Stock) -> F64 {
+  foot = ground(job, F64(job.poles[pole].station))
+  if wire.fixed_heights.get(pole) is some(fixed) { return foot + F64(fixed) }
+  foot + F64(job.poles[pole].height else stock.height) - F64(wire.below)
 }
 
 // y = base + parameter * cosh((x - vertex) / parameter), between the stations `from` and `to`.
-pub data Wire { from: F64, to: F64, parameter: F64, vertex: F64, base: F64 }
+pub data Curve { from: F64, to: F64, parameter: F64, vertex: F64, base: F64 }
 
-pub fn Wire.at(self, x: F64) -> F64 { @base + @parameter * ((x - @vertex) / @parameter).cosh() }
+pub fn Curve.at(self, x: F64) -> F64 { @base + @parameter * ((x - @vertex) / @parameter).cosh() }
 
-fn Wire.length_from_vertex(self, x: F64) -> F64 { @parameter * ((x - @vertex) / @parameter).sinh() }
+fn Curve.length_from_vertex(self, x: F64) -> F64 {
+  @parameter * ((x - @vertex) / @parameter).sinh()
+}
 
-pub fn wire(job: Job, span: Size, stock: Stock, tension: Tension) -> Wire {
+pub fn curve(job: Job, wire: Wire, span: Size, stock: Stock, weather: Weather) -> Curve {
   (from, to) = (F64(job.poles[span].station), F64(job.poles[span + 1].station))
-  (start, end) = (head(job, span, stock), head(job, span + 1, stock))
-  parameter = newtons(tension) / weight(job)
-  var hung = Wire { from, to, parameter, vertex: 0.0, base: 0.0 }
+  (start, end) = (head(job, wire, span, stock), head(job, wire, span + 1, stock))
+  parameter = newtons(if weather is :hot { wire.hot } else { wire.cold }) / weight(wire)
+  var hung = Curve { from, to, parameter, vertex: 0.0, base: 0.0 }
   var low = from - 10.0 * parameter, high = to + 10.0 * parameter
   for _ in 0..80 {
     hung.vertex = (low + high) / 2.0
@@ -59,25 +62,30 @@ pub fn wire(job: Job, span: Size, stock: Stock, tension: Tension) -> Wire {
   hung
 }
 
-pub fn required(job: Job, under: Wire, x: F64) -> F64 {
-  var greatest = F64(job.wires[0].clearance)
+pub fn required(job: Job, wire: Wire, under: Curve, x: F64) -> F64 {
+  var greatest = F64(wire.clearance)
   for crossing in job.crossings {
     (from, to) = (F64(crossing.from), F64(crossing.to))
+    var figure = crossing.required
+    for stations, own in wire.own_figures {
+      if stations == (crossing.from, crossing.to) { figure = own }
+    }
+
     is_under_span = from < under.to and to > under.from
-    if is_under_span and from <= x <= to { greatest = max(greatest, F64(crossing.required)) }
+    if is_under_span and from <= x <= to { greatest = max(greatest, F64(figure)) }
   }
 
   greatest
 }
 
-pub fn margin_at(job: Job, hung: Wire, x: F64) -> F64 {
-  hung.at(x) - ground(job, x) - required(job, hung, x)
+pub fn margin_at(job: Job, wire: Wire, hung: Curve, x: F64) -> F64 {
+  hung.at(x) - ground(job, x) - required(job, wire, hung, x)
 }
 
-pub fn least_margin(job: Job, hung: Wire) -> F64 {
+pub fn least_margin(job: Job, wire: Wire, hung: Curve) -> F64 {
   var least = F64.infinity(), x = hung.from
   while x <= hung.to {
-    least = min(least, margin_at(job, hung, x))
+    least = min(least, margin_at(job, wire, hung, x))
     x += step
   }
 
@@ -85,16 +93,16 @@ pub fn least_margin(job: Job, hung: Wire) -> F64 {
 }
 
 // The weight of cold wire that hangs on a pole, from the vertex on one side to that on the other.
-pub fn load(job: Job, pole: Size, stock: Stock) -> F64 {
+pub fn load(job: Job, wire: Wire, pole: Size, stock: Stock) -> F64 {
   x = F64(job.poles[pole].station)
   var length = 0.0
   if pole > 0 {
-    length += wire(job, pole - 1, stock, job.wires[0].cold).length_from_vertex(x)
+    length += curve(job, wire, pole - 1, stock, :cold).length_from_vertex(x)
   }
 
   if pole + 1 < job.poles.size {
-    length -= wire(job, pole, stock, job.wires[0].cold).length_from_vertex(x)
+    length -= curve(job, wire, pole, stock, :cold).length_from_vertex(x)
   }
 
-  length * weight(job)
+  length * weight(wire)
 }

@@ -101,37 +101,73 @@ test "a tall pole lifts an end pole first, as that has no other span to hold it 
 
 test "uplift doesn't rule a pole out" { expect Plan(level_job([15])).chosen == 0 }
 
-// Returns the least margin in the whole line, by the model.
-fn expect_trial_matches_model(job: Job, trial: Trial) -> F64 {
+// The same line, with a wire like the top one hung 1 m under it. It needs 4 m everywhere.
+fn two_wire_job(lengths: [Height]) -> Job {
+  var job = level_job(lengths)
+  job.wires.push(Wire { ..job.wires[0], name: "Phone", clearance: 4, below: 1 })
+  job
+}
+
+test "a crossing binds a lower wire, unless that has its own figure" {
+  var job = two_wire_job([11, 12, 13])
+  expect Plan(job).chosen == 2
+  job.wires[1].own_figures[(45, 55)] = 6.5
+  expect Plan(job).chosen == 1
+  job.wires[1].own_figures[(45, 55)] = 7.5
+  expect Plan(job).chosen is none
+}
+
+test "a wire's own figure is for it alone, and can't be less than its general clearance" {
+  var job = two_wire_job([10, 11])
+  job.wires[1].own_figures[(45, 55)] = 1
+  expect Plan(job).chosen == 1
+  expect Plan(job).trials[0].wires.map(wire => wire.spans[0].hot.required) == [7, 4]
+}
+
+test "a wire that's fixed on the new pole doesn't rise with it, and can pull it up alone" {
+  var job = two_wire_job([10, 10.5])
+  job.wires[1].fixed_heights[1] = 5
+  trials = Plan(job).trials
+  expect trials[0].wires[1] == trials[1].wires[1]
+  expect trials[0].wires.map(wire => wire.uplifts[1] is not none) == [false, true]
+}
+
+// Returns the wire's least margin in the whole line, by the model.
+fn expect_wire_matches_model(job: Job, wire: Wire, stock: Stock, check: WireCheck) -> F64 {
   var least = F64.infinity()
-  for span, check in trial.wires[0].spans {
-    for (spot, tension) in [(check.hot, job.wires[0].hot), (check.cold, job.wires[0].cold)] {
-      wire = model.wire(job, span, trial.stock, tension)
-      margin = model.least_margin(job, wire)
+  expect check.spans.size == job.poles.size - 1
+  for span, spots in check.spans {
+    for (spot, weather) in [(spots.hot, Weather.hot), (spots.cold, Weather.cold)] {
+      curve = model.curve(job, wire, span, stock, weather)
+      margin = model.least_margin(job, wire, curve)
       expect -1e-7 <= margin - F64(spot.margin()) < 0.0102
-      expect model.margin_at(job, wire, spot.station) <= margin + 1e-7
-      expect wire.from - 1e-9 <= spot.station <= wire.to + 1e-9
-      expect spot.upper.is_near(wire.at(spot.station), 1e-7)
+      expect model.margin_at(job, wire, curve, spot.station) <= margin + 1e-7
+      expect curve.from - 1e-9 <= spot.station <= curve.to + 1e-9
+      expect spot.upper.is_near(curve.at(spot.station), 1e-7)
       expect spot.lower.is_near(model.ground(job, spot.station), 1e-7)
-      expect F64(spot.required) == model.required(job, wire, spot.station)
+      expect F64(spot.required) == model.required(job, wire, curve, spot.station)
       least = min(least, margin)
     }
   }
 
-  expect trial.wires[0].uplifts.size == job.poles.size
-  for pole, uplift in trial.wires[0].uplifts {
-    expect (uplift else 0.0).is_near(max(-model.load(job, pole, trial.stock), 0.0), 1e-5)
+  expect check.uplifts.size == job.poles.size
+  for pole, uplift in check.uplifts {
+    expect (uplift else 0.0).is_near(max(-model.load(job, wire, pole, stock), 0.0), 1e-5)
   }
 
   least
 }
 
 test "clearances, uplift and the choice match the model" (_run: u32) {
-  job = random_job.new()
+  job = random_job.with_lower_wires()
   plan = Plan(job)
   chosen_length = plan.chosen.map(index => job.stock[index].length)
   for index, trial in plan.trials {
-    least = expect_trial_matches_model(job, trial)
+    var least = F64.infinity()
+    for level, wire in job.wires {
+      least = min(least, expect_wire_matches_model(job, wire, trial.stock, trial.wires[level]))
+    }
+
     if plan.chosen == index { expect least >= -1e-7 }
 
     // The model's steps can miss up to 0.2 mm of sag.

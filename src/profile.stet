@@ -127,7 +127,10 @@ fn draw_poles(job: Job, trial: Trial, view: View) -> List<Html> {
   var shapes = List<Html>()
   for index, pole in job.poles {
     foot = view.place(F64(pole.station), job.ground.elevation_at(pole.station))
-    head = view.place(F64(pole.station), job.support(index, trial.stock).elevation(job.ground))
+    head = view.place(
+      F64(pole.station),
+      job.support(job.wires[0], index, trial.stock).elevation(job.ground),
+    )
     class = if pole.height is none { new_pole_class(trial) } else { "pole" }
     shapes.push(svg.line(class, [foot, head]))
     shapes.push(svg.dot("ink", head, 0.9))

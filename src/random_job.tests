@@ -86,3 +86,50 @@ pub fn new() -> Job {
     stock: List.filled_by(draw(1, 4), _ => stock()),
   }
 }
+
+// It hangs at least 0.2 m under the last wire, and no fixed height on an old pole is that far under
+// its usual one, so there's room for the next.
+fn lower_wire(job: Job) -> Wire {
+  above = job.wires[job.wires.size - 1]
+  var lower = wire("W{job.wires.size}")
+  lower.below = above.below + Meters.units(draw(200, 1000))
+  lower.clearance = Required.units(draw(100, 450))
+
+  // Two wires that are strung at random nearly always cross, so most are strung alike.
+  if Sim.below(4) > 0 {
+    lower.weight = above.weight
+    lower.hot = tightened(above.hot)
+    lower.cold = tightened(above.cold)
+  }
+
+  for index, pole in job.poles {
+    if Sim.below(4) > 0 { continue }
+    lower.fixed_heights[index] = Height.units(match pole.height {
+      some(top) => {
+        ceiling = above.fixed_heights.get(index) else (top - above.below)
+        draw((top - lower.below).units - 199, ceiling.units - 1)
+      }
+      none => draw(4000, 11_000)
+    })
+  }
+
+  for crossing in job.crossings {
+    if Sim.below(3) > 0 {
+      lower.own_figures[(crossing.from, crossing.to)] = Required.units(draw(100, 700))
+    }
+  }
+
+  lower
+}
+
+fn tightened(tension: Tension) -> Tension {
+  percent = sim.one_of([100, draw(100, 130)])
+  Tension { ..tension, amount: Amount.units(tension.amount.units * percent / 100) }
+}
+
+// It has up to three, and sometimes none.
+pub fn with_lower_wires() -> Job {
+  var job = new()
+  for _ in 0..draw(0, 3) { job.wires.push(lower_wire(job)) }
+  job
+}

@@ -244,7 +244,7 @@ fn choice(plan: Plan) -> Int? {
 fn is_raised(job: Job, span: Size) -> Bool {
   [low, high] = [8, 9].map(height => {
     stock = Stock { length: 12, buried: 2, height: Meters(height) }
-    wire = model.wire(job, span, stock, job.wires[0].hot)
+    wire = model.curve(job, job.wires[0], span, stock, :hot)
     wire.at((wire.from + wire.to) / 2.0)
   }) else panic("there are two heights")
 
@@ -295,7 +295,7 @@ test "the notes give each low span and each lifted pole, and nothing else" (_run
   }
 
   for pole in 0..job.poles.size {
-    pull = -model.load(job, pole, trial.stock)
+    pull = -model.load(job, job.wires[0], pole, trial.stock)
     if pull <= 0.0 { continue }
     caution = if 0 < pole < job.poles.size - 1 {
       ""
@@ -317,7 +317,7 @@ test "the notes give each low span and each lifted pole, and nothing else" (_run
   }
 
   if [job.wires[0].hot, job.wires[0].cold].any(
-    tension => model.meters_of_wire(job, tension) > 5000
+    tension => model.meters_of_wire(job.wires[0], tension) > 5000
   ) {
     expected.push(Note { text: units_warning, tone: :warning })
   }
@@ -353,7 +353,7 @@ fn expected_stock_row(job: Job, trial: Trial, is_chosen: Bool) -> Row {
   beside = raised.map(span => trial.wires[0].spans[span])
   var lifted = List<Text>()
   for pole in 0..job.poles.size {
-    pull = -model.load(job, pole, trial.stock)
+    pull = -model.load(job, job.wires[0], pole, trial.stock)
     if pull > 0.0 and (raised.has(pole - 1) or raised.has(pole)) {
       lifted.push("{pull.ceil()} N at P{pole}")
     }

@@ -99,9 +99,11 @@ fn Drawing.station(self, pole: Size) -> F64 { F64(@job.poles[pole].station) }
 fn Drawing.start(self) -> F64 { @station(0) }
 fn Drawing.end(self) -> F64 { @station(@job.poles.size - 1) }
 
-fn Drawing.wires(self, weather: Weather) -> List<model.Wire> {
-  tension = if weather is :hot { @job.wires[0].hot } else { @job.wires[0].cold }
-  List.filled_by(@job.poles.size - 1, span => model.wire(@job, span, @trial.stock, tension))
+fn Drawing.wires(self, weather: Weather) -> List<model.Curve> {
+  List.filled_by(
+    @job.poles.size - 1,
+    span => model.curve(@job, @job.wires[0], span, @trial.stock, weather),
+  )
 }
 
 // Expects a line to run between two stations, with its corners on the model's steps, and to be at
@@ -181,7 +183,7 @@ test "the required clearance is drawn with a step up over each crossing" (_run: 
   required = drawing.sheet.only("required").places
   drawing.expect_line(required, drawing.start(), drawing.end(), x => {
     wire = wires.first_where(each => x < each.to) else panic("x is in a span")
-    model.ground(drawing.job, x) + model.required(drawing.job, wire, x)
+    model.ground(drawing.job, x) + model.required(drawing.job, drawing.job.wires[0], wire, x)
   })
 
   expect drawing.sheet.only("keep-out").places[..required.size] == required
@@ -198,7 +200,11 @@ test "the poles and both wires are drawn with the pole that's shown" (_run: u32)
     station = drawing.station(index)
     expect pole.class == if job.poles[index].height is none { new_pole } else { "pole" }
     expect drawing.ruler.is_at(pole.places[0], station, model.ground(job, station))
-    expect drawing.ruler.is_at(pole.places[1], station, model.head(job, index, trial.stock))
+    expect drawing.ruler.is_at(
+      pole.places[1],
+      station,
+      model.head(job, job.wires[0], index, trial.stock),
+    )
   }
 
   for weather in Weather.all {
@@ -240,7 +246,7 @@ test "each ring and gauge is at its span's tightest spot" (_run: u32) {
   }
 }
 
-fn Drawing.pull(self, pole: Size) -> F64 { -model.load(@job, pole, @trial.stock) }
+fn Drawing.pull(self, pole: Size) -> F64 { -model.load(@job, @job.wires[0], pole, @trial.stock) }
 
 test "an arrow points up from each pole that the cold wire would lift, and no other" (_run: u32) {
   drawing = random_drawing()
@@ -250,7 +256,7 @@ test "an arrow points up from each pole that the cold wire would lift, and no ot
   expect arrows.size == lifted.size
   for index, pole in lifted {
     (x, y) = arrows[index].places[0]
-    head = model.head(drawing.job, pole, drawing.trial.stock)
+    head = model.head(drawing.job, drawing.job.wires[0], pole, drawing.trial.stock)
     expect drawing.ruler.is_at((x, y + 10.0), drawing.station(pole), head)
     expect arrows[index].places[1..].all(corner => y < corner.1 < y + 10.0)
   }
@@ -298,7 +304,12 @@ test "each pole, spot and crossing has a label that points to it" (_run: u32) {
     label = labels[2 * index]
     gap = if pull > 0.0 { 10.5 } else { 1.5 }
     expect label.lines == lines
-    expect drawing.points_to(label, gap, F64(pole.station), model.head(job, index, trial.stock))
+    expect drawing.points_to(
+      label,
+      gap,
+      F64(pole.station),
+      model.head(job, job.wires[0], index, trial.stock),
+    )
   }
 
   for span in 0..job.poles.size - 1 {
