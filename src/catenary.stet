@@ -25,3 +25,9 @@ pub fn Catenary.slope_at(self, x: F64) -> F64 { (@start + x / @parameter).sinh()
 
 // Returns where the curve has this slope, which may be beyond either end of the wire.
 pub fn Catenary.where_slope_is(self, slope: F64) -> F64 { (slope.asinh() - @start) * @parameter }
+
+// Returns where two curves that start at the same station have the same slope. There's only one
+// such place, and the answer isn't finite if their parameters are equal.
+pub fn Catenary.where_parallel_to(self, other: Catenary) -> F64 {
+  (other.start - @start) / (1.0 / @parameter - 1.0 / other.parameter)
+}

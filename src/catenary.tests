@@ -40,3 +40,14 @@ test "a slope is found where the wire has it" (run: Run, rise: Rise, parameter: 
   x = F64(run) / 3.0
   expect wire.where_slope_is(wire.slope_at(x)).is_near(x, 1e-6)
 }
+
+test "two curves are parallel where they're said to be" (
+  run: Run,
+  rise: Rise,
+  parameter: Parameter,
+) {
+  slack = Catenary(F64(run), F64(rise), F64(parameter))
+  taut = Catenary(F64(run), F64(rise), 2.0 * F64(parameter))
+  x = slack.where_parallel_to(taut)
+  expect 0.0 < x < F64(run) and slack.slope_at(x).is_near(taut.slope_at(x), 1e-9)
+}

@@ -30,6 +30,18 @@ pub fn Weight.newtons_per_meter(self) -> F64 { F64(@amount) * F64(@unit.factor) 
 // The product is exact, so equal tensions give the same float in either unit.
 pub fn Tension.newtons(self) -> F64 { F64(@amount * @unit.factor) }
 
+fn Weight.piconewtons_per_meter(self) -> i128 { i128(@amount.units) * i128(@unit.factor.units) }
+fn Tension.micronewtons(self) -> i128 { i128(@amount.units) * i128(@unit.factor) }
+
+// For claims, in the same units. A kilogram weighs 9.80665 N.
+spec fn exact_weight(weight: Weight) -> Int {
+  weight.amount.units * if weight.unit is :kilograms_per_meter { 9_806_650 } else { 1_000_000 }
+}
+
+spec fn exact_pull(tension: Tension) -> Int {
+  tension.amount.units * if tension.unit is :kilonewtons { 1000 } else { 1 }
+}
+
 // Whether it's more than the weight of this much wire. A tension is a whole number of micronewtons,
 // so rounding the weight down to one keeps the answer exact.
 pub fn Tension.exceeds_weight_of(self, meters: Int, wire: Weight) -> Bool {
@@ -47,7 +59,8 @@ pub const top_name = "Top"
 
 // One of the wires on the poles. It hangs `below` the top one, except at its fixed heights, which
 // go by the pole's position. `clearance` is what it needs everywhere, and its own figures replace
-// those of the crossings between the same two stations.
+// those of the crossings between the same two stations. `gap` is what it needs under the next wire
+// above, if there is one.
 pub data Wire {
   name: Text,
   weight: Weight,
@@ -55,6 +68,7 @@ pub data Wire {
   cold: Tension,
   clearance: Required,
   below: Distance = 0,
+  gap: Required = 0,
   fixed_heights: Map<Size, Height> = Map(),
   own_figures: Map<(Station, Station), Required> = Map(),
 }
@@ -73,6 +87,16 @@ pub fn Wire.tension(self, weather: Weather) -> Tension {
 // The catenary's parameter, in meters.
 pub fn Wire.parameter(self, weather: Weather) -> F64 {
   @tension(weather).newtons() / @weight.newtons_per_meter()
+}
+
+// Whether its parameter is less than the other's, in exact arithmetic.
+pub fn Wire.is_slacker_than(self, other: Wire, weather: Weather) -> Bool {
+  claim result
+    == (exact_pull(@tension(weather)) * exact_weight(other.weight)
+      < exact_pull(other.tension(weather)) * exact_weight(@weight))
+
+  @tension(weather).micronewtons() * other.weight.piconewtons_per_meter()
+    < other.tension(weather).micronewtons() * @weight.piconewtons_per_meter()
 }
 
 // The wires go from the top down.

@@ -92,6 +92,16 @@ pub fn least_margin(job: Job, wire: Wire, hung: Curve) -> F64 {
   least
 }
 
+pub fn least_gap(upper: Curve, lower: Curve) -> F64 {
+  var least = F64.infinity(), x = upper.from
+  while x <= upper.to {
+    least = min(least, upper.at(x) - lower.at(x))
+    x += step
+  }
+
+  least
+}
+
 // The weight of cold wire that hangs on a pole, from the vertex on one side to that on the other.
 pub fn load(job: Job, wire: Wire, pole: Size, stock: Stock) -> F64 {
   x = F64(job.poles[pole].station)

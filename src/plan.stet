@@ -3,7 +3,7 @@ import ./job { Job, Stock, Weather, Wire }
 import ./requirements { Requirements }
 import ./span { Spot }
 
-// A span's tightest spot on each day.
+// A span's tightest spot on each day, which is either over the ground or between two wires.
 pub data SpanCheck { hot: Spot, cold: Spot }
 
 pub fn SpanCheck.spot(self, weather: Weather) -> Spot {
@@ -43,9 +43,10 @@ spec fn SpanCheck.is_sound(self, job: Job, span: Int) -> Bool {
     and @cold.is_rounded_down()
 }
 
-// One wire along the whole line. For each pole, `uplifts` has the newtons with which the cold wire
-// would pull it upward, or none if it wouldn't.
-pub data WireCheck { spans: List<SpanCheck>, uplifts: List<F64?> }
+// One wire along the whole line. `spans` are over the ground, and `gaps` are under the wire above,
+// so the top one has none. For each pole, `uplifts` has the newtons with which the cold wire would
+// pull it upward, or none if it wouldn't.
+pub data WireCheck { spans: List<SpanCheck>, gaps: List<SpanCheck>, uplifts: List<F64?> }
 
 // All the wires, in the job's order, with one of the poles in stock as the new one.
 pub data Trial { stock: Stock, wires: List<WireCheck> }
@@ -57,7 +58,7 @@ spec fn has_enough(checks: [SpanCheck]) -> Bool {
 }
 
 spec fn keeps_clear(trial: Trial) -> Bool {
-  every wire in trial.wires { has_enough(wire.spans) }
+  every wire in trial.wires { has_enough(wire.spans) and has_enough(wire.gaps) }
 }
 
 pub fn are_clear(checks: [SpanCheck]) -> Bool {
@@ -69,7 +70,7 @@ pub fn are_clear(checks: [SpanCheck]) -> Bool {
 pub fn Trial.passes(self) -> Bool {
   claim result == keeps_clear(self)
 
-  @wires.all(wire => are_clear(wire.spans))
+  @wires.all(wire => are_clear(wire.spans) and are_clear(wire.gaps))
 }
 
 // There's a trial for each pole in stock, in the job's order, and `chosen` is a position in them.
@@ -106,6 +107,53 @@ fn check_span(job: Job, wire: Wire, needs: Requirements, span: Size, stock: Stoc
   }
 }
 
+fn least_gap(
+  job: Job,
+  above: Wire,
+  wire: Wire,
+  span: Size,
+  stock: Stock,
+  weather: Weather,
+) -> Spot {
+  job.curve(wire, span, stock, weather).least_gap(
+    job.curve(above, span, stock, weather),
+    above.is_slacker_than(wire, weather),
+    job.ground,
+    wire.gap,
+  )
+}
+
+fn check_gap(job: Job, above: Wire, wire: Wire, span: Size, stock: Stock) -> SpanCheck {
+  // Each day's gap is the least between the two wires as they both hang on that day.
+  claim every weather: Weather {
+    identical(
+      result.spot(weather),
+      job.curve(wire, span, stock, weather).least_gap(
+        job.curve(above, span, stock, weather),
+        above.is_slacker_than(wire, weather),
+        job.ground,
+        wire.gap,
+      ),
+    )
+  }
+
+  claim result.hot.required == wire.gap and result.cold.required == wire.gap
+  claim result.is_sound(job, span)
+
+  // Wires that cross or are too close on a pole are never called clear.
+  claim if result.is_clear() {
+    job.height(above, span, stock).units - job.height(wire, span, stock).units
+        >= wire.gap.units * 10
+      and job.height(above, span + 1, stock).units - job.height(wire, span + 1, stock).units
+        >= wire.gap.units * 10
+  }
+
+  SpanCheck {
+    hot: least_gap(job, above, wire, span, stock, :hot),
+    cold: least_gap(job, above, wire, span, stock, :cold),
+  }
+}
+
 // The cold wire's upward pull on a pole, in newtons. An end pole has wire on only one side.
 fn upward_pull(job: Job, wire: Wire, pole: Size, stock: Stock) -> F64 {
   var climb = 0.0
@@ -136,19 +184,34 @@ fn check_wire(job: Job, index: Size, stock: Stock) -> WireCheck {
 
   claim every span, check in result.spans { check.is_sound(job, span) }
 
+  // A lower wire is checked against the next one above, in every span.
+  claim result.gaps.size == if index == 0 { 0 } else { job.poles.size - 1 }
+  claim every span, check in result.gaps {
+    identical(check, check_gap(job, job.wires[index - 1], job.wires[index], span, stock))
+  }
+
+  claim every span, check in result.gaps { check.is_sound(job, span) }
+
   wire = job.wires[index]
+  gap_count = if index == 0 { 0 } else { job.span_count() }
   needs = job.requirements(wire)
   WireCheck {
     spans: List.filled_by(job.span_count(), span => check_span(job, wire, needs, span, stock)),
+    gaps: List.filled_by(
+      gap_count,
+      span => check_gap(job, job.wires[index - 1], wire, span, stock),
+    ),
     uplifts: List.filled_by(job.poles.size, pole => uplift(job, wire, pole, stock)),
   }
 }
 
-// It has a sound check for every span of every wire.
+// It has a sound check for every span of every wire, and for every gap.
 spec fn Trial.covers(self, job: Job) -> Bool {
-  @wires.size == job.wires.size and every wire in @wires {
+  @wires.size == job.wires.size and every index, wire in @wires {
     wire.spans.size == job.poles.size - 1
-      and every span, check in wire.spans { check.is_sound(job, span) }
+      and wire.gaps.size == (if index == 0 { 0 } else { job.poles.size - 1 })
+      and (every span, check in wire.spans { check.is_sound(job, span) })
+      and (every span, check in wire.gaps { check.is_sound(job, span) })
   }
 }
 
@@ -200,8 +263,7 @@ pub fn Plan.new(job: Job) -> Plan {
   Plan { trials, chosen }
 }
 
-// The position of the trial to draw. If none passes, it's the one that holds the wire highest,
-// since that comes closest everywhere.
+// The position of the trial to draw. If none passes, it's the one that holds the top wire highest.
 pub fn Plan.shown(self) -> Size {
   claim result < @trials.size
   claim if @chosen is some(chosen) {

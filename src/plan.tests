@@ -2,7 +2,7 @@ import ./ground { Ground, Point }
 import ./job { Amount, Pole, Tension, Weight }
 import ./model
 import ./random_job
-import ./requirements { Crossing }
+import ./requirements { Clearance, Crossing }
 import ./span { Height }
 
 // Three level spans of 100 m, with the second pole missing, and 7 m required over a road halfway
@@ -132,6 +132,103 @@ test "a wire that's fixed on the new pole doesn't rise with it, and can pull it 
   expect trials[0].wires.map(wire => wire.uplifts[1] is not none) == [false, true]
 }
 
+// The first span's gap on the hot day, with a new pole that holds the top wire at 8 m.
+fn first_gap(job: Job) -> Spot {
+  try_pole(job, Stock { length: 10, buried: 2, height: 8 }).wires[1].gaps[0].hot
+}
+
+test "a pole has to keep the gap, and exactly enough passes" {
+  var job = two_wire_job([13])
+  job.wires[1].gap = 1
+  expect Plan(job).chosen == 0
+  job.wires[1].gap = 1.01
+  expect Plan(job).chosen is none
+}
+
+test "a gap has to be kept on each day, with both wires at that day's tension" {
+  var job = two_wire_job([13])
+  job.wires[1].gap = 1
+  day = each(Weather.all)
+  if day is :hot { job.wires[1].hot = newtons(1100) } else { job.wires[1].cold = newtons(5500) }
+  expect Plan(job).chosen is none
+  expect Plan(job).trials[0].wires[1].gaps.all(gap => gap.tighter_day() == day)
+}
+
+test "a taller pole can fail, by lifting a wire up to one that's fixed" {
+  var job = two_wire_job([12, 11, 10])
+  job.crossings = []
+  job.wires[1].fixed_heights[1] = 7
+  job.wires.push(Wire { ..job.wires[0], name: "Fiber", clearance: 3, below: 2, gap: 0.5 })
+  expect Plan(job).trials.map(trial => trial.passes()) == [false, false, true]
+}
+
+test "the gap between parallel wires is exact, whatever their weights and units" {
+  var job = two_wire_job([10])
+  times = Amount(each(1..=40))
+  job.wires[0].weight = Weight { amount: 0.1, unit: :kilograms_per_meter }
+  job.wires[0].hot = Tension { amount: 0.3, unit: :kilonewtons }
+  job.wires[1].weight = each(
+    Weight { amount: Amount.units(times.units / 10), unit: :kilograms_per_meter },
+    Weight {
+      amount: times.mul(Amount(0.980665), :floor) else panic("it fits"),
+      unit: :newtons_per_meter,
+    },
+  )
+  job.wires[1].hot = newtons(times * 300)
+  job.ground.points[1].elevation = 37.123
+  expect first_gap(job).clearance == 1 and first_gap(job).station == 0.0
+}
+
+test "wires that are very nearly parallel don't get the benefit of it" {
+  var job = two_wire_job([10])
+  job.ground.points[1].elevation = each(0, 37.123, -9000)
+  tension = each(Amount(1), 1000, 999_999)
+  job.wires[0].hot = Tension { amount: tension, unit: :kilonewtons }
+  job.wires[1].hot = Tension { amount: tension + 0.000001, unit: :kilonewtons }
+  expect first_gap(job).clearance == 0.99 and 0.0 < first_gap(job).station < 100.0
+
+  job.wires[1].hot.amount = tension - 0.000001
+  expect first_gap(job).clearance == 1 and first_gap(job).station == 0.0
+}
+
+test "at a pole a gap is exact, and is rounded down even if the wires cross" {
+  (height, gap) =
+    each((Height(7.1), Clearance(0.9)), (7.001, 0.99), (8, 0), (8.001, -0.01), (9, -1))
+  var job = two_wire_job([10])
+  job.wires[1].fixed_heights[1] = height
+  expect first_gap(job).clearance == gap and first_gap(job).station == 100.0
+}
+
+test "wires can cross in the middle of a span" {
+  // The top one sags 1.25026 m, and the lower one 0.125 m.
+  var job = two_wire_job([10])
+  job.wires[1].hot = newtons(10_000)
+  expect first_gap(job).clearance == -0.13 and first_gap(job).station.is_near(50.0, 1e-6)
+}
+
+// Returns the least that a lower wire has to spare under the one above, by the model.
+fn expect_gaps_match_model(job: Job, level: Size, stock: Stock, gaps: [SpanCheck]) -> F64 {
+  var least = F64.infinity()
+  wire = job.wires[level]
+  expect gaps.size == job.poles.size - 1
+  for span, spots in gaps {
+    for (spot, weather) in [(spots.hot, Weather.hot), (spots.cold, Weather.cold)] {
+      upper = model.curve(job, job.wires[level - 1], span, stock, weather)
+      lower = model.curve(job, wire, span, stock, weather)
+      gap = model.least_gap(upper, lower)
+      expect -1e-7 <= gap - F64(spot.clearance) < 0.0102
+      expect spot.upper - spot.lower <= gap + 1e-7
+      expect upper.from - 1e-9 <= spot.station <= upper.to + 1e-9
+      expect spot.upper.is_near(upper.at(spot.station), 1e-7)
+      expect spot.lower.is_near(lower.at(spot.station), 1e-7)
+      expect spot.required == wire.gap
+      least = min(least, gap - F64(wire.gap))
+    }
+  }
+
+  least
+}
+
 // Returns the wire's least margin in the whole line, by the model.
 fn expect_wire_matches_model(job: Job, wire: Wire, stock: Stock, check: WireCheck) -> F64 {
   var least = F64.infinity()
@@ -158,7 +255,7 @@ fn expect_wire_matches_model(job: Job, wire: Wire, stock: Stock, check: WireChec
   least
 }
 
-test "clearances, uplift and the choice match the model" (_run: u32) {
+test "clearances, gaps, uplift and the choice match the model" (_run: u32) {
   job = random_job.with_lower_wires()
   plan = Plan(job)
   chosen_length = plan.chosen.map(index => job.stock[index].length)
@@ -166,6 +263,8 @@ test "clearances, uplift and the choice match the model" (_run: u32) {
     var least = F64.infinity()
     for level, wire in job.wires {
       least = min(least, expect_wire_matches_model(job, wire, trial.stock, trial.wires[level]))
+      if level == 0 { continue }
+      least = min(least, expect_gaps_match_model(job, level, trial.stock, trial.wires[level].gaps))
     }
 
     if plan.chosen == index { expect least >= -1e-7 }

@@ -94,6 +94,7 @@ fn lower_wire(job: Job) -> Wire {
   var lower = wire("W{job.wires.size}")
   lower.below = above.below + Meters.units(draw(200, 1000))
   lower.clearance = Required.units(draw(100, 450))
+  lower.gap = Required.units(draw(0, 40))
 
   // Two wires that are strung at random nearly always cross, so most are strung alike.
   if Sim.below(4) > 0 {

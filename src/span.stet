@@ -1,4 +1,5 @@
-// A wire between two poles on one day, and the spot where it has least to spare.
+// A wire between two poles on one day, and the spots where it has least to spare over the ground
+// and under the wire above.
 part proofs/span
 
 import ./catenary { Catenary }
@@ -101,7 +102,8 @@ fn Support.spot(self, ground: Ground, required: Required) -> Spot {
   }
 }
 
-// `below` is the ground's elevation, at the horizontal distance `along` from the left pole.
+// `below` is the elevation of what's under the wire, at the horizontal distance `along` from the
+// left pole.
 fn Curve.spot_at(self, along: F64, below: F64, required: Required) -> Spot {
   require not along.is_nan()
 
@@ -214,4 +216,89 @@ pub fn Curve.tightest_spot(self, ground: Ground, stretches: [Stretch]) -> Spot {
   }
 
   tightest
+}
+
+// The spot is at a pole, and its gap is the difference of the wires' heights there, rounded down.
+spec fn Spot.is_gap_at(self, lower: Support, upper: Support) -> Bool {
+  millimeters = upper.height.units - lower.height.units
+  @station == F64(lower.station)
+    and @clearance.units * 10 <= millimeters < @clearance.units * 10 + 10
+}
+
+// Both heights are figures from the job, so their gap needs no allowance for error.
+fn Support.gap(self, above: Support, ground: Ground, required: Required) -> Spot {
+  require above.station == @station
+
+  claim result.is_gap_at(self, above) and result.is_rounded_down()
+
+  Spot {
+    station: F64(@station),
+    lower: @elevation(ground),
+    upper: above.elevation(ground),
+    clearance: Clearance.units((above.height - @height).units.floor_div(10)),
+    required,
+  }
+}
+
+// Returns where this wire is least far below the one above, and the lowest station in a tie.
+//
+// If the upper wire is the slacker, they're closest where they're parallel, or else at a pole.
+// Otherwise they're closest at a pole, and that covers wires that are parallel all along. Floats
+// can't tell those from wires that very nearly are, so the caller has to say which it is.
+pub fn Curve.least_gap(
+  self,
+  above: Curve,
+  is_above_slacker: Bool,
+  ground: Ground,
+  required: Required,
+) -> Spot {
+  require above.left.station == @left.station, above.right.station == @right.station
+
+  claim result.required == required
+  claim result.lies_between(@left.station, @right.station)
+  claim result.is_rounded_down()
+
+  // It's never more than there is at either pole.
+  spec at_left = above.left.height.units - @left.height.units
+  spec at_right = above.right.height.units - @right.height.units
+  claim result.clearance.units * 10 <= min(at_left, at_right)
+
+  // Only a gap at a pole goes without the allowance for error, and a tie goes to the left one.
+  spec is_at_pole = if at_left <= at_right {
+    result.is_gap_at(@left, above.left)
+  } else {
+    result.is_gap_at(@right, above.right)
+  }
+
+  claim is_at_pole or is_above_slacker
+  claim is_at_pole or F64(result.clearance.units) <= (result.upper - result.lower) * 100.0 - 0.00005
+
+  // Both wires are taken at the spot's own station.
+  claim is_at_pole or any along: F64 {
+    identical(result.station, F64(@left.station) + along)
+      and identical(result.upper, above.elevation_at(along))
+      and identical(result.lower, @elevation_at(along))
+  }
+
+  (left, right) = (above.left.height - @left.height, above.right.height - @right.height)
+  at_pole = if left <= right {
+    @left.gap(above.left, ground, required)
+  } else {
+    @right.gap(above.right, ground, required)
+  }
+
+  if not is_above_slacker { return at_pole }
+
+  run = F64(@right.station - @left.station)
+  var along = above.catenary.where_parallel_to(@catenary)
+  if not (0.0 < along < run) {
+    if left != right { return at_pole }
+
+    // Wires that are equally far apart at both poles have to be closer in between. These are so
+    // nearly parallel that rounding has lost the place, and the middle is as close as any.
+    along = run / 2.0
+  }
+
+  between = above.spot_at(along, @elevation_at(along), required)
+  if between.clearance <= at_pole.clearance { between } else { at_pole }
 }
