@@ -117,6 +117,8 @@ pub data Job {
     wires[0].below == 0 and wires[0].fixed_heights.is_empty() and wires[0].own_figures.is_empty(),
     every i in 1..wires.size { wires[i - 1].below < wires[i].below }
 
+pub fn Job.has_lower_wires(self) -> Bool { @wires.size > 1 }
+
 pub fn Job.requirements(self, wire: Wire) -> Requirements {
   // Every crossing binds the wire, with the crossing's figure unless the wire has its own.
   claim result.everywhere == wire.clearance and result.crossings.size == @crossings.size

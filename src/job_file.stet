@@ -1,4 +1,6 @@
 // Reads a job file, which has one fact on each line. README.md describes the format.
+part wire_lines
+
 import unicode
 import ./ground { Elevation, Ground, Meters, Point, Station }
 import ./job {
@@ -26,6 +28,7 @@ table Keyword | form: Str {
   replace     | "replace NAME at STATION"
   attach      | "attach METERS below top"
   stock       | "stock LENGTH buried DEPTH"
+  wire        | "wire NAME, and then below, gap, weight, hot, cold, clearance or at"
 }
 
 fn Keyword.misused(self) -> Mistake { Mistake { message: "expected: {@form}" } }
@@ -48,6 +51,7 @@ type Draft {
   crossings: List<OnLine<Crossing>> = [],
   poles: List<OnLine<Pole>> = [],
   stock: List<OnLine<StockEntry>> = [],
+  lower_wires: Map<Text, WireDraft> = Map(),
 }
 
 fn not_a(word: Str, expected: Str) -> Mistake { Mistake { message: "'{word}' isn't {expected}" } }
@@ -94,8 +98,10 @@ fn tension(number: Str, symbol: Str) -> Tension {
   Tension { amount: amount(number), unit }
 }
 
+fn repeated(what: Str) -> Mistake { Mistake { message: "{what} is already given" } }
+
 fn set_once<T>(edit slot: T?, take value: T, what: Str) {
-  if slot is not none { fail Mistake { message: "{what} is already given" } }
+  if slot is not none { fail repeated(what) }
   slot = value
 }
 
@@ -174,6 +180,7 @@ fn Draft.add(edit self, line: Int, keyword: Keyword, words: [Str]) {
       entry = StockEntry { length: height(length), buried: distance(depth) }
       @stock.push(OnLine { line, value: entry })
     }
+    (:wire, [name, fact, ..]) => @add_wire_line(line, name, fact, words[2..])
     else => fail keyword.misused()
   }
 }
@@ -214,12 +221,13 @@ fn Draft.checked_stock(self) -> List<Stock> {
 // A span of five times the catenary's parameter sags by more than its own length. No line is strung
 // like that, and the sag soon grows past what a float can hold.
 fn refuse_slack_wire(job: Job, wire: Wire, weather: Weather) {
+  whose = if job.has_lower_wires() { "{wire.name}: " } else { "" }
   for span in 0..job.span_count() {
     (left, right) = (job.poles[span], job.poles[span + 1])
     if F64(right.station - left.station) > 5.0 * wire.parameter(weather) {
       fail Mistake {
-        message: "from {left.name} to {right.name}, the {weather.name} wire would sag by more than "
-          + "the span is long, so check the weight, the tension and their units",
+        message: "{whose}from {left.name} to {right.name}, the {weather.name} wire would sag by "
+          + "more than the span is long, so check the weight, the tension and their units",
       }
     }
   }
@@ -242,9 +250,10 @@ fn Draft.finish(self) -> Job {
     clearance,
   }
 
+  lower_wires = @checked_lower_wires(poles, crossings)
   job = Job {
     title: @title else "Overhead line sag profile",
-    wires: [top],
+    wires: [top] + lower_wires.map(lower => lower.wire),
     ground,
     crossings,
     poles,
@@ -252,6 +261,7 @@ fn Draft.finish(self) -> Job {
   }
 
   for weather in Weather.all { refuse_slack_wire(job, top, weather) }
+  @refuse_impossible_wires(job, lower_wires)
   job
 }
 

@@ -146,6 +146,146 @@ test "a word that's added, dropped or mistyped is refused at its line" {
   expect refusal(lines.join("\n")).starts_with("{index + 1}: ")
 }
 
+// They're lines 11 to 16 of a job, after the valid ones.
+const phone: Str = """
+  wire Phone below 1.5
+  wire Phone gap 0.6
+  wire Phone weight 0.3 kg/m
+  wire Phone hot 1100 N
+  wire Phone cold 2 kN
+  wire Phone clearance 4.4
+  """
+
+fn with_phone(lines: Str) -> Text { adding("{phone}\n{lines}") }
+fn changing_phone(from: Str, to: Str) -> Text { adding(phone.replace(from, to)) }
+fn neutral(below: Str) -> Text { phone.replace("Phone", "Neutral").replace("1.5", below) }
+
+test "lower wires are read from anywhere in the file, and ordered from the top down" {
+  job = parse("""
+    wire Phone at 6.3 on B
+    wire Phone clearance 5.5 from 40.0 to 52.50
+    {phone}
+    {valid}
+    {neutral("0.9")}
+    clearance 7 from 40 to 52.5 Mill Road
+    """)
+  expect job.wires.map(wire => wire.name) == ["Top", "Neutral", "Phone"]
+  expect job.wires[2] == Wire {
+    name: "Phone",
+    weight: Weight { amount: 0.3, unit: :kilograms_per_meter },
+    hot: Tension { amount: 1100, unit: :newtons },
+    cold: Tension { amount: 2, unit: :kilonewtons },
+    clearance: 4.4,
+    below: 1.5,
+    gap: 0.6,
+    fixed_heights: Map.of_pairs([(1, 6.3)]),
+    own_figures: Map.of_pairs([((40, 52.5), 5.5)]),
+  }
+}
+
+test "a lower wire needs each of its six lines, once" {
+  line = phone.lines()[each(0..6)]
+  fact = line.words().list()[2]
+  expect changing_phone(line, "").starts_with("a line is missing: wire Phone {fact} ")
+  expect with_phone(line) == "17: '{fact}' for Phone is already given"
+}
+
+test "a wire's own figure needs a crossing with both its stations, and is given once" {
+  crossing = "clearance 7 from 40 to 60\nclearance 7 from 70 to 80\nwire Phone clearance 5 from"
+  expect with_phone("{crossing} 40 to 60") == "accepted"
+  expect with_phone("{crossing} " + each("40 to 61", "39 to 60", "60 to 40", "40 to 80"))
+    == "19: no crossing has these two stations"
+  expect with_phone("{crossing} 40 to 60\nwire Phone clearance 6 from 40.0 to 60")
+    == "20: 'clearance' for Phone from 40.0 to 60 is already given"
+  expect with_phone("{crossing} 40 to 60 and 70 to 80").starts_with("19: expected: wire NAME ")
+}
+
+expect changing_phone("Phone", "Top")
+  == "11: Top is the top wire, so a lower one needs another name"
+
+expect adding("wire Phone").starts_with("11: expected: wire NAME, and then below")
+expect adding("wire Cable TV below 1").starts_with("11: 'TV' isn't one of: below, gap, weight")
+expect with_phone("wire Fone at 6 on B") == "a line is missing: wire Fone below METERS"
+expect with_phone("wire Phone at 6 on C") == "17: there's no pole named C"
+expect with_phone("wire Phone at 0 on B") == "17: '0' isn't a length above 0 and up to 1000"
+expect changing_phone("1.5", "0") == "11: '0' isn't a length above 0 and up to 1000"
+
+expect changing_phone("0.6", "0.605")
+  == "12: '0.605' isn't a number of meters with at most 2 decimals"
+
+expect changing_phone("0.6", "-0.01") == "12: '-0.01' isn't a clearance from 0 to 1000"
+expect changing_phone("0.6", "0") == "accepted"
+
+expect with_phone("wire Phone at 6 on B\nwire Phone at 6 on B")
+  == "18: 'at' for Phone on B is already given"
+
+expect with_phone(neutral("1.50"))
+  == "17: Neutral is as far below Top as Phone is (see also line 11)"
+
+test "a wire that's too slack is named" {
+  (tension, day, line) = each(("1100 N", "hot", 14), ("2 kN", "cold", 15))
+  expect changing_phone(tension, "58.84 N") == "accepted"
+  refused = changing_phone(tension, "58.83 N")
+  expect refused.starts_with("{line}: Phone: from #1 to B, the {day} wire would sag by more")
+  expect refused.ends_with(" (see also line 13)")
+  expect refusal("{valid.replace("4.2 kN", "4.2 N")}\n{phone}").starts_with("Top: from #1 to B")
+}
+
+test "a wire has to be above ground on every pole, and on all the stock unless it's fixed there" {
+  expect changing_phone("1.5", "7.999") == "accepted"
+  expect changing_phone("1.5", "8") == "11: Phone wouldn't be above ground on #1 (see also line 7)"
+  expect changing_phone("below 1.5", "below 8\nwire Phone at 6 on #1") == "accepted"
+
+  expect with_phone("stock 3 buried 1.199") == "accepted"
+  expect with_phone("stock 3 buried 1.2")
+    == "11: Phone wouldn't be above ground on a pole in stock (see also line 17)"
+  expect with_phone("stock 3 buried 1.2\nwire Phone at 6 on B") == "accepted"
+}
+
+test "a wire has to be under the one before it on an old pole, but not on the new one" {
+  expect with_phone("wire Phone at 7.999 on #1") == "accepted"
+  expect with_phone("wire Phone at 8 on #1") == "17: Phone isn't under Top on #1 (see also line 7)"
+  expect with_phone("wire Phone at 20 on B") == "accepted"
+
+  both = neutral("0.9") + "\nwire "
+  out_of_order = "Phone isn't under Neutral on #1"
+  expect with_phone("{both}Phone at 7.1 on #1") == "23: {out_of_order} (see also line 17)"
+  expect with_phone("{both}Neutral at 6.5 on #1") == "23: {out_of_order} (see also line 11)"
+  expect with_phone("{both}Neutral at 6 on #1\nwire Phone at 6 on #1")
+    == "24: {out_of_order} (see also line 23)"
+  expect with_phone("{both}Neutral at 6 on #1\nwire Phone at 5.999 on #1") == "accepted"
+}
+
+test "a word that's added to a wire's line, dropped or mistyped is refused at that line" {
+  line = each(phone.lines() + ["wire Phone at 6 on B", "wire Phone clearance 5 from 40 to 60"])
+  var words = line.words().map(word => copy word)
+  at = each(0..words.size)
+
+  // A mistyped name is another wire, whose other lines are missing.
+  match each("added", "dropped", "mistyped") {
+    "added" => words.insert(at + 1, "1")
+    "dropped" => _ = words.remove(at)
+    else => if at == 1 { return } else { words[at] += "x" }
+  }
+
+  rest = "{valid}\nclearance 7 from 40 to 60\n{phone.replace(line, "")}"
+  expect refusal("{words.join(" ")}\n{rest}").starts_with("1: ")
+}
+
+fn wire_lines(job: Job, wire: Wire) -> List<Text> {
+  facts: List<Text> = [
+    "below {wire.below}",
+    "gap {wire.gap}",
+    "weight {wire.weight.amount} {wire.weight.unit.symbol}",
+    "hot {wire.hot.amount} {wire.hot.unit.symbol}",
+    "cold {wire.cold.amount} {wire.cold.unit.symbol}",
+    "clearance {wire.clearance}",
+  ]
+  fixed = wire.fixed_heights.map((pole, up) => "at {up} on {job.poles[pole].name}")
+  own = wire.own_figures.map((range, least) => "clearance {least} from {range.0} to {range.1}")
+  (facts + fixed + own).map(fact => "wire {wire.name} {fact}")
+}
+
 // Returns a job's lines. Those in each list have to stay in order.
 fn written(job: Job) -> List<List<Text>> {
   [
@@ -164,11 +304,11 @@ fn written(job: Job) -> List<List<Text>> {
       some(up) => "pole {pole.name} at {pole.station} wire {up}"
       none => "replace {pole.name} at {pole.station}"
     }),
-  ]
+  ] + job.wires[1..].flat_map(wire => wire_lines(job, wire)).map(line => [line])
 }
 
 test "a job reads back whole, however its lines are mixed, spaced and commented" (_run: u32) {
-  job = random_job.new()
+  job = random_job.with_lower_wires()
   var kinds = written(job).filter(lines => not lines.is_empty()), text = ""
   while not kinds.is_empty() {
     line = kinds[Sim.below(kinds.size)].remove(0)
