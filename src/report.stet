@@ -2,8 +2,8 @@
 import unicode
 import ./direction
 import ./ground { Meters }
-import ./job { Figure, Job, Stock, Tension, Weather, Weight }
-import ./plan { Plan, SpanCheck, Trial }
+import ./job { Figure, Job, Stock, Tension, Weather, Weight, Wire }
+import ./plan { Plan, SpanCheck, Trial, WireCheck }
 import ./requirements { Clearance, Crossing }
 
 pub type Tone = plain | strong | good | bad | warning
@@ -44,6 +44,13 @@ fn station(meters: F64) -> Text {
 // A name that stands among other words has to come from here. Plain text leaves its marks out.
 fn pole_name(job: Job, pole: Size) -> Text { direction.marked(job.poles[pole].name) }
 
+pub fn wire_name(wire: Wire) -> Text { direction.marked(wire.name) }
+
+// What's said about one wire begins with this.
+pub fn whose(job: Job, wire: Wire) -> Text {
+  if job.has_lower_wires() { "{wire_name(wire)}: " } else { "" }
+}
+
 fn span_name(job: Job, span: Size) -> Text {
   "{pole_name(job, span)} to {pole_name(job, span + 1)}"
 }
@@ -82,45 +89,55 @@ fn verdict(job: Job, plan: Plan) -> Note {
   }
 }
 
-fn advice(job: Job, span: Size) -> Text {
+// No pole in stock can move the wire here, since the pole is standing or the height is fixed.
+spec fn is_held(job: Job, wire: Wire, pole: Size) -> Bool {
+  pole < job.poles.size and (job.poles[pole].height is not none or wire.fixed_heights.has(pole))
+}
+
+fn moves_with_new_pole(job: Job, wire: Wire, span: Size) -> Bool {
   require span < job.poles.size - 1
 
-  // It's said of just the spans that hang from two standing poles, whose wires no stock can move.
-  claim (result != "")
-    == (job.poles[span].height is not none and job.poles[span + 1].height is not none)
+  claim result == not (is_held(job, wire, span) and is_held(job, wire, span + 1))
   claim every one: Stock, other: Stock, weather: Weather {
-    result == ""
-      or identical(
-        job.curve(job.wires[0], span, one, weather),
-        job.curve(job.wires[0], span, other, weather),
-      )
+    result or identical(job.curve(wire, span, one, weather), job.curve(wire, span, other, weather))
   }
 
   replaced = job.replaced()
-  if span == replaced or span + 1 == replaced { return "" }
-  " A longer pole at {pole_name(job, replaced)} wouldn't help."
+  (span == replaced or span + 1 == replaced) and not wire.fixed_heights.has(replaced)
 }
 
-fn low_span_notes(job: Job, trial: Trial) -> List<Note> {
+// `wires` are the ones that the note is about.
+fn advice(job: Job, wires: [Wire], span: Size) -> Text {
+  require span < job.poles.size - 1
+
+  // It's said just when no stock can move any of them in this span.
+  claim (result != "") == every wire in wires { not moves_with_new_pole(job, wire, span) }
+
+  if wires.any(wire => moves_with_new_pole(job, wire, span)) { return "" }
+  " A longer pole at {pole_name(job, job.replaced())} wouldn't help."
+}
+
+// Returns a note for each span that has too little, in which `fault` says of what.
+fn shortfall_notes(job: Job, wires: [Wire], checks: [SpanCheck], fault: Str) -> List<Note> {
   claim every note in result { note.tone == :bad }
 
   var notes = List<Note>()
-  for span, check in trial.wires[0].spans {
+  for span, check in checks {
     if check.is_clear() { continue }
     spot = check.tightest()
-    text = "{span_name(job, span)} is {-spot.margin()} m too low at station "
-      + "{station(spot.station)} on the {check.tighter_day().name} day.{advice(job, span)}"
+    text = "{span_name(job, span)} is {-spot.margin()} m {fault} at station "
+      + "{station(spot.station)} on the {check.tighter_day().name} day.{advice(job, wires, span)}"
     notes.push(Note { text, tone: :bad })
   }
 
   notes
 }
 
-fn uplift_notes(job: Job, trial: Trial) -> List<Note> {
+fn uplift_notes(job: Job, check: WireCheck) -> List<Note> {
   claim every note in result { note.text.starts_with("The cold wire ") }
 
   var notes = List<Note>()
-  for pole, uplift in trial.wires[0].uplifts {
+  for pole, uplift in check.uplifts {
     newtons = uplift else continue
     var text = "The cold wire would pull {pole_name(job, pole)} upward with {force(newtons)}."
     if pole == 0 or pole == job.span_count() { text += " That leaves out any span beyond it." }
@@ -139,28 +156,48 @@ spec fn is_over_5_km(tension: Tension, weight: Weight) -> Bool {
   pull > 5000 * meter
 }
 
-fn notes(job: Job, trial: Trial) -> List<Note> {
+// `level` is the wire's position, from the top. These don't have its name yet.
+fn wire_notes(job: Job, level: Size, check: WireCheck) -> List<Note> {
+  require level < job.wires.size
+
   // The units are questioned, once and last, just if either day's tension is over the limit.
-  spec is_over = is_over_5_km(job.wires[0].hot, job.wires[0].weight)
-    or is_over_5_km(job.wires[0].cold, job.wires[0].weight)
+  spec entered = job.wires[level]
+  spec is_over =
+    is_over_5_km(entered.hot, entered.weight) or is_over_5_km(entered.cold, entered.weight)
   spec warning = Note { text: units_warning, tone: :warning }
   claim if is_over { result.last() == warning }
   claim every index, note in result {
     if note == warning { is_over and index == result.size - 1 }
   }
 
-  var all = low_span_notes(job, trial) + uplift_notes(job, trial)
-  if job.wires[0].hot.newtons() > job.wires[0].cold.newtons() {
+  wire = job.wires[level]
+  var all = shortfall_notes(job, job.wires[level..=level], check.spans, "too low")
+  if level > 0 {
+    fault = "too close to {wire_name(job.wires[level - 1])}"
+    all += shortfall_notes(job, job.wires[level - 1..=level], check.gaps, fault)
+  }
+
+  all += uplift_notes(job, check)
+  if wire.hot.newtons() > wire.cold.newtons() {
     all.push(Note {
       text: "The hot tension is above the cold one. Are they swapped?",
       tone: :warning,
     })
   }
 
-  if Weather.all.any(
-    weather => job.wires[0].tension(weather).exceeds_weight_of(5000, job.wires[0].weight)
-  ) {
+  if Weather.all.any(weather => wire.tension(weather).exceeds_weight_of(5000, wire.weight)) {
     all.push(Note { text: units_warning, tone: :warning })
+  }
+
+  all
+}
+
+fn notes(job: Job, trial: Trial) -> List<Note> {
+  var all = List<Note>()
+  for level, wire in job.wires {
+    name = whose(job, wire)
+    all += wire_notes(job, level, trial.wires[level])
+      .map(note => Note { ..note, text: name + note.text })
   }
 
   all

@@ -228,6 +228,8 @@ fn passes(spans: [SpanCheck]) -> Bool {
   spans.all(span => spare(span.hot) >= 0 and spare(span.cold) >= 0)
 }
 
+fn trial_passes(trial: Trial) -> Bool { trial.wires.all(wire => passes(wire.spans + wire.gaps)) }
+
 fn shows_station(text: Str, spot: Spot) -> Bool {
   text.to_float() is some(number) and number.is_near(spot.station, 0.0501)
 }
@@ -236,23 +238,23 @@ fn shows_station(text: Str, spot: Spot) -> Bool {
 fn choice(plan: Plan) -> Int? {
   List
     .filled_by(plan.trials.size, index => index)
-    .filter(index => passes(plan.trials[index].wires[0].spans))
+    .filter(index => trial_passes(plan.trials[index]))
     .min_by(index => (plan.trials[index].stock.length, index))
 }
 
 // Whether the model's wire would hang any higher in a span if the new pole were taller.
-fn is_raised(job: Job, span: Size) -> Bool {
+fn is_raised(job: Job, wire: Wire, span: Size) -> Bool {
   [low, high] = [8, 9].map(height => {
     stock = Stock { length: 12, buried: 2, height: Meters(height) }
-    wire = model.curve(job, job.wires[0], span, stock, :hot)
-    wire.at((wire.from + wire.to) / 2.0)
+    curve = model.curve(job, wire, span, stock, :hot)
+    curve.at((curve.from + curve.to) / 2.0)
   }) else panic("there are two heights")
 
   high > low
 }
 
 test "the verdict names the shortest pole that passes, or else the highest" (_run: u32) {
-  job = random_job.new()
+  job = random_job.with_lower_wires()
   plan = Plan(job)
   verdict = Report(job, plan).verdict
   name = job.poles.filter(pole => pole.height is none)[0].name
@@ -269,12 +271,9 @@ test "the verdict names the shortest pole that passes, or else the highest" (_ru
   }
 }
 
-test "the notes give each low span and each lifted pole, and nothing else" (_run: u32) {
-  job = random_job.new()
-  plan = Plan(job)
-  trial = plan.trials[plan.shown()]
+fn expected_shortfalls(job: Job, wires: [Wire], checks: [SpanCheck], fault: Str) -> List<Note> {
   var expected = List<Note>()
-  for span, check in trial.wires[0].spans {
+  for span, check in checks {
     (day, spot) = if spare(check.hot) <= spare(check.cold) {
       ("hot", check.hot)
     } else {
@@ -283,19 +282,24 @@ test "the notes give each low span and each lifted pole, and nothing else" (_run
 
     if spare(spot) >= 0 { continue }
     expect shows_station(station(spot.station), spot)
-    advice = if is_raised(job, span) {
+    advice = if wires.any(wire => is_raised(job, wire, span)) {
       ""
     } else {
       " A longer pole at P{job.replaced()} wouldn't help."
     }
 
-    text = "P{span} to P{span + 1} is {-spare(spot)} m too low at station {station(spot.station)} "
+    text = "P{span} to P{span + 1} is {-spare(spot)} m {fault} at station {station(spot.station)} "
       + "on the {day} day.{advice}"
     expected.push(Note { text, tone: :bad })
   }
 
+  expected
+}
+
+fn expected_warnings(job: Job, wire: Wire, stock: Stock) -> List<Note> {
+  var expected = List<Text>()
   for pole in 0..job.poles.size {
-    pull = -model.load(job, job.wires[0], pole, trial.stock)
+    pull = -model.load(job, wire, pole, stock)
     if pull <= 0.0 { continue }
     caution = if 0 < pole < job.poles.size - 1 {
       ""
@@ -303,23 +307,37 @@ test "the notes give each low span and each lifted pole, and nothing else" (_run
       " That leaves out any span beyond it."
     }
 
-    expected.push(Note {
-      text: "The cold wire would pull P{pole} upward with {pull.ceil()} N.{caution}",
-      tone: :warning,
-    })
+    expected.push("The cold wire would pull P{pole} upward with {pull.ceil()} N.{caution}")
   }
 
-  if model.newtons(job.wires[0].hot) > model.newtons(job.wires[0].cold) {
-    expected.push(Note {
-      text: "The hot tension is above the cold one. Are they swapped?",
-      tone: :warning,
-    })
+  if model.newtons(wire.hot) > model.newtons(wire.cold) {
+    expected.push("The hot tension is above the cold one. Are they swapped?")
   }
 
-  if [job.wires[0].hot, job.wires[0].cold].any(
-    tension => model.meters_of_wire(job.wires[0], tension) > 5000
-  ) {
-    expected.push(Note { text: units_warning, tone: :warning })
+  if [wire.hot, wire.cold].any(tension => model.meters_of_wire(wire, tension) > 5000) {
+    expected.push(units_warning)
+  }
+
+  expected.map(text => Note { text, tone: :warning })
+}
+
+test "the notes give each wire's low spans, gaps and warnings, and nothing else" (_run: u32) {
+  job = random_job.with_lower_wires()
+  plan = Plan(job)
+  trial = plan.trials[plan.shown()]
+  var expected = List<Note>()
+  for level, wire in job.wires {
+    var own = expected_shortfalls(job, [wire], trial.wires[level].spans, "too low")
+    if job.wires.get(level - 1) is some(above) {
+      gaps = trial.wires[level].gaps
+      own += expected_shortfalls(job, [above, wire], gaps, "too close to {above.name}")
+    }
+
+    for note in own + expected_warnings(job, wire, trial.stock) {
+      expected.push(
+        if job.wires.size == 1 { note } else { Note { ..note, text: "{wire.name}: {note.text}" } }
+      )
+    }
   }
 
   expect Report(job, plan).notes == expected
@@ -348,8 +366,9 @@ test "the span table gives both days of every span" (_run: u32) {
 }
 
 fn expected_stock_row(job: Job, trial: Trial, is_chosen: Bool) -> Row {
-  raised =
-    List.filled_by(trial.wires[0].spans.size, span => span).filter(span => is_raised(job, span))
+  raised = List
+    .filled_by(trial.wires[0].spans.size, span => span)
+    .filter(span => is_raised(job, job.wires[0], span))
   beside = raised.map(span => trial.wires[0].spans[span])
   var lifted = List<Text>()
   for pole in 0..job.poles.size {
