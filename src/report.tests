@@ -205,6 +205,35 @@ test "crossings are listed in the file's order, with their own stations and clea
   ]
 }
 
+test "a crossing's own figures are listed from the top down, on every crossing that they replace" {
+  wires = [("Phone", 2, "5.5"), ("Fiber", 3, "6.5"), ("Neutral", 1, "1")].map(
+    ((name, below, own)) => """
+      wire {name} below {below}
+      wire {name} gap 0.5
+      wire {name} weight 0.43 kg/m
+      wire {name} hot 1.3 kN
+      wire {name} cold 3.6 kN
+      wire {name} clearance 4
+      wire {name} clearance {own} from 30 to 42
+      wire {name} at {8 - below} on A
+      """
+  )
+  report = report_for("""
+    {lane}
+    {wires.join("\n")}
+    clearance 6.5 from 30 to 42 Lane
+    clearance 6 from 30 to 50 Yard
+    clearance 7 from 30 to 42 Gate
+    """)
+  own = "1.00 for Neutral, 5.50 for Phone, 6.50 for Fiber"
+  expect what_was_read(report) == [
+    "Read from the job: poles 3, stock 2, ground points 3, crossings 3, lower wires 3, fixed heights 3.",
+    "From 30 to 42, needs 6.50, {own}: Lane",
+    "From 30 to 50, needs 6.00: Yard",
+    "From 30 to 42, needs 7.00, {own}: Gate",
+  ]
+}
+
 test "stock is listed by length" {
   rows = report_after("stock 9 ", "stock 13 ").tables[1].rows
   expect rows.map(row => row.cells[0]) == ["10 m", "11 m", "12 m", "13 m", "14 m"]
@@ -343,68 +372,111 @@ test "the notes give each wire's low spans, gaps and warnings, and nothing else"
   expect Report(job, plan).notes == expected
 }
 
-test "the span table gives both days of every span" (_run: u32) {
-  job = random_job.new()
+// `checks` has each span of the wire, and `rows` should have both days of each.
+fn expect_spot_rows(job: Job, wire: Wire, rows: [Row], checks: [SpanCheck], fault: Str) {
+  expect rows.size == 2 * (job.poles.size - 1)
+  for index, row in rows {
+    span = index / 2
+    (day, spot) = if index % 2 == 0 {
+      ("hot", checks[span].hot)
+    } else {
+      ("cold", checks[span].cold)
+    }
+
+    if job.wires.size > 1 { expect row.cells[0] == wire.name }
+    cells = row.cells[if job.wires.size > 1 { 1 } else { 0 }..]
+    expect cells[..2] == ["P{span} to P{span + 1}", day] and shows_station(cells[2], spot)
+    expect cells[3..6] == ["{spot.clearance}", "{spot.required}", with_sign(spare(spot))]
+    expect cells[6..] == [if spare(spot) < 0 { fault } else { "clear" }]
+    expect row.tone == if spare(spot) < 0 { :bad } else { :plain }
+  }
+}
+
+test "the span table gives both days of every span, for every wire" (_run: u32) {
+  job = random_job.with_lower_wires()
   plan = Plan(job)
   trial = plan.trials[plan.shown()]
   table = Report(job, plan).tables[0]
   expect table.caption.ends_with(" the {F64(trial.stock.length)} m pole")
-  expect table.rows.size == 2 * trial.wires[0].spans.size
-  for index, row in table.rows {
-    span = index / 2
-    (day, spot) = if index % 2 == 0 {
-      ("hot", trial.wires[0].spans[span].hot)
-    } else {
-      ("cold", trial.wires[0].spans[span].cold)
-    }
-
-    expect row.cells[..2] == ["P{span} to P{span + 1}", day] and shows_station(row.cells[2], spot)
-    expect row.cells[3..6] == ["{spot.clearance}", "{spot.required}", with_sign(spare(spot))]
-    expect (row.cells[6], row.tone)
-      == if spare(spot) < 0 { ("too low", Tone.bad) } else { ("clear", :plain) }
+  per_wire = 2 * (job.poles.size - 1)
+  expect table.rows.size == per_wire * job.wires.size
+  for level, wire in job.wires {
+    rows = table.rows[level * per_wire..][..per_wire]
+    expect_spot_rows(job, wire, rows, trial.wires[level].spans, "too low")
   }
 }
 
-fn expected_stock_row(job: Job, trial: Trial, is_chosen: Bool) -> Row {
+test "the gap table gives both days of every span, and is there just for lower wires" (_run: u32) {
+  job = random_job.with_lower_wires()
+  plan = Plan(job)
+  trial = plan.trials[plan.shown()]
+  tables = Report(job, plan).tables
+  expect tables.size == if job.wires.size > 1 { 3 } else { 2 }
+  [_, table, _] = tables else return
+  expect table.caption.ends_with(" the {F64(trial.stock.length)} m pole")
+  per_wire = 2 * (job.poles.size - 1)
+  expect table.rows.size == per_wire * (job.wires.size - 1)
+  for level in 1..job.wires.size {
+    rows = table.rows[(level - 1) * per_wire..][..per_wire]
+    expect_spot_rows(job, job.wires[level], rows, trial.wires[level].gaps, "too close")
+  }
+}
+
+fn expected_stock_row(job: Job, trial: Trial, level: Size, is_chosen: Bool) -> Row {
+  (wire, check) = (job.wires[level], trial.wires[level])
   raised = List
-    .filled_by(trial.wires[0].spans.size, span => span)
+    .filled_by(job.poles.size - 1, span => span)
     .filter(span => is_raised(job, job.wires[0], span))
-  beside = raised.map(span => trial.wires[0].spans[span])
+  beside = raised.map(span => check.spans[span])
+  gaps = raised.filter(_ => level > 0).map(span => check.gaps[span])
   var lifted = List<Text>()
   for pole in 0..job.poles.size {
-    pull = -model.load(job, job.wires[0], pole, trial.stock)
+    pull = -model.load(job, wire, pole, trial.stock)
     if pull > 0.0 and (raised.has(pole - 1) or raised.has(pole)) {
       lifted.push("{pull.ceil()} N at P{pole}")
     }
   }
 
-  (result, tone) = match (is_chosen, passes(trial.wires[0].spans), passes(beside)) {
-    (true, _, _) => ("chosen", Tone.good)
-    (_, true, _) => ("passes", :plain)
-    (_, _, true) => ("too low elsewhere", :bad)
-    else => ("too low", :bad)
+  (result, tone) = match (passes(beside), passes(gaps), passes(check.spans), passes(check.gaps)) {
+    _ if is_chosen => ("chosen", Tone.good)
+    _ if trial_passes(trial) => ("passes", :plain)
+    (false, _, _, _) => ("too low", :bad)
+    (_, false, _, _) => ("too close", :bad)
+    (_, _, false, _) => ("too low elsewhere", :bad)
+    (_, _, _, false) => ("too close elsewhere", :bad)
+    else => ("clear", :plain)
   }
 
-  Row {
-    cells: [
-      "{F64(trial.stock.length)} m",
-      "{F64(trial.stock.buried)} m",
-      "{F64(trial.stock.height)} m",
-      with_sign(beside.map(span => spare(span.hot)).sorted()[0]),
-      with_sign(beside.map(span => spare(span.cold)).sorted()[0]),
-      result,
-      if lifted.is_empty() { "none" } else { lifted.join(", ") },
-    ],
-    tone,
+  height = wire.fixed_heights.get(job.replaced()) else (trial.stock.height - wire.below)
+  var cells: List<Text> = [
+    "{F64(trial.stock.length)} m",
+    "{F64(trial.stock.buried)} m",
+    "{F64(height)} m",
+    with_sign(beside.map(span => spare(span.hot)).sorted()[0]),
+    with_sign(beside.map(span => spare(span.cold)).sorted()[0]),
+    result,
+    if lifted.is_empty() { "none" } else { lifted.join(", ") },
+  ]
+  if job.wires.size > 1 {
+    spares = gaps.map(span => spare(span.hot)) + gaps.map(span => spare(span.cold))
+    cells.insert(5, if level == 0 { "" } else { with_sign(spares.sorted()[0]) })
+    cells.insert(2, wire.name)
   }
+
+  Row { cells, tone }
 }
 
-test "the stock table gives all that each pole would change" (_run: u32) {
-  job = random_job.new()
+test "the stock table gives all that each pole would change, for every wire" (_run: u32) {
+  job = random_job.with_lower_wires()
   plan = Plan(job)
   order = List.filled_by(job.stock.size, index => index).sorted_by(index => job.stock[index].length)
-  expect Report(job, plan).tables[1].rows
-    == order.map(index => expected_stock_row(job, plan.trials[index], choice(plan) == index))
+  [.., table] = Report(job, plan).tables else panic("a report has tables")
+  expect table.rows == order.flat_map(index => {
+    List.filled_by(
+      job.wires.size,
+      level => expected_stock_row(job, plan.trials[index], level, choice(plan) == index),
+    )
+  })
 }
 
 const stops = ascii_set(",.")
@@ -412,7 +484,8 @@ const stops = ascii_set(",.")
 fn is_number(word: Str) -> Bool { word.to_float() is not none }
 
 test "no name stands beside a number with only a space between them" (_run: u32) {
-  var job = random_job.new()
+  var job = random_job.with_lower_wires()
+  for level in 1..job.wires.size { job.wires[level].name = "{level}" }
   for index in 0..job.poles.size { job.poles[index].name = "{4470 + index}" }
   for edit crossing in job.crossings { crossing.name = "66" }
 

@@ -111,7 +111,7 @@ pub fn draw(job: Job, plan: Plan, report: Report) -> Text {
 
   trial = plan.trials[plan.shown()]
   head = heading(report)
-  foot = [report.basis, report.counts].map(words => Line { class: "faint", size: 3.0, words })
+  foot = (report.basis + [report.counts]).map(words => Line { class: "faint", size: 3.0, words })
   labels = marks.width_needed(job, trial)
   along = profile.horizontal_axis(job, paper_width - 2.0 * (margin + gutter), labels)
 
