@@ -3,6 +3,15 @@ import server/scenarios { CommandResult, read_file, run_command, write_file }
 const mill_road: Str = embed "../examples/mill-road.txt"
 const mill_road_report: Str = embed "../examples/mill-road-report.txt"
 
+const with_phone: Str = embed "../examples/mill-road-phone.txt"
+const with_phone_report: Str = embed "../examples/mill-road-phone-report.txt"
+const cases = embed "../test/cases/"
+
+fn case_file(name: Str) -> Text {
+  (_, bytes) = cases.first_where(file => file.0 == "{name}.txt") else panic("there's no such case")
+  bytes.utf8_lossy()
+}
+
 fn with_tool(scene: fn()) {
   scenarios.run(main, autostart: false, files: [("job", mill_road)], scene)
 }
@@ -15,6 +24,36 @@ test "the example's report, from a file or from standard input" with scenarios {
   with_tool(() => {
     expect run_command("job --text") == CommandResult { stdout: mill_road_report }
     expect run_command("- --text", input: mill_road) == CommandResult { stdout: mill_road_report }
+  })
+}
+
+test "the report of the example that has a lower wire" with scenarios {
+  with_tool(() => {
+    expect run_command("- --text", input: with_phone) == CommandResult { stdout: with_phone_report }
+  })
+}
+
+test "the owner's reports with lower wires" with scenarios {
+  (name, exit_code) = each(
+    ("fixed-on-new-pole", u8(0)),
+    ("parallel-neutral", u8(0)),
+    ("no-pole-helps", u8(1)),
+    ("fiber-warnings", u8(0)),
+    ("close-elsewhere", u8(1)),
+  )
+  with_tool(() => {
+    expect run_command("- --text", input: case_file(name))
+      == CommandResult { exit_code, stdout: case_file("{name}-report") }
+  })
+}
+
+test "the owner's mistakes with lower wires" with scenarios {
+  start = case_file("close-elsewhere").lines()[..29].join("\n")
+  with_tool(() => {
+    expect run_command("- --text", input: "{start}\nwire Phone clearance 5.5 from 78 to 91\n")
+      == refused("line 30: no crossing has these two stations")
+    expect run_command("- --text", input: "{start}\nwire Phone at 9.4 on C\n")
+      == refused("line 30: Phone isn't under Top on C (see also line 9)")
   })
 }
 
@@ -80,8 +119,11 @@ test "a right-to-left name adds nothing invisible to plain text or standard erro
   // Each takes as many columns as the name that it stands in for.
   name = each("עמוד", "عمود", "12אב", "تیر\u{200c}ب")
   stand_in = "Q__Q"
-  job = mill_road
-    .replace(each("P1", "P2", "P3"), stand_in)
+  (example, renamed) =
+    each((mill_road, "P1"), (mill_road, "P2"), (mill_road, "P3"), (with_phone, "Phone"))
+  job = example
+    .replace(renamed, stand_in)
+    .replace("gap 0.6", "gap 2")
     .replace("clearance 5.2", each("clearance 5.2", "clearance 9"))
   named = job.replace(stand_in, name)
   with_tool(() => {
@@ -140,12 +182,17 @@ test "it exits with 3 if the sheet can't be saved" with scenarios {
   })
 }
 
-// Changes one byte of the example, or cuts it off there.
-test "a damaged job is refused or drawn, and never crashes" (position: u16, new_byte: u8?) {
-  var bytes = copy mill_road.bytes
+// Changes one byte of an example, or cuts it off there.
+fn expect_refused_or_drawn(example: Str, position: u16, new_byte: u8?) {
+  var bytes = copy example.bytes
   index = Int(position) % bytes.size
   if new_byte is some(byte) { bytes[index] = byte } else { bytes.truncate(index) }
   job = job_file.parse(bytes.utf8_lossy()) catch _ { return }
   plan = Plan(job)
   expect sheet.draw(job, plan, Report(job, plan)).contains("Vertical scale 1:")
+}
+
+test "a damaged job is refused or drawn, and never crashes" (position: u16, new_byte: u8?) {
+  expect_refused_or_drawn(mill_road, position, new_byte)
+  expect_refused_or_drawn(with_phone, position, new_byte)
 }

@@ -1,0 +1,30 @@
+title Chapel Lane
+weight 0.43 kg/m
+hot 1.3 kN
+cold 3.6 kN
+clearance 5.2
+clearance 6.5 from 78 to 90 Chapel Lane
+pole A at 0 wire 9.2
+replace B at 58
+pole C at 121 wire 9.4
+pole D at 173 wire 9.1
+attach 0.3 below top
+stock 9 buried 1.5
+stock 10 buried 1.6
+stock 11 buried 1.7
+stock 12 buried 1.8
+stock 13 buried 2
+ground 0 50
+ground 31 49.7
+ground 58 48.9
+ground 78 50.1
+ground 90 50.2
+ground 121 50.1
+ground 173 50.6
+wire Fiber below 2.4
+wire Fiber gap 0.3
+wire Fiber weight 0.14 N/m
+wire Fiber hot 1.5 kN
+wire Fiber cold 1.2 kN
+wire Fiber clearance 4.7
+wire Fiber clearance 5.5 from 78 to 90
