@@ -1,7 +1,9 @@
-// Marks tightest spots and uplift on the side view, and labels them, the poles and the crossings.
+// Marks a wire's tightest spots and uplift on its side view, and labels them, the poles and the
+// crossings. A `level` is the wire's position, from the top.
 import markup
-import ./job { Job }
+import ./job { Job, Wire }
 import ./plan { SpanCheck, Trial }
+import ./profile
 import ./report { Note, Tone }
 import ./spread { Wish }
 import ./svg { Place }
@@ -13,8 +15,11 @@ const label_gap = 2.5
 const leader_drop = 6.0
 const arrow_length = 9.0
 
-// What the labels need above the view.
-pub const headroom = 3.0 * line_height + leader_drop + 1.0
+// What the labels need above the view. With lower wires, they have a line that says whose they are.
+pub fn headroom(job: Job) -> F64 {
+  lines = if job.has_lower_wires() { 4.0 } else { 3.0 }
+  lines * line_height + leader_drop + 1.0
+}
 
 // Its leader ends `standoff` millimeters above the place that it's about.
 data Label { lines: List<Note>, station: F64, elevation: F64, standoff: F64 }
@@ -25,7 +30,7 @@ fn Label.width(self) -> F64 {
   widest + label_gap
 }
 
-fn pole_label(job: Job, trial: Trial, index: Size) -> Label {
+fn pole_label(job: Job, trial: Trial, level: Size, index: Size) -> Label {
   pole = job.poles[index]
   var lines: List<Note> = [Note { text: pole.name, tone: :strong }]
   if pole.height is none {
@@ -39,26 +44,31 @@ fn pole_label(job: Job, trial: Trial, index: Size) -> Label {
     )
   }
 
-  var standoff = 1.5
-  if trial.wires[0].uplifts[index] is some(newtons) {
-    lines.push(Note { text: "uplift {report.force(newtons)}", tone: :warning })
+  // Its leader ends at the wire's arrow if there is one, and otherwise at the top of the pole.
+  var standoff = 1.5, wire = job.wires[0]
+  if trial.wires[level].uplifts[index] is some(newtons) {
+    wire = job.wires[level]
     standoff += arrow_length
+    text = "{report.whose(job, wire)}uplift {report.force(newtons)}"
+    lines.push(Note { text, tone: :warning })
   }
 
-  elevation = job.support(job.wires[0], index, trial.stock).elevation(job.ground)
+  elevation = job.support(wire, index, trial.stock).elevation(job.ground)
   Label { lines, station: F64(pole.station), elevation, standoff }
 }
 
-fn spot_label(check: SpanCheck) -> Label {
+fn spot_label(job: Job, wire: Wire, check: SpanCheck) -> Label {
   spot = check.tightest()
   tone: Tone = if check.is_clear() { :plain } else { :bad }
   margin = if check.is_clear() { "{spot.margin()} to spare" } else { "{-spot.margin()} TOO LOW" }
+  var lines: List<Text> = [
+    "{spot.clearance} m {check.tighter_day().name}",
+    "needs {spot.required}",
+    margin,
+  ]
+  if job.has_lower_wires() { lines.insert(0, wire.name) }
   Label {
-    lines: [
-      Note { text: "{spot.clearance} m {check.tighter_day().name}", tone },
-      Note { text: "needs {spot.required}", tone },
-      Note { text: margin, tone },
-    ],
+    lines: lines.map(text => Note { text, tone }),
     station: spot.station,
     elevation: spot.upper,
     standoff: 1.5,
@@ -66,24 +76,24 @@ fn spot_label(check: SpanCheck) -> Label {
 }
 
 // Poles and tightest spots alternate along the line.
-fn upper_labels(job: Job, trial: Trial) -> List<Label> {
-  var labels: List<Label> = [pole_label(job, trial, 0)]
-  for span, check in trial.wires[0].spans {
-    labels.push(spot_label(check))
-    labels.push(pole_label(job, trial, span + 1))
+fn upper_labels(job: Job, trial: Trial, level: Size) -> List<Label> {
+  var labels: List<Label> = [pole_label(job, trial, level, 0)]
+  for span, check in trial.wires[level].spans {
+    labels.push(spot_label(job, job.wires[level], check))
+    labels.push(pole_label(job, trial, level, span + 1))
   }
 
   labels
 }
 
-fn crossing_labels(job: Job) -> List<Label> {
-  labels = job.crossings.map(crossing => {
+fn crossing_labels(job: Job, wire: Wire) -> List<Label> {
+  labels = job.requirements(wire).crossings.map(crossing => {
     (from, to) = (max(crossing.from, job.start()), min(crossing.to, job.end()))
     middle = from + (to - from).div(2, :floor)
     Label {
       lines: [
         Note { text: crossing.name, tone: :strong },
-        Note { text: "needs {max(crossing.required, job.wires[0].clearance)}", tone: :plain },
+        Note { text: "needs {max(crossing.required, wire.clearance)}", tone: :plain },
       ],
       station: F64(middle),
       elevation: job.ground.elevation_at(middle),
@@ -96,9 +106,15 @@ fn crossing_labels(job: Job) -> List<Label> {
 
 fn row_width(labels: [Label]) -> F64 { labels.sum(label => label.width()) }
 
-// The least width in which no labels overlap.
+// The least width in which no labels overlap, in any wire's view.
 pub fn width_needed(job: Job, trial: Trial) -> F64 {
-  max(row_width(upper_labels(job, trial)), row_width(crossing_labels(job)))
+  var widest = 0.0
+  for level, wire in job.wires {
+    widest = max(widest, row_width(upper_labels(job, trial, level)))
+    widest = max(widest, row_width(crossing_labels(job, wire)))
+  }
+
+  widest
 }
 
 // Where a row of labels goes. Its text ends at `baseline`. Leaders leave it at `edge`, and run
@@ -143,7 +159,8 @@ pub fn uplift_arrow(foot: Place, length: F64) -> Html {
 
 // Labels stay between `left` and `right`. Those of crossings also stay clear of the elevations
 // beside the view, so `right` has to be at least `width_needed` from the view's left edge.
-pub fn draw(job: Job, trial: Trial, view: View, left: F64, right: F64) -> List<Html> {
+pub fn draw(job: Job, trial: Trial, level: Size, view: View, left: F64, right: F64) -> List<Html> {
+  wire = job.wires[level]
   edge = view.top - leader_drop
   upper = Row { left, right, baseline: edge - 1.2, edge, elbow: view.top }
   bottom = view.bottom()
@@ -155,8 +172,9 @@ pub fn draw(job: Job, trial: Trial, view: View, left: F64, right: F64) -> List<H
     elbow: bottom - 12.0,
   }
 
-  var shapes = upper.draw(upper_labels(job, trial), view) + lower.draw(crossing_labels(job), view)
-  for check in trial.wires[0].spans {
+  var shapes = upper.draw(upper_labels(job, trial, level), view)
+  shapes += lower.draw(crossing_labels(job, wire), view)
+  for check in trial.wires[level].spans {
     spot = check.tightest()
     shapes += spot_mark(
       view.place(spot.station, spot.lower),
@@ -165,10 +183,9 @@ pub fn draw(job: Job, trial: Trial, view: View, left: F64, right: F64) -> List<H
     )
   }
 
-  for index, uplift in trial.wires[0].uplifts {
+  for index, uplift in trial.wires[level].uplifts {
     if uplift is none { continue }
-    support = job.support(job.wires[0], index, trial.stock)
-    (x, y) = view.place(F64(support.station), support.elevation(job.ground))
+    (x, y) = profile.attachment(job, wire, index, trial.stock, view)
     shapes.push(uplift_arrow((x, y - 1.5), arrow_length - 0.5))
   }
 

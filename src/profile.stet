@@ -1,7 +1,7 @@
-// Draws the side view: the ground, the clearance that's required, the poles and the wires.
+// Draws one wire's side view: the ground, the clearance that it needs, the poles and the wire.
 import markup
 import ./ground { Station }
-import ./job { Job, Stock, Weather }
+import ./job { Job, Stock, Weather, Wire }
 import ./plan { Trial }
 import ./svg { Place }
 import ./view { Axis, View }
@@ -24,9 +24,9 @@ fn ground_line(job: Job, from: Station, to: Station) -> List<Position> {
 }
 
 // The lowest that the wire may hang.
-fn required_line(job: Job) -> List<Position> {
+fn required_line(job: Job, wire: Wire) -> List<Position> {
   var positions = List<Position>()
-  for stretch in job.requirements(job.wires[0]).stretches(job.ground, job.start(), job.end()) {
+  for stretch in job.requirements(wire).stretches(job.ground, job.start(), job.end()) {
     for station in [stretch.from, stretch.to] {
       positions.push((F64(station), job.ground.elevation_at(station) + F64(stretch.required)))
     }
@@ -36,25 +36,29 @@ fn required_line(job: Job) -> List<Position> {
   positions
 }
 
-fn wire_line(job: Job, stock: Stock, weather: Weather) -> List<Position> {
+fn wire_line(job: Job, wire: Wire, stock: Stock, weather: Weather) -> List<Position> {
   var positions = List<Position>()
   for span in 0..job.span_count() {
-    wire = job.curve(job.wires[0], span, stock, weather)
+    curve = job.curve(wire, span, stock, weather)
     start = job.poles[span].station
     run = F64(job.poles[span + 1].station - start)
     for piece in 0..=pieces_per_wire {
       along = run * F64(piece) / F64(pieces_per_wire)
-      positions.push((F64(start) + along, wire.elevation_at(along)))
+      positions.push((F64(start) + along, curve.elevation_at(along)))
     }
   }
 
   positions
 }
 
-// Returns an axis that holds everything between the end poles.
+// Returns an axis that holds everything between the end poles, for all the wires.
 pub fn vertical_axis(job: Job, stock: Stock) -> Axis {
-  var positions = ground_line(job, job.start(), job.end()) + required_line(job)
-  for weather in Weather.all { positions += wire_line(job, stock, weather) }
+  var positions = ground_line(job, job.start(), job.end())
+  for wire in job.wires {
+    positions += required_line(job, wire)
+    for weather in Weather.all { positions += wire_line(job, wire, stock, weather) }
+  }
+
   var low = positions[0].1, high = low
   for (_, elevation) in positions {
     low = min(low, elevation)
@@ -80,9 +84,9 @@ fn on_sheet(view: View, positions: [Position]) -> List<Place> {
   positions.map(((station, elevation)) => view.place(station, elevation))
 }
 
-fn draw_ground(job: Job, view: View) -> List<Html> {
+fn draw_ground(job: Job, wire: Wire, view: View) -> List<Html> {
   ground = on_sheet(view, ground_line(job, job.start(), job.end()))
-  required = on_sheet(view, required_line(job))
+  required = on_sheet(view, required_line(job, wire))
   base: List<Place> = [(view.right(), view.bottom()), (view.left, view.bottom())]
   var shapes: List<Html> = [
     svg.area("keep-out", required + base),
@@ -122,27 +126,33 @@ pub fn new_pole_class(trial: Trial) -> Str {
   if trial.passes() { "new-pole" } else { "failed-pole" }
 }
 
-// A pole is drawn up to where it holds the wire, since that's all that the job says of most.
-fn draw_poles(job: Job, trial: Trial, view: View) -> List<Html> {
+// Where a pole holds a wire.
+pub fn attachment(job: Job, wire: Wire, pole: Size, stock: Stock, view: View) -> Place {
+  support = job.support(wire, pole, stock)
+  view.place(F64(support.station), support.elevation(job.ground))
+}
+
+// A pole is drawn up to where it holds the top wire, since that's all that the job says of most.
+// Its dot is where it holds this one.
+fn draw_poles(job: Job, trial: Trial, wire: Wire, view: View) -> List<Html> {
   var shapes = List<Html>()
   for index, pole in job.poles {
     foot = view.place(F64(pole.station), job.ground.elevation_at(pole.station))
-    head = view.place(
-      F64(pole.station),
-      job.support(job.wires[0], index, trial.stock).elevation(job.ground),
-    )
+    head = attachment(job, job.wires[0], index, trial.stock, view)
     class = if pole.height is none { new_pole_class(trial) } else { "pole" }
     shapes.push(svg.line(class, [foot, head]))
-    shapes.push(svg.dot("ink", head, 0.9))
+    shapes.push(svg.dot("ink", attachment(job, wire, index, trial.stock, view), 0.9))
   }
 
   shapes
 }
 
-pub fn draw(job: Job, trial: Trial, view: View) -> List<Html> {
-  wires = Weather.all.map(weather => {
-    svg.line(weather.name, on_sheet(view, wire_line(job, trial.stock, weather)))
+// `level` is the wire's position, from the top.
+pub fn draw(job: Job, trial: Trial, level: Size, view: View) -> List<Html> {
+  wire = job.wires[level]
+  days = Weather.all.map(weather => {
+    svg.line(weather.name, on_sheet(view, wire_line(job, wire, trial.stock, weather)))
   })
 
-  draw_ground(job, view) + draw_grid(view) + wires + draw_poles(job, trial, view)
+  draw_ground(job, wire, view) + draw_grid(view) + days + draw_poles(job, trial, wire, view)
 }

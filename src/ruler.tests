@@ -57,25 +57,32 @@ fn shape(line: Str) -> Shape? {
   }
 }
 
-// `view` has the shapes of the side view, and `rest` has the others. Both are in the order drawn.
-pub data Sheet { width: F64, height: F64, view: List<Shape>, rest: List<Shape> }
+// `views` has the shapes of each wire's side view, and `rest` has the others, in the order drawn.
+// `view` is the one that's being measured.
+pub data Sheet {
+  width: F64,
+  height: F64,
+  views: List<List<Shape>>,
+  view: List<Shape>,
+  rest: List<Shape>,
+}
 
-pub fn Sheet.new(svg: Str) -> Sheet {
+pub fn Sheet.new(svg: Str, level: Size = 0) -> Sheet {
   // Nothing may stretch or shift a shape, or its numbers wouldn't be millimeters on paper.
   expect not svg.contains("transform") and svg.count("<svg") == 1
   ["0", "0", width, height] =
     (attribute(svg, "viewBox") else "").words().list() else panic("a sheet has a view box")
   expect attribute(svg, "width") == "{width}mm" and attribute(svg, "height") == "{height}mm"
 
-  (above, some(inside)) =
-    svg.cut_text("<g class='side-view'>") else panic("a sheet has a side view")
-  (view, some(below)) = inside.cut_text("</g>") else panic("a side view ends")
-  Sheet {
-    width: number(width),
-    height: number(height),
-    view: view.lines().filter_map(shape),
-    rest: (above + below).lines().filter_map(shape),
+  parts = svg.split_text("<g class='side-view'>").list()
+  var views = List<List<Shape>>(), rest = parts[0].lines().filter_map(shape)
+  for part in parts[1..] {
+    (view, some(below)) = part.cut_text("</g>") else panic("a side view ends")
+    views.push(view.lines().filter_map(shape))
+    rest += below.lines().filter_map(shape)
   }
+
+  Sheet { width: number(width), height: number(height), view: views[level], views, rest }
 }
 
 // Returns the side view's shapes that have any of these classes.

@@ -4,7 +4,7 @@ import ./job { Job }
 import ./marks
 import ./plan { Plan, Trial }
 import ./profile
-import ./report { Report }
+import ./report { Report, Table }
 import ./svg { Place }
 import ./tables
 import ./view { Scale, View }
@@ -18,11 +18,14 @@ const margin = 14.0
 const gutter = 10.0
 
 const table_gap = 14.0
+const stacked_table_gap = 6.0
 
 // A line of text across the sheet.
 data Line { class: Text, size: F64, words: Text }
 
 fn Line.height(self) -> F64 { @size * 1.55 }
+
+fn height_of(lines: [Line]) -> F64 { lines.sum(line => line.height()) }
 
 fn heading(report: Report) -> List<Line> {
   title = Line { class: "strong", size: 6.5, words: report.title }
@@ -88,59 +91,96 @@ fn key_text(words: Str, place: Place) -> Html {
   svg.text("plain", (place.0 + 10.0, place.1), 2.9, words)
 }
 
+// The table of spans is about as long as the others together, so those share a column.
+fn table_columns(report: Report) -> List<List<Table>> { [report.tables[..1], report.tables[1..]] }
+
+fn column_width(column: [Table]) -> F64 {
+  var widest = 0.0
+  for table in column { widest = max(widest, tables.width(table)) }
+  widest
+}
+
+// Returns the shapes, and where they end on the way down.
+fn draw_tables(report: Report, top: F64) -> (List<Html>, F64) {
+  var shapes = List<Html>(), left = margin, bottom = top
+  for column in table_columns(report) {
+    var y = top
+    for table in column {
+      shapes += tables.draw(table, (left, y))
+      bottom = max(bottom, y + tables.height(table))
+      y += tables.height(table) + stacked_table_gap
+    }
+
+    left += column_width(column) + table_gap
+  }
+
+  (shapes, bottom)
+}
+
 fn sheet_width(lines: [Line], report: Report, side_view: F64) -> F64 {
-  var widest =
-    max(side_view, report.tables.sum(table => tables.width(table) + table_gap) - table_gap)
+  columns = table_columns(report).sum(column => column_width(column) + table_gap) - table_gap
+  var widest = max(side_view, columns)
   for line in lines { widest = max(widest, svg.text_width(line.words, line.size)) }
   max(paper_width, widest + 2.0 * margin).ceil()
 }
 
+// What stands over each wire's side view. A wire that's alone needs nothing.
+fn view_heading(job: Job, level: Size) -> List<Line> {
+  if not job.has_lower_wires() { return [] }
+  [Line { class: "strong", size: 5.2, words: job.wires[level].name }]
+}
+
+// Each wire has a side view of its own, since the marks of several would fall on one another.
 pub fn draw(job: Job, plan: Plan, report: Report) -> Text {
-  // The side view, its marks and the key are all for the pole that the plan shows.
-  claim before profile.draw(_, trial, _) { identical(trial, plan.trials[plan.shown()]) }
-  claim before marks.draw(_, trial, _, _, _) { identical(trial, plan.trials[plan.shown()]) }
+  // The side views, their marks and the key are all for the pole that the plan shows.
+  claim before profile.draw(_, trial, _, _) { identical(trial, plan.trials[plan.shown()]) }
+  claim before marks.draw(_, trial, _, _, _, _) { identical(trial, plan.trials[plan.shown()]) }
   claim before draw_key(trial, _) { identical(trial, plan.trials[plan.shown()]) }
 
-  // Both scales are drawn, and are the ones that the side view and its marks were drawn to.
-  claim profile.draw.calls.size == 1 and marks.draw.calls.size == 1
-  claim before marks.draw(_, _, view, _, _) { profile.draw(view: view) called }
-  claim after profile.draw(_, _, view) returned _ {
+  // Every wire is drawn and marked, once.
+  claim profile.draw.calls.size == job.wires.size and marks.draw.calls.size == job.wires.size
+  claim every level in 0..job.wires.size { marks.draw(level: level) called }
+
+  // Both scales are drawn, and are the ones that each side view and its marks were drawn to.
+  claim before marks.draw(_, _, level, view, _, _) { profile.draw(level: level, view: view) called }
+  claim after profile.draw(_, _, _, view) returned _ {
     draw_scale("Horizontal", view.along.scale) called
       and draw_scale("Vertical", view.up.scale) called
   }
 
   trial = plan.trials[plan.shown()]
   head = heading(report)
+  view_heads = List.filled_by(job.wires.size, level => view_heading(job, level))
   foot = (report.basis + [report.counts]).map(words => Line { class: "faint", size: 3.0, words })
   labels = marks.width_needed(job, trial)
   along = profile.horizontal_axis(job, paper_width - 2.0 * (margin + gutter), labels)
+  up = profile.vertical_axis(job, trial.stock)
 
   // The drawing is centered, so labels that run past its right end need as much room on its left.
   beside = max(gutter, labels - along.length())
-  width = sheet_width(head + foot, report, along.length() + 2.0 * beside)
+  lines = head + view_heads.flat_map(each => each) + foot
+  width = sheet_width(lines, report, along.length() + 2.0 * beside)
   var shapes = draw_lines(head, margin)
 
-  top = margin + head.sum(line => line.height()) + 2.0 + marks.headroom
-  up = profile.vertical_axis(job, trial.stock)
-  view = View { left: (width - along.length()) / 2.0, top, along, up }
-  side_view = profile.draw(job, trial, view) + marks.draw(job, trial, view, margin, width - margin)
-  shapes.push(svg.group("side-view", side_view))
-
-  key_top = view.bottom() + 17.0
-  shapes += draw_scale("Horizontal", view.along.scale, (margin, key_top))
-  shapes += draw_scale("Vertical", view.up.scale, (margin, key_top + 6.0))
-  shapes += draw_key(trial, (margin + 135.0, key_top))
-
-  tables_top = key_top + 13.0
-  var left = margin, bottom = tables_top
-  for table in report.tables {
-    shapes += tables.draw(table, (left, tables_top))
-    left += tables.width(table) + table_gap
-    bottom = max(bottom, tables_top + tables.height(table))
+  var y = margin + height_of(head) + 2.0, key_top = y
+  for level in 0..job.wires.size {
+    shapes += draw_lines(view_heads[level], y)
+    top = y + height_of(view_heads[level]) + marks.headroom(job)
+    view = View { left: (width - along.length()) / 2.0, top, along, up }
+    side_view = profile.draw(job, trial, level, view)
+      + marks.draw(job, trial, level, view, margin, width - margin)
+    shapes.push(svg.group("side-view", side_view))
+    y = view.bottom() + 12.0
+    key_top = view.bottom() + 17.0
   }
 
+  shapes += draw_scale("Horizontal", along.scale, (margin, key_top))
+  shapes += draw_scale("Vertical", up.scale, (margin, key_top + 6.0))
+  shapes += draw_key(trial, (margin + 135.0, key_top))
+
+  (drawn_tables, bottom) = draw_tables(report, key_top + 13.0)
   foot_top = bottom + 3.0
-  shapes += draw_lines(foot, foot_top)
-  height = max(paper_height, foot_top + foot.sum(line => line.height()) + margin).ceil()
+  shapes += drawn_tables + draw_lines(foot, foot_top)
+  height = max(paper_height, foot_top + height_of(foot) + margin).ceil()
   svg.document(report.title, width, height, shapes)
 }

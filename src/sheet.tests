@@ -1,6 +1,8 @@
-import ./job { Weather }
+import sim
+import ./job { Weather, Wire }
 import ./job_file
 import ./model
+import ./plan { SpanCheck, WireCheck }
 import ./random_job
 import ./ruler { Box, Ruler, Sheet }
 import ./span { Spot }
@@ -82,19 +84,23 @@ test "a crossing's label gives the general clearance if that's greater" {
 
 // The tests below lay a ruler on a random job's sheet, and compare what it reads with the model.
 
-// `trial` is the one that the sheet should show.
-data Drawing { job: Job, trial: Trial, report: Report, sheet: Sheet, ruler: Ruler }
+// `trial` is the one that the sheet should show, and `level` is the wire whose view is measured.
+data Drawing { job: Job, trial: Trial, level: Size, report: Report, sheet: Sheet, ruler: Ruler }
 
 fn random_drawing() -> Drawing {
-  job = random_job.new()
+  job = random_job.with_lower_wires()
   plan = Plan(job)
   report = Report(job, plan)
-  sheet = Sheet(draw(job, plan, report))
+  level = Sim.below(job.wires.size)
+  sheet = Sheet(draw(job, plan, report), level)
+  expect sheet.views.size == job.wires.size
   start = F64(job.poles[0].station)
   ruler = Ruler(sheet, start, model.ground(job, start))
-  Drawing { job, trial: plan.trials[plan.shown()], report, sheet, ruler }
+  Drawing { job, trial: plan.trials[plan.shown()], level, report, sheet, ruler }
 }
 
+fn Drawing.wire(self) -> Wire { @job.wires[@level] }
+fn Drawing.check(self) -> WireCheck { @trial.wires[@level] }
 fn Drawing.station(self, pole: Size) -> F64 { F64(@job.poles[pole].station) }
 fn Drawing.start(self) -> F64 { @station(0) }
 fn Drawing.end(self) -> F64 { @station(@job.poles.size - 1) }
@@ -102,7 +108,7 @@ fn Drawing.end(self) -> F64 { @station(@job.poles.size - 1) }
 fn Drawing.wires(self, weather: Weather) -> List<model.Curve> {
   List.filled_by(
     @job.poles.size - 1,
-    span => model.curve(@job, @job.wires[0], span, @trial.stock, weather),
+    span => model.curve(@job, @wire(), span, @trial.stock, weather),
   )
 }
 
@@ -183,7 +189,7 @@ test "the required clearance is drawn with a step up over each crossing" (_run: 
   required = drawing.sheet.only("required").places
   drawing.expect_line(required, drawing.start(), drawing.end(), x => {
     wire = wires.first_where(each => x < each.to) else panic("x is in a span")
-    model.ground(drawing.job, x) + model.required(drawing.job, drawing.job.wires[0], wire, x)
+    model.ground(drawing.job, x) + model.required(drawing.job, drawing.wire(), wire, x)
   })
 
   expect drawing.sheet.only("keep-out").places[..required.size] == required
@@ -195,10 +201,14 @@ test "the poles and both wires are drawn with the pole that's shown" (_run: u32)
   poles = sheet.drawn(["pole", "new-pole", "failed-pole"])
   new_pole = if drawing.report.verdict.tone is :good { "new-pole" } else { "failed-pole" }
   expect poles.size == job.poles.size
-  expect sheet.drawn(["ink"]).map(dot => dot.places[0]) == poles.map(pole => pole.places[1])
+  dots = sheet.drawn(["ink"])
+  expect dots.size == poles.size
   for index, pole in poles {
     station = drawing.station(index)
     expect pole.class == if job.poles[index].height is none { new_pole } else { "pole" }
+    held = model.head(job, drawing.wire(), index, trial.stock)
+    expect drawing.ruler.is_at(dots[index].places[0], station, held)
+    if drawing.level == 0 { expect dots[index].places[0] == pole.places[1] }
     expect drawing.ruler.is_at(pole.places[0], station, model.ground(job, station))
     expect drawing.ruler.is_at(
       pole.places[1],
@@ -220,8 +230,8 @@ test "the poles and both wires are drawn with the pole that's shown" (_run: u32)
 }
 
 // The day and the spot that a span's mark should be for.
-fn Drawing.tightest(self, span: Size) -> (Weather, Spot) {
-  (hot, cold) = (@trial.wires[0].spans[span].hot, @trial.wires[0].spans[span].cold)
+fn tightest(check: SpanCheck) -> (Weather, Spot) {
+  SpanCheck { hot, cold } = check
   if cold.clearance - cold.required < hot.clearance - hot.required {
     (:cold, cold)
   } else {
@@ -235,7 +245,7 @@ test "each ring and gauge is at its span's tightest spot" (_run: u32) {
   gauges = drawing.sheet.drawn(["gauge", "gauge low"])
   expect rings.size == drawing.job.poles.size - 1 and gauges.size == rings.size
   for span, ring in rings {
-    (day, spot) = drawing.tightest(span)
+    (day, spot) = tightest(drawing.check().spans[span])
     [.., foot, top] = gauges[span].places else panic("a gauge is a line")
     expect drawing.ruler.is_at(foot, spot.station, model.ground(drawing.job, spot.station))
     expect drawing.ruler.is_at(top, spot.station, drawing.wires(day)[span].at(spot.station))
@@ -246,7 +256,7 @@ test "each ring and gauge is at its span's tightest spot" (_run: u32) {
   }
 }
 
-fn Drawing.pull(self, pole: Size) -> F64 { -model.load(@job, @job.wires[0], pole, @trial.stock) }
+fn Drawing.pull(self, pole: Size) -> F64 { -model.load(@job, @wire(), pole, @trial.stock) }
 
 test "an arrow points up from each pole that the cold wire would lift, and no other" (_run: u32) {
   drawing = random_drawing()
@@ -256,7 +266,7 @@ test "an arrow points up from each pole that the cold wire would lift, and no ot
   expect arrows.size == lifted.size
   for index, pole in lifted {
     (x, y) = arrows[index].places[0]
-    head = model.head(drawing.job, drawing.job.wires[0], pole, drawing.trial.stock)
+    head = model.head(drawing.job, drawing.wire(), pole, drawing.trial.stock)
     expect drawing.ruler.is_at((x, y + 10.0), drawing.station(pole), head)
     expect arrows[index].places[1..].all(corner => y < corner.1 < y + 10.0)
   }
@@ -294,30 +304,34 @@ test "each pole, spot and crossing has a label that points to it" (_run: u32) {
 
   length = F64(trial.stock.length)
   is_chosen = drawing.report.verdict.tone is :good
+  (wire, is_alone) = (drawing.wire(), job.wires.size == 1)
+  whose = if is_alone { "" } else { "{wire.name}: " }
   for index, pole in job.poles {
     pull = drawing.pull(index)
     var lines: List<Text> = [pole.name]
     if pole.height is none and is_chosen { lines.push("new {length} m pole") }
     if pole.height is none and not is_chosen { lines.push("{length} m pole tried") }
-    if pull > 0.0 { lines.push("uplift {pull.ceil()} N") }
+    if pull > 0.0 { lines.push("{whose}uplift {pull.ceil()} N") }
 
     label = labels[2 * index]
-    gap = if pull > 0.0 { 10.5 } else { 1.5 }
+    (gap, target) = if pull > 0.0 { (10.5, wire) } else { (1.5, job.wires[0]) }
     expect label.lines == lines
     expect drawing.points_to(
       label,
       gap,
       F64(pole.station),
-      model.head(job, job.wires[0], index, trial.stock),
+      model.head(job, target, index, trial.stock),
     )
   }
 
   for span in 0..job.poles.size - 1 {
-    (day, spot) = drawing.tightest(span)
+    (day, spot) = tightest(drawing.check().spans[span])
     spare = spot.clearance - spot.required
     margin = if spare < 0 { "{-spare} TOO LOW" } else { "{spare} to spare" }
     label = labels[2 * span + 1]
-    expect label.lines == ["{spot.clearance} m {day.name}", "needs {spot.required}", margin]
+    if not is_alone { expect label.lines[0] == wire.name }
+    expect label.lines[if is_alone { 0 } else { 1 }..]
+      == ["{spot.clearance} m {day.name}", "needs {spot.required}", margin]
     expect drawing.points_to(label, 1.5, spot.station, spot.upper)
   }
 
@@ -325,8 +339,24 @@ test "each pole, spot and crossing has a label that points to it" (_run: u32) {
     (from, to) = (max(F64(crossing.from), drawing.start()), min(F64(crossing.to), drawing.end()))
     middle = (from + to) / 2.0
     label = below.first_where(each => each.lines[0] == crossing.name) else panic("it has no label")
-    expect label.lines[1..] == ["needs {max(crossing.required, job.wires[0].clearance)}"]
+    figure = wire.own_figures.get((crossing.from, crossing.to)) else crossing.required
+    expect label.lines[1..] == ["needs {max(figure, wire.clearance)}"]
     expect drawing.points_to(label, -1.2, middle, model.ground(job, middle))
+  }
+}
+
+test "with lower wires, each side view is under its wire's name, from the top down" (_run: u32) {
+  Drawing { job, level, sheet, .. } = random_drawing()
+  headings = sheet.rest.filter(shape => shape.size == 5.2)
+  if job.wires.size == 1 {
+    expect headings.is_empty()
+    return
+  }
+
+  expect headings.map(text => text.words) == job.wires.map(wire => wire.name)
+  next = headings.get(level + 1)?.box().top else sheet.height
+  for (_, y) in sheet.view.flat_map(shape => shape.places) {
+    expect headings[level].box().bottom < y < next
   }
 }
 
@@ -360,7 +390,7 @@ test "the sheet has the whole report, with each cell under its heading" (_run: u
 
 test "everything is on the paper, and every line has a stroke to show it" (_run: u32) {
   sheet = random_drawing().sheet
-  for shape in sheet.view + sheet.rest {
+  for shape in sheet.views.flat_map(view => view) + sheet.rest {
     expect shape.places.all(((x, y)) => 0.0 < x < sheet.width and 0.0 < y < sheet.height)
     if shape.tag == "polyline" or shape.class.starts_with("spot") {
       rule = style.cut_text("\n.{shape.class.cut(' ').0} \{").1 else panic("a class has no style")
@@ -381,7 +411,9 @@ fn expect_legible(sheet: Sheet) {
     lowest = max(lowest, y)
   }
 
-  boxes = (sheet.view + sheet.rest).filter(shape => shape.tag == "text").map(text => text.box())
+  boxes = (sheet.views.flat_map(view => view) + sheet.rest)
+    .filter(shape => shape.tag == "text")
+    .map(text => text.box())
   for index, box in boxes {
     expect not box.overlaps(Box { ..frame, bottom: lowest })
     expect boxes[..index].all(other => not box.overlaps(other))
