@@ -15,6 +15,12 @@ const label_gap = 2.5
 const leader_drop = 6.0
 const arrow_length = 9.0
 
+// From the last pole to the wires' names.
+const name_offset = 9.0
+
+// The labels of crossings take this much of the bottom of the view.
+const crossing_room = 12.0
+
 // What the labels need above the view. With lower wires, they have a line that says whose they are.
 pub fn headroom(job: Job) -> F64 {
   lines = if job.has_lower_wires() { 4.0 } else { 3.0 }
@@ -117,6 +123,35 @@ pub fn width_needed(job: Job, trial: Trial) -> F64 {
   widest
 }
 
+// What the wires' names need on the right of the view.
+pub fn names_width(job: Job) -> F64 {
+  if not job.has_lower_wires() { return 0.0 }
+  var widest = 0.0
+  for wire in job.wires { widest = max(widest, svg.text_width(wire.name, text_size)) }
+  name_offset + widest
+}
+
+pub fn names_height(job: Job) -> F64 { line_height * F64(job.wires.size) + crossing_room }
+
+// Names each wire at the last pole, where its two days meet. If that's the new pole, the wires may
+// be in another order there.
+fn draw_names(job: Job, trial: Trial, level: Size, view: View) -> List<Html> {
+  var ends = profile.wires_in_view(job, level).map(
+    wire => (profile.attachment(job, wire, job.span_count(), trial.stock, view), copy wire.name)
+  )
+  ends.sort_by(((place, _)) => place.1)
+  wishes = ends.map(((place, _)) => Wish { center: place.1, width: line_height })
+  var shapes = List<Html>()
+  for index, center in spread.centers(wishes, view.top, view.bottom() - crossing_room) {
+    ((x, y), name) = ends[index]
+    class = if name == job.wires[level].name { "strong" } else { "faint" }
+    shapes.push(svg.line("pointer", [(x + 1.5, y), (x + 4.0, y), (x + name_offset - 1.0, center)]))
+    shapes.push(svg.text(class, (x + name_offset, center + 1.0), text_size, name))
+  }
+
+  shapes
+}
+
 // Where a row of labels goes. Its text ends at `baseline`. Leaders leave it at `edge`, and run
 // straight up or down from `elbow`.
 data Row { left: F64, right: F64, baseline: F64, edge: F64, elbow: F64 }
@@ -169,7 +204,7 @@ pub fn draw(job: Job, trial: Trial, level: Size, view: View, left: F64, right: F
     right,
     baseline: bottom - 2.0,
     edge: bottom - 9.0,
-    elbow: bottom - 12.0,
+    elbow: bottom - crossing_room,
   }
 
   var shapes = upper.draw(upper_labels(job, trial, level), view)
@@ -189,5 +224,6 @@ pub fn draw(job: Job, trial: Trial, level: Size, view: View, left: F64, right: F
     shapes.push(uplift_arrow((x, y - 1.5), arrow_length - 0.5))
   }
 
+  if job.has_lower_wires() { shapes += draw_names(job, trial, level, view) }
   shapes
 }

@@ -51,8 +51,9 @@ fn wire_line(job: Job, wire: Wire, stock: Stock, weather: Weather) -> List<Posit
   positions
 }
 
-// Returns an axis that holds everything between the end poles, for all the wires.
-pub fn vertical_axis(job: Job, stock: Stock) -> Axis {
+// Returns an axis that holds everything between the end poles, for all the wires. It's at least as
+// long as the list of their names beside it.
+pub fn vertical_axis(job: Job, stock: Stock, names_height: F64) -> Axis {
   var positions = ground_line(job, job.start(), job.end())
   for wire in job.wires {
     positions += required_line(job, wire)
@@ -66,7 +67,7 @@ pub fn vertical_axis(job: Job, stock: Stock) -> Axis {
   }
 
   // There's room below for the names of crossings, and above for an uplift arrow.
-  Axis.fitting(low, high, frame_height, before: 14.0, after: 12.0)
+  Axis.fitting(low, high, frame_height, before: 14.0, after: 12.0).lengthened_to(names_height)
 }
 
 // Fits the line in `room`, unless it would then be narrower than its labels, which would fan out
@@ -147,12 +148,24 @@ fn draw_poles(job: Job, trial: Trial, wire: Wire, view: View) -> List<Html> {
   shapes
 }
 
-// `level` is the wire's position, from the top.
+// Returns the wires in one wire's view, from the top down. A lower wire has the one that it keeps
+// its gap from, and the top one has them all. `level` is the wire's position, from the top.
+pub fn wires_in_view(job: Job, level: Size) -> [Wire] {
+  if level == 0 { job.wires[..] } else { job.wires[level - 1..=level] }
+}
+
+fn draw_wire(job: Job, wire: Wire, stock: Stock, view: View, prefix: Str) -> List<Html> {
+  Weather.all.map(weather => {
+    svg.line(prefix + weather.name, on_sheet(view, wire_line(job, wire, stock, weather)))
+  })
+}
+
 pub fn draw(job: Job, trial: Trial, level: Size, view: View) -> List<Html> {
   wire = job.wires[level]
-  days = Weather.all.map(weather => {
-    svg.line(weather.name, on_sheet(view, wire_line(job, wire, trial.stock, weather)))
-  })
+  var shapes = draw_ground(job, wire, view) + draw_grid(view)
+  for other in wires_in_view(job, level) {
+    if other.below != wire.below { shapes += draw_wire(job, other, trial.stock, view, "other-") }
+  }
 
-  draw_ground(job, wire, view) + draw_grid(view) + days + draw_poles(job, trial, wire, view)
+  shapes + draw_wire(job, wire, trial.stock, view, "") + draw_poles(job, trial, wire, view)
 }

@@ -82,6 +82,18 @@ fn draw_key(trial: Trial, place: Place) -> List<Html> {
   ]
 }
 
+// A third row of the key, for a sheet with lower wires.
+fn draw_lower_key(place: Place) -> List<Html> {
+  (left, y) = place
+  middle = left + 45.0
+  [
+    line_sample("other-hot", place),
+    key_text("Another wire, hot", place),
+    line_sample("other-cold", (middle, y)),
+    key_text("Another wire, cold", (middle, y)),
+  ]
+}
+
 fn line_sample(class: Str, place: Place) -> Html {
   (x, y) = place
   svg.line(class, [(x, y - 1.0), (x + 8.0, y - 1.0)])
@@ -153,14 +165,19 @@ pub fn draw(job: Job, plan: Plan, report: Report) -> Text {
   view_heads = List.filled_by(job.wires.size, level => view_heading(job, level))
   foot = (report.basis + [report.counts]).map(words => Line { class: "faint", size: 3.0, words })
   labels = marks.width_needed(job, trial)
-  along = profile.horizontal_axis(job, paper_width - 2.0 * (margin + gutter), labels)
-  up = profile.vertical_axis(job, trial.stock)
+
+  // Long names widen the sheet, and don't squeeze the drawing.
+  names = marks.names_width(job)
+  room = paper_width - 2.0 * (margin + names.clamp(gutter, 3.0 * gutter))
+  along = profile.horizontal_axis(job, room, labels)
+  up = profile.vertical_axis(job, trial.stock, marks.names_height(job))
 
   // The drawing is centered, so labels that run past its right end need as much room on its left.
-  beside = max(gutter, labels - along.length())
+  beside = max(max(gutter, names), labels - along.length())
   lines = head + view_heads.flat_map(each => each) + foot
   width = sheet_width(lines, report, along.length() + 2.0 * beside)
   var shapes = draw_lines(head, margin)
+  if job.has_lower_wires() { shapes.push(svg.lower_wires_style) }
 
   var y = margin + height_of(head) + 2.0, key_top = y
   for level in 0..job.wires.size {
@@ -177,8 +194,13 @@ pub fn draw(job: Job, plan: Plan, report: Report) -> Text {
   shapes += draw_scale("Horizontal", along.scale, (margin, key_top))
   shapes += draw_scale("Vertical", up.scale, (margin, key_top + 6.0))
   shapes += draw_key(trial, (margin + 135.0, key_top))
+  var tables_top = key_top + 13.0
+  if job.has_lower_wires() {
+    shapes += draw_lower_key((margin + 135.0, key_top + 12.0))
+    tables_top += 6.0
+  }
 
-  (drawn_tables, bottom) = draw_tables(report, key_top + 13.0)
+  (drawn_tables, bottom) = draw_tables(report, tables_top)
   foot_top = bottom + 3.0
   shapes += drawn_tables + draw_lines(foot, foot_top)
   height = max(paper_height, foot_top + height_of(foot) + margin).ceil()

@@ -8,7 +8,9 @@ import ./ruler { Box, Ruler, Sheet }
 import ./span { Spot }
 
 const mill_road: Str = embed "../examples/mill-road.txt"
+const with_phone: Str = embed "../examples/mill-road-phone.txt"
 const style: Str = embed "style.html"
+const lower_wires_style: Str = embed "lower_wires.html"
 
 fn sheet_for(text: Str) -> Text {
   job = job_file.parse(text)
@@ -229,6 +231,54 @@ test "the poles and both wires are drawn with the pole that's shown" (_run: u32)
   }
 }
 
+// The positions of the wires that should be in the view, from the top down.
+fn Drawing.levels(self) -> List<Int> {
+  List
+    .filled_by(@job.wires.size, level => level)
+    .filter(level => @level == 0 or @level - 1 <= level <= @level)
+}
+
+test "the top wire's view has all the others in gray, and a lower one's has the one above" (
+  _run: u32,
+) {
+  drawing = random_drawing()
+  Drawing { job, trial, sheet, .. } = drawing
+  others = drawing.levels().filter(level => level != drawing.level)
+  for weather in Weather.all {
+    lines = sheet.drawn(["other-{weather.name}"])
+    expect lines.size == others.size
+    for index, level in others {
+      expect lines[index].places.size == 65 * (job.poles.size - 1)
+      for span in 0..job.poles.size - 1 {
+        curve = model.curve(job, job.wires[level], span, trial.stock, weather)
+        for piece, place in lines[index].places[65 * span..][..65] {
+          station = curve.from + (curve.to - curve.from) * F64(piece) / 64.0
+          expect drawing.ruler.is_at(place, station, curve.at(station))
+        }
+      }
+    }
+  }
+}
+
+test "with lower wires, each one in a view is named where it meets the last pole" (_run: u32) {
+  drawing = random_drawing()
+  Drawing { job, trial, sheet, .. } = drawing
+  var named = List<Int>()
+  for index, pointer in sheet.view {
+    if pointer.class != "pointer" { continue }
+    name = sheet.view[index + 1]
+    level = job.wires.find_where(wire => wire.name == name.words) else panic("it names no wire")
+    [(x, y), .., (_, end)] = pointer.places else panic("a pointer is a line")
+    held = model.head(job, job.wires[level], job.poles.size - 1, trial.stock)
+    expect drawing.ruler.is_at((x - 1.5, y), drawing.end(), held)
+    expect name.box().top < end < name.box().bottom
+    expect name.class == if level == drawing.level { "strong" } else { "faint" }
+    named.push(level)
+  }
+
+  expect named.sorted() == if job.wires.size == 1 { [] } else { drawing.levels() }
+}
+
 // The day and the spot that a span's mark should be for.
 fn tightest(check: SpanCheck) -> (Weather, Spot) {
   SpanCheck { hot, cold } = check
@@ -390,10 +440,11 @@ test "the sheet has the whole report, with each cell under its heading" (_run: u
 
 test "everything is on the paper, and every line has a stroke to show it" (_run: u32) {
   sheet = random_drawing().sheet
+  styles = if sheet.views.size == 1 { style } else { style + lower_wires_style }
   for shape in sheet.views.flat_map(view => view) + sheet.rest {
     expect shape.places.all(((x, y)) => 0.0 < x < sheet.width and 0.0 < y < sheet.height)
     if shape.tag == "polyline" or shape.class.starts_with("spot") {
-      rule = style.cut_text("\n.{shape.class.cut(' ').0} \{").1 else panic("a class has no style")
+      rule = styles.cut_text("\n.{shape.class.cut(' ').0} \{").1 else panic("a class has no style")
       expect rule.cut('}').0.contains("stroke: #")
     }
   }
@@ -406,7 +457,8 @@ fn expect_legible(sheet: Sheet) {
 
   // The names of crossings are inside the frame, in the room that's left below the ground.
   var lowest = frame.top
-  for (x, y) in sheet.drawn(["ground", "required", "hot", "cold"]).flat_map(line => line.places) {
+  for (x, y) in sheet.drawn(["ground", "required", "hot", "cold", "other-hot", "other-cold"])
+      .flat_map(line => line.places) {
     expect frame.left <= x <= frame.right and frame.top <= y <= frame.bottom
     lowest = max(lowest, y)
   }
@@ -440,6 +492,37 @@ test "a crossing at the first pole doesn't cover the elevations, however long it
     ground 10 0
     """
   expect_legible(Sheet(sheet_for(each(mill_road, short_line) + "\n{crossing}")))
+}
+
+test "the names of many wires fit beside the drawing, however long they are" {
+  name = each("W", "Wire".repeat(40))
+  wires = List.filled_by(30, index => """
+    wire {name}{index} below 0.{(index + 1).zero_pad(3)}
+    wire {name}{index} gap 0
+    wire {name}{index} weight 0.43 kg/m
+    wire {name}{index} hot 1.3 kN
+    wire {name}{index} cold 3.6 kN
+    wire {name}{index} clearance 4
+    """)
+  line = """
+    weight 0.43 kg/m
+    hot 1.3 kN
+    cold 3.6 kN
+    clearance 1
+    clearance 1 from 9 to 10 A lane with a long name
+    attach 0 below top
+    stock 4 buried 2
+    pole A at 0 wire 2
+    replace B at 10
+    ground 0 0
+    ground 10 0
+    """
+  expect_legible(Sheet(sheet_for(([line] + wires).join("\n"))))
+}
+
+test "a sheet has the style and the key for lower wires only if it has lower wires" {
+  extra = each(".other-hot \{", ">Another wire, hot<", ">Another wire, cold<")
+  expect sheet_for(with_phone).contains(extra) and not sheet_for(mill_road).contains(extra)
 }
 
 test "the key names each line by the class that it's drawn in" {

@@ -7,6 +7,9 @@ pub type Anchor = start | middle | end
 
 const style: Html = embed "style.html"
 
+// Only a sheet with lower wires has these classes.
+pub const lower_wires_style: Html = embed "lower_wires.html"
+
 fn mm(length: F64) -> Text { length.to_fixed(2) }
 
 fn coordinates(places: [Place]) -> Text { places.map(((x, y)) => "{mm(x)},{mm(y)}").join(" ") }

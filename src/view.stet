@@ -50,6 +50,12 @@ pub fn Axis.fitting(low: F64, high: F64, room: F64, before: F64 = 0.0, after: F6
 
 pub fn Axis.length(self) -> F64 { @scale.on_paper(@high - @low) }
 
+// Adds blank room at the high end, if the axis takes less than `length` millimeters.
+pub fn Axis.lengthened_to(self, length: F64) -> Axis {
+  if @length() >= length { return self }
+  Axis { ..self, high: @low + length / @scale.on_paper(1.0) }
+}
+
 // Returns the round numbers of meters to label, at least `apart` millimeters from each other.
 pub fn Axis.ticks(self, apart: F64) -> List<Int> {
   step = @scale.round_step(apart)

@@ -1,0 +1,5 @@
+<style>
+.other-hot { stroke: #8793a0; stroke-width: .3 }
+.other-cold { stroke: #8793a0; stroke-width: .3; stroke-dasharray: 2.6 1 }
+.pointer { stroke: #52606d; stroke-width: .15 }
+</style>
