@@ -1,5 +1,5 @@
-// Marks a wire's tightest spots and uplift on its side view, and labels them, the poles and the
-// crossings. A `level` is the wire's position, from the top.
+// Marks a wire's tightest spots, least gaps and uplift on its side view, and labels them, the poles
+// and the crossings. A `level` is the wire's position, from the top.
 import markup
 import ./job { Job, Wire }
 import ./plan { SpanCheck, Trial }
@@ -63,16 +63,17 @@ fn pole_label(job: Job, trial: Trial, level: Size, index: Size) -> Label {
   Label { lines, station: F64(pole.station), elevation, standoff }
 }
 
-fn spot_label(job: Job, wire: Wire, check: SpanCheck) -> Label {
+// Its first line is `heading`, if there is one. `fault` follows the amount that's lacking.
+fn spot_label(check: SpanCheck, heading: Text?, fault: Str) -> Label {
   spot = check.tightest()
   tone: Tone = if check.is_clear() { :plain } else { :bad }
-  margin = if check.is_clear() { "{spot.margin()} to spare" } else { "{-spot.margin()} TOO LOW" }
+  margin = if check.is_clear() { "{spot.margin()} to spare" } else { "{-spot.margin()} {fault}" }
   var lines: List<Text> = [
     "{spot.clearance} m {check.tighter_day().name}",
     "needs {spot.required}",
     margin,
   ]
-  if job.has_lower_wires() { lines.insert(0, wire.name) }
+  if heading is some(text) { lines.insert(0, text) }
   Label {
     lines: lines.map(text => Note { text, tone }),
     station: spot.station,
@@ -81,11 +82,23 @@ fn spot_label(job: Job, wire: Wire, check: SpanCheck) -> Label {
   }
 }
 
-// Poles and tightest spots alternate along the line.
+// Returns the labels of a span's tightest spot and its least gap, from left to right.
+fn span_labels(job: Job, trial: Trial, level: Size, span: Size) -> List<Label> {
+  (wire, check) = (job.wires[level], trial.wires[level])
+  name: Text? = if job.has_lower_wires() { wire.name } else { none }
+  spot = spot_label(check.spans[span], name, "TOO LOW")
+  above = job.wires.get(level - 1) else return [spot]
+
+  heading = "{report.wire_name(wire)}, gap to {report.wire_name(above)}"
+  gap = spot_label(check.gaps[span], heading, "TOO CLOSE")
+  if gap.station < spot.station { [gap, spot] } else { [spot, gap] }
+}
+
+// Poles and spans alternate along the line.
 fn upper_labels(job: Job, trial: Trial, level: Size) -> List<Label> {
   var labels: List<Label> = [pole_label(job, trial, level, 0)]
-  for span, check in trial.wires[level].spans {
-    labels.push(spot_label(job, job.wires[level], check))
+  for span in 0..job.span_count() {
+    labels += span_labels(job, trial, level, span)
     labels.push(pole_label(job, trial, level, span + 1))
   }
 
@@ -178,6 +191,20 @@ pub fn spot_mark(ground: Place, wire: Place, is_clear: Bool) -> List<Html> {
   [svg.line(gauge, [(x - 1.2, y), (x + 1.2, y), ground, wire]), svg.dot(ring, wire, 1.2)]
 }
 
+// Its ticks are wider than a pole or an arrow, since a gap is often least at a pole.
+pub fn gap_mark(lower: Place, upper: Place, is_clear: Bool) -> Html {
+  (left, right) = (lower.0 - 2.4, lower.0 + 2.4)
+  class = if is_clear { "gap" } else { "gap close" }
+  svg.line(class, [
+    (left, lower.1),
+    (right, lower.1),
+    lower,
+    upper,
+    (left, upper.1),
+    (right, upper.1),
+  ])
+}
+
 pub fn uplift_arrow(foot: Place, length: F64) -> Html {
   (x, y) = foot
   (tip, neck) = (y - length, y - length + 3.0)
@@ -222,6 +249,17 @@ pub fn draw(job: Job, trial: Trial, level: Size, view: View, left: F64, right: F
     if uplift is none { continue }
     (x, y) = profile.attachment(job, wire, index, trial.stock, view)
     shapes.push(uplift_arrow((x, y - 1.5), arrow_length - 0.5))
+  }
+
+  for check in trial.wires[level].gaps {
+    gap = check.tightest()
+    shapes.push(
+      gap_mark(
+        view.place(gap.station, gap.lower),
+        view.place(gap.station, gap.upper),
+        check.is_clear(),
+      )
+    )
   }
 
   if job.has_lower_wires() { shapes += draw_names(job, trial, level, view) }

@@ -85,12 +85,14 @@ fn draw_key(trial: Trial, place: Place) -> List<Html> {
 // A third row of the key, for a sheet with lower wires.
 fn draw_lower_key(place: Place) -> List<Html> {
   (left, y) = place
-  middle = left + 45.0
+  (middle, right) = (left + 45.0, left + 100.0)
   [
     line_sample("other-hot", place),
     key_text("Another wire, hot", place),
     line_sample("other-cold", (middle, y)),
     key_text("Another wire, cold", (middle, y)),
+    marks.gap_mark((right + 4.0, y + 1.0), (right + 4.0, y - 2.6), true),
+    key_text("Least gap to the wire above", (right, y)),
   ]
 }
 

@@ -306,6 +306,21 @@ test "each ring and gauge is at its span's tightest spot" (_run: u32) {
   }
 }
 
+test "each span's least gap is marked from the wire up to the one above" (_run: u32) {
+  drawing = random_drawing()
+  Drawing { job, trial, level, .. } = drawing
+  gaps = drawing.sheet.drawn(["gap", "gap close"])
+  expect gaps.size == if level == 0 { 0 } else { job.poles.size - 1 }
+  for span, mark in gaps {
+    (day, spot) = tightest(drawing.check().gaps[span])
+    above = model.curve(job, job.wires[level - 1], span, trial.stock, day)
+    [_, _, lower, upper, _, _] = mark.places else panic("a gap has two ticks")
+    expect drawing.ruler.is_at(lower, spot.station, drawing.wires(day)[span].at(spot.station))
+    expect drawing.ruler.is_at(upper, spot.station, above.at(spot.station))
+    expect mark.class == if spot.clearance < spot.required { "gap close" } else { "gap" }
+  }
+}
+
 fn Drawing.pull(self, pole: Size) -> F64 { -model.load(@job, @wire(), pole, @trial.stock) }
 
 test "an arrow points up from each pole that the cold wire would lift, and no other" (_run: u32) {
@@ -324,6 +339,8 @@ test "an arrow points up from each pole that the cold wire would lift, and no ot
 
 // `tip` is where its leader ends.
 data Label { tip: Place, lines: List<Text> }
+
+fn Label.is_for_gap(self) -> Bool { @lines[0].contains(", gap to ") }
 
 // Returns the labels above the drawing, from left to right, and then those below it.
 fn Drawing.labels(self) -> List<Label> {
@@ -348,7 +365,7 @@ fn Drawing.points_to(self, label: Label, gap: F64, station: F64, elevation: F64)
 test "each pole, spot and crossing has a label that points to it" (_run: u32) {
   drawing = random_drawing()
   Drawing { job, trial, .. } = drawing
-  labels = drawing.labels()
+  labels = drawing.labels().filter(label => not label.is_for_gap())
   below = labels[2 * job.poles.size - 1..]
   expect below.size == job.crossings.size
 
@@ -392,6 +409,27 @@ test "each pole, spot and crossing has a label that points to it" (_run: u32) {
     figure = wire.own_figures.get((crossing.from, crossing.to)) else crossing.required
     expect label.lines[1..] == ["needs {max(figure, wire.clearance)}"]
     expect drawing.points_to(label, -1.2, middle, model.ground(job, middle))
+  }
+}
+
+test "each gap has a label that names both wires, and no two leaders cross" (_run: u32) {
+  drawing = random_drawing()
+  Drawing { job, level, .. } = drawing
+  labels = drawing.labels()
+  expect labels[..labels.size - job.crossings.size].map(label => label.tip.0).is_sorted()
+
+  gaps = labels.filter(label => label.is_for_gap())
+  expect gaps.size == if level == 0 { 0 } else { job.poles.size - 1 }
+  for span, label in gaps {
+    (day, spot) = tightest(drawing.check().gaps[span])
+    spare = spot.clearance - spot.required
+    expect label.lines == [
+      "{job.wires[level].name}, gap to {job.wires[level - 1].name}",
+      "{spot.clearance} m {day.name}",
+      "needs {spot.required}",
+      if spare < 0 { "{-spare} TOO CLOSE" } else { "{spare} to spare" },
+    ]
+    expect drawing.points_to(label, 1.5, spot.station, spot.upper)
   }
 }
 
@@ -521,7 +559,7 @@ test "the names of many wires fit beside the drawing, however long they are" {
 }
 
 test "a sheet has the style and the key for lower wires only if it has lower wires" {
-  extra = each(".other-hot \{", ">Another wire, hot<", ">Another wire, cold<")
+  extra = each(".other-hot \{", ">Another wire, hot<", ">Another wire, cold<", ">Least gap")
   expect sheet_for(with_phone).contains(extra) and not sheet_for(mill_road).contains(extra)
 }
 
