@@ -4,7 +4,7 @@ import ./job { Job }
 import ./marks
 import ./plan { Plan, Trial }
 import ./profile
-import ./report { Report, Table }
+import ./report { Report, Table, wire_name }
 import ./svg { Place }
 import ./tables
 import ./view { Scale, View }
@@ -138,10 +138,12 @@ fn sheet_width(lines: [Line], report: Report, side_view: F64) -> F64 {
   max(paper_width, widest + 2.0 * margin).ceil()
 }
 
-// What stands over each wire's side view. A wire that's alone needs nothing.
+// It says whose clearance the view shows, since a gray wire may well hang lower than that. A wire
+// that's alone needs no heading.
 fn view_heading(job: Job, level: Size) -> List<Line> {
   if not job.has_lower_wires() { return [] }
-  [Line { class: "strong", size: 5.2, words: job.wires[level].name }]
+  words = "{wire_name(job.wires[level])}, and the clearance that it needs"
+  [Line { class: "strong", size: 4.2, words }]
 }
 
 // Each wire has a side view of its own, since the marks of several would fall on one another.

@@ -435,13 +435,14 @@ test "each gap has a label that names both wires, and no two leaders cross" (_ru
 
 test "with lower wires, each side view is under its wire's name, from the top down" (_run: u32) {
   Drawing { job, level, sheet, .. } = random_drawing()
-  headings = sheet.rest.filter(shape => shape.size == 5.2)
+  headings = sheet.rest.filter(shape => shape.size == 4.2)
   if job.wires.size == 1 {
     expect headings.is_empty()
     return
   }
 
-  expect headings.map(text => text.words) == job.wires.map(wire => wire.name)
+  expect headings.map(text => text.words)
+    == job.wires.map(wire => "{wire.name}, and the clearance that it needs")
   next = headings.get(level + 1)?.box().top else sheet.height
   for (_, y) in sheet.view.flat_map(shape => shape.places) {
     expect headings[level].box().bottom < y < next
