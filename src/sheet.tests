@@ -1,3 +1,5 @@
+import codec
+import sha256
 import sim
 import ./job { Weather, Wire }
 import ./job_file
@@ -42,6 +44,15 @@ test "a pole has an arrow only if it's pulled upward" {
   expect side_view_for(mill_road).contains(">uplift 45 N<")
   expect side_view_for(mill_road.replace("cold 3.6", "cold 2")).count("<polygon class='uplift'")
     == 0
+}
+
+test "a job without lower wires has the very sheet that it had before there were any" {
+  expect codec.hex(sha256.sha256(sheet_for(mill_road)))
+    == "74c0e1b5b230446ce1bfccf32bd112f571ef6f77b47275736cb67a8957aabd84"
+}
+
+test "a wire's name can't become markup" {
+  expect not sheet_for(with_phone.replace("Phone", "<b>A&B")).contains(each("<b>", "A&B"))
 }
 
 test "names can't become markup" {

@@ -19,13 +19,17 @@ document.body.textContent = JSON.stringify([...document.querySelectorAll("text")
 </script>"""
 
 
-def sheet_for(names, clearance):
+def sheet_for(names, clearance, wires=()):
     """The second pole is replaced. It and every other one after it stand low, and are pulled up."""
     lines = ["weight 0.43 kg/m", "hot 1.3 kN", "cold 9 kN", f"clearance {clearance}",
              "attach 0.3 below top", "stock 11 buried 1.7", "stock 22 buried 2"]
     for index, name in enumerate(names):
         lines.append(f"replace {name} at 70" if index == 1 else f"pole {name} at {70 * index} wire 9")
         lines.append(f"ground {70 * index} {98 if index % 2 else 100}")
+    for index, name in enumerate(wires):
+        facts = [f"below {index + 1}", f"gap {clearance - 4.5}", f"clearance {clearance - 3}",
+                 "weight 0.43 kg/m", "hot 1.3 kN", "cold 9 kN"]
+        lines += [f"wire {name} {fact}" for fact in facts]
     done = subprocess.run([os.environ["PROGRAM"], "-"], input="\n".join(lines), capture_output=True,
                           encoding="utf-8", timeout=50)
     assert done.returncode in (0, 1), done.stderr
@@ -71,6 +75,9 @@ check_order(names, [sheet_for(names, clearance=5)])
 names = ["עמוד", "عمود", "עמוד12", "12א", "P-ג", "(ד)", "ה.", "עַמּוּד", "عمود٧", "٤٢", "تیر\u200cبرق", "4473"]
 turns = [(names[start:] + names[:start])[:5] for start in range(len(names))]
 check_order(names, [sheet_for(turn, clearance) for turn in turns for clearance in (5, 30)])
+
+# Each is also a wire's name, above and under another, and beside the poles' names.
+check_order(names, [sheet_for(turn[:3], clearance, turn[3:]) for turn in turns for clearance in (5, 30)])
 
 # A letter or a digit from each run of 16 characters that has any that are written right to left.
 samples = {code // 16: chr(code) for code in range(sys.maxunicode)
