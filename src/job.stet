@@ -164,8 +164,8 @@ pub fn Job.height(self, wire: Wire, pole: Size, stock: Stock) -> Meters {
     (none, none) => stock.height.units - wire.below.units
   }
 
-  if wire.fixed_heights.get(pole) is some(fixed) { return fixed }
-  (@poles[pole].height else stock.height) - wire.below
+  top = @poles[pole].height else stock.height
+  if wire.fixed_heights.get(pole) is some(fixed) { fixed } else { top - wire.below }
 }
 
 pub fn Job.support(self, wire: Wire, pole: Size, stock: Stock) -> Support {

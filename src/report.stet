@@ -99,7 +99,10 @@ fn moves_with_new_pole(job: Job, wire: Wire, span: Size) -> Bool {
 
   claim result == not (is_held(job, wire, span) and is_held(job, wire, span + 1))
   claim every one: Stock, other: Stock, weather: Weather {
-    result or identical(job.curve(wire, span, one, weather), job.curve(wire, span, other, weather))
+    if job.curve(wire, span, one, weather) returns first
+        and job.curve(wire, span, other, weather) returns second {
+      result or identical(first, second)
+    }
   }
 
   replaced = job.replaced()
@@ -192,15 +195,22 @@ fn wire_notes(job: Job, level: Size, check: WireCheck) -> List<Note> {
   all
 }
 
-fn notes(job: Job, trial: Trial) -> List<Note> {
-  var all = List<Note>()
-  for level, wire in job.wires {
-    name = whose(job, wire)
-    all += wire_notes(job, level, trial.wires[level])
-      .map(note => Note { ..note, text: name + note.text })
+fn named_notes(job: Job, trial: Trial, level: Size) -> List<Note> {
+  // Each of the wire's notes is kept, in order, with only its name put before it.
+  spec bare = wire_notes(job, level, trial.wires[level])
+  claim result.size == bare.size
+  claim every index, note in bare {
+    result[index].tone == note.tone
+      and result[index].text == whose(job, job.wires[level]) + note.text
   }
 
-  all
+  name = whose(job, job.wires[level])
+  wire_notes(job, level, trial.wires[level]).map(note => Note { ..note, text: name + note.text })
+}
+
+// They go wire by wire, from the top.
+fn notes(job: Job, trial: Trial) -> List<Note> {
+  List.filled_by(job.wires.size, level => named_notes(job, trial, level)).flat_map(each => each)
 }
 
 fn wire_basis(job: Job, wire: Wire) -> Text {

@@ -185,6 +185,10 @@ pub fn draw(job: Job, plan: Plan, report: Report) -> Text {
 
   var y = margin + height_of(head) + 2.0, key_top = y
   for level in 0..job.wires.size {
+    invariant every profile.draw(_, _, _, view) returned _ {
+      identical(view.along, along) and identical(view.up, up)
+    }
+
     shapes += draw_lines(view_heads[level], y)
     top = y + height_of(view_heads[level]) + marks.headroom(job)
     view = View { left: (width - along.length()) / 2.0, top, along, up }

@@ -227,10 +227,11 @@ spec fn Spot.is_gap_at(self, lower: Support, upper: Support) -> Bool {
 
 // Both heights are figures from the job, so their gap needs no allowance for error.
 fn Support.gap(self, above: Support, ground: Ground, required: Required) -> Spot {
-  require above.station == @station
+  require above.station == @station, ground.covers(@station)
 
   claim result.is_gap_at(self, above) and result.is_rounded_down()
 
+  proof gap_survives(ground.elevation_at(@station), @height, above.height)
   Spot {
     station: F64(@station),
     lower: @elevation(ground),
@@ -252,6 +253,7 @@ pub fn Curve.least_gap(
   ground: Ground,
   required: Required,
 ) -> Spot {
+  require @left.station < @right.station
   require above.left.station == @left.station, above.right.station == @right.station
 
   claim result.required == required

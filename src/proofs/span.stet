@@ -8,6 +8,13 @@ proof fn height_survives(foot: F64, height: Height) {
   claim centimeters - 1.0002 <= F64(height.units / 10) <= centimeters + 1e-6
 }
 
+proof fn gap_survives(foot: F64, lower: Height, upper: Height) {
+  require foot.abs() <= 10_001.0
+
+  spec centimeters = (foot + F64(upper) - (foot + F64(lower))) * 100.0
+  claim centimeters - 1.0002 <= F64((upper - lower).units.floor_div(10)) <= centimeters + 1e-6
+}
+
 proof fn stays_between(origin: Station, stretch: Stretch, along: F64) {
   require F64(stretch.from - origin) <= along <= F64(stretch.to - origin)
 
