@@ -123,6 +123,13 @@ fn least_gap(
   )
 }
 
+spec fn keeps_gap_at_poles(job: Job, above: Wire, wire: Wire, span: Int, stock: Stock) -> Bool {
+  0 <= span < job.poles.size - 1 and every pole in span..=span + 1 {
+    job.height(above, pole, stock).units - job.height(wire, pole, stock).units
+      >= wire.gap.units * 10
+  }
+}
+
 fn check_gap(job: Job, above: Wire, wire: Wire, span: Size, stock: Stock) -> SpanCheck {
   // Each day's gap is the least between the two wires as they both hang on that day.
   claim every weather: Weather {
@@ -141,12 +148,7 @@ fn check_gap(job: Job, above: Wire, wire: Wire, span: Size, stock: Stock) -> Spa
   claim result.is_sound(job, span)
 
   // Wires that cross or are too close on a pole are never called clear.
-  claim if result.is_clear() {
-    job.height(above, span, stock).units - job.height(wire, span, stock).units
-        >= wire.gap.units * 10
-      and job.height(above, span + 1, stock).units - job.height(wire, span + 1, stock).units
-        >= wire.gap.units * 10
-  }
+  claim if result.is_clear() { keeps_gap_at_poles(job, above, wire, span, stock) }
 
   SpanCheck {
     hot: least_gap(job, above, wire, span, stock, :hot),
@@ -257,6 +259,15 @@ pub fn Plan.new(job: Job) -> Plan {
   }
 
   claim every index, trial in result.trials { identical(trial, try_pole(job, job.stock[index])) }
+
+  // With the chosen pole, no wire is fixed to any pole within its gap of the one above, or over it.
+  claim if result.chosen is some(chosen) {
+    every level in 1..job.wires.size {
+      every span in 0..job.poles.size - 1 {
+        keeps_gap_at_poles(job, job.wires[level - 1], job.wires[level], span, job.stock[chosen])
+      }
+    }
+  }
 
   trials = job.stock.map(stock => try_pole(job, stock))
   chosen = shortest_passing(trials)

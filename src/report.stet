@@ -210,6 +210,17 @@ fn named_notes(job: Job, trial: Trial, level: Size) -> List<Note> {
 
 // They go wire by wire, from the top.
 fn notes(job: Job, trial: Trial) -> List<Note> {
+  // No wire's note is lost, and there are no others.
+  claim every level in 0..job.wires.size {
+    every note in named_notes(job, trial, level) { result.has(note) }
+  }
+
+  claim every note in result {
+    any level in 0..job.wires.size { named_notes(job, trial, level).has(note) }
+  }
+
+  claim if job.wires.size == 1 { result == wire_notes(job, 0, trial.wires[0]) }
+
   List.filled_by(job.wires.size, level => named_notes(job, trial, level)).flat_map(each => each)
 }
 
