@@ -367,18 +367,27 @@ fn account_of(lines: [Text]) -> Text {
     words = line.words().list()
     ["clearance", needs, "from", from, "to", to, ..] = words else continue
     (start, end) = (F64(station(from)), F64(station(to)))
-    crossings.push("From {start} to {end}, needs {needs}: {words[6..].join(" ")}\n")
+    var own = ""
+    for other in lines {
+      ["wire", name, "clearance", least, "from", a, "to", b] = other.words().list() else continue
+      if (a, b) == (from, to) { own += ", {least} for {name}" }
+    }
+
+    crossings.push("From {start} to {end}, needs {needs}{own}: {words[6..].join(" ")}\n")
   }
 
   poles = lines.count(line => line.starts_with("pole ") or line.starts_with("replace "))
   stock = lines.count(line => line.starts_with("stock "))
   points = lines.count(line => line.starts_with("ground "))
+  wires = lines.count(line => line.starts_with("wire ") and line.contains(" below "))
+  fixed = lines.count(line => line.starts_with("wire ") and line.contains(" on "))
+  lower = if wires == 0 { "" } else { ", lower wires {wires}, fixed heights {fixed}" }
   "centimeters.\nRead from the job: poles {poles}, stock {stock}, ground points {points}, "
-    + "crossings {crossings.size}.\n{crossings.join("")}"
+    + "crossings {crossings.size}{lower}.\n{crossings.join("")}"
 }
 
 test "the plain report accounts for just the lines that were read, whichever is lost" (_run: u32) {
-  lines = written(random_job.new()).flat_map(kind => kind)
+  lines = written(random_job.with_lower_wires()).flat_map(kind => kind)
   for lost in 0..lines.size {
     (before, after) = (lines[..lost], lines[lost + 1..])
     text = (before + ["# a note{lines[lost]}"] + after).join("\n")

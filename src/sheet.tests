@@ -473,14 +473,16 @@ test "the sheet has the whole report, with each cell under its heading" (_run: u
     headings = texts[caption + 1..][..width]
     expect headings.map(text => text.words) == table.columns.map(column => column.heading)
 
-    var above = headings[0].places[0].1
-    for index, row in table.rows {
-      cells = texts[caption + 1 + width * (index + 1)..][..width]
-      y = cells[0].places[0].1
-      expect cells.map(text => text.words) == row.cells and y > above + 3.0
-      for column, cell in cells {
-        expect cell.places[0] == (headings[column].places[0].0, y)
+    var above = headings[0].places[0].1, next = caption + 1 + width
+    for row in table.rows {
+      y = texts[next].places[0].1
+      expect y > above + 3.0
+      for column, words in row.cells {
+        if words.is_empty() { continue }  // Nothing is drawn for a blank cell.
+        cell = texts[next]
+        expect cell.words == words and cell.places[0] == (headings[column].places[0].0, y)
         expect cell.anchor == headings[column].anchor and cell.class == row.tone.name
+        next += 1
       }
 
       above = y

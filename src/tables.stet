@@ -34,7 +34,10 @@ fn draw_cells(table: Table, widths: [F64], cells: [Text], class: Str, corner: Pl
       :right => (left + widths[index] - padding, Anchor.end)
     }
 
-    shapes.push(svg.text(class, (x, corner.1 + row_height - 1.3), text_size, cell, anchor))
+    if not cell.is_empty() {
+      shapes.push(svg.text(class, (x, corner.1 + row_height - 1.3), text_size, cell, anchor))
+    }
+
     left += widths[index]
   }
 

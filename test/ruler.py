@@ -10,13 +10,17 @@ def ground_at(station):
     return 50 + abs(station % 400 - 200) / 20
 
 
-def check_sheet(span_count, span, ground_every, stock_count, required, exit_code):
+def check_sheet(span_count, span, ground_every, stock_count, required, exit_code, lower_count=0):
     stations = [index * span for index in range(span_count + 1)]
     lines = ["weight 5 N/m", "hot 2000 N", "cold 8000 N", f"clearance {required}", "attach 0 below top"]
     lines += [f"stock {11 + index / 10:.1f} buried 2" for index in range(stock_count)]
     lines += [f"replace P1 at {s}" if s == span else f"pole P{s // span} at {s} wire 9" for s in stations]
     lines += [f"ground {s} {ground_at(s):.3f}" for s in range(0, stations[-1] + 1, ground_every)]
     lines += [f"clearance 5.5 from {s + 20} to {s + 30} Road" for s in stations[:-1:10]]
+    for level in range(1, lower_count + 1):
+        facts = [f"below {level / 4}", "gap 0.25", "weight 5 N/m", "hot 2 kN", "cold 8 kN", "clearance 4"]
+        facts += [f"clearance 4.5 from {s + 20} to {s + 30}" for s in stations[:-1:10]]
+        lines += [f"wire W{level} {fact}" for fact in facts]
     done = subprocess.run([os.environ["PROGRAM"], "-", "-o", "sheet.svg"], input="\n".join(lines),
                           capture_output=True, text=True, timeout=50)
     assert done.returncode == exit_code, done.stderr
@@ -32,10 +36,13 @@ def check_sheet(span_count, span, ground_every, stock_count, required, exit_code
         [ratio] = [text.text for text in texts if text.text.startswith(f"{name} scale 1:")]
         return int(ratio.split(":")[1]) / 1000
 
-    def drawn(*classes):
+    views = sheet.findall("{*}g")
+    assert len(views) == 1 + lower_count
+
+    def drawn(*classes, level=0):
         return [
             [tuple(map(float, pair.split(","))) for pair in shape.get("points").split()]
-            for shape in sheet.find("{*}g") if shape.get("class") in classes
+            for shape in views[level] if shape.get("class") in classes
         ]
 
     across, up = meters_per_mm("Horizontal"), meters_per_mm("Vertical")
@@ -64,7 +71,16 @@ def check_sheet(span_count, span, ground_every, stock_count, required, exit_code
             sag = math.hypot(high - low, 2 * a * math.sinh(span / (2 * a))) / 2 * math.tanh(span / (4 * a))
             assert measures(wire[index * per_span + per_span // 2], start + span / 2, (low + high) / 2 + 9 - sag)
 
-    labels = [float(text.text.split()[0]) for text in texts if text.text.endswith(" m hot")]
+    # Each lower wire is parallel to the one above, so its gap is least at the start of each span.
+    for lower in range(1, lower_count + 1):
+        foot = drawn("pole", level=lower)[0][0]
+        gaps = drawn("gap", level=lower)
+        assert len(gaps) == span_count
+        for (_, _, bottom, top, _, _), station in zip(gaps, stations):
+            for (x, y), height in ((bottom, 9 - lower / 4), (top, 9.25 - lower / 4)):
+                assert measures((x, y - foot[1] + level), station, ground_at(station) + height)
+
+    labels = [float(text.text.split()[0]) for text in views[0].iterfind("{*}text") if text.text.endswith(" m hot")]
     gauges = drawn("gauge", "gauge low")
     assert len(labels) == len(gauges) == span_count
     for clearance, (*_, bottom, top) in zip(labels, gauges):
@@ -82,3 +98,4 @@ check_sheet(span_count=4, span=100, ground_every=20, stock_count=1, required=8, 
 
 # Far more than a crew would enter: 100 km, measured at every meter.
 check_sheet(span_count=1000, span=100, ground_every=1, stock_count=50, required=5, exit_code=0)
+check_sheet(span_count=1000, span=100, ground_every=1, stock_count=5, required=5, exit_code=0, lower_count=3)
