@@ -85,18 +85,18 @@ None.
   mark are for the tighter day, or the hot one if both have the same whole centimeters.
 - A job is refused for a missing or repeated line of a wire, the name Top, two wires with one
   `below`, an unknown pole, stations that match no crossing, and a wire that's too slack or isn't
-  above ground on some pole or stock. So is a wire that isn't under the one before it on an old pole.
-  On the new pole, that's just a gap. Where two lines clash, the refusal gives both.
+  above ground on some pole or stock. So is a wire that isn't under the one before it on an old
+  pole. On the new pole, that's just a gap. Where two lines clash, the refusal gives both.
 - Uplift and the two warnings about tensions are judged for each wire alone. The wires' pulls on a
   pole aren't added up.
 - Notes go wire by wire from the top, each beginning with its name: too low, too close, uplift, and
   then the warnings. A longer pole is said not to help whenever the note's wires don't move with the
   new pole in that span, because the span is elsewhere or `at` lines fix them there.
-- The stock table has a row for each pole and wire. "Spare, gap" is the least beside the new pole, on
-  either day. For a pole that fails, a row's result is the first that's true of that wire: "too low",
-  "too close", "too low elsewhere", "too close elsewhere" or "clear".
-- The report's last lines give each wire's weight and tensions, count lower wires and `at` lines, and
-  list a crossing's own figures from the top down.
+- The stock table has a row for each pole and wire. "Spare, gap" is the least beside the new pole,
+  on either day. For a pole that fails, a row's result is the first that's true of that wire: "too
+  low", "too close", "too low elsewhere", "too close elsewhere" or "clear".
+- The report's last lines give each wire's weight and tensions, count lower wires and `at` lines,
+  and list a crossing's own figures from the top down.
 - The sheet has a side view for each wire, from the top down and all to the same scales, with only
   that wire's marks. Top's also shows all the other wires in gray, and a lower wire's shows the one
   above it.
