@@ -12,7 +12,8 @@ None.
 4. The spot that's marked for a wire in each span is its tightest, even between the points that I
    measured, and the gap that's marked is its least.
 5. Every pole that a cold wire would pull upward is marked for that wire, and no other.
-6. Every sheet prints both of its scales, and a ruler laid on the drawing agrees with them.
+6. Every sheet prints both of its scales, and a ruler laid on the drawing agrees with them, even if
+   it was shrunk to fit my paper.
 7. A mistake in my job file is refused and pointed out. Nothing is guessed or skipped.
 8. I'm warned about a wire's units whenever one of its tensions is more than the weight of 5,000 m
    of it, and never otherwise.
@@ -22,6 +23,8 @@ None.
 11. Every rule about the wire holds for each wire.
 12. A job without lower wires gets a report and a sheet with no trace of them: no wire's name, no
     gaps and no count of lower wires.
+13. With `--paper`, the sheet is exactly that paper's size, and nothing is cut off or left out.
+14. Without `--paper`, a report or a sheet has no trace of that option.
 
 ## Other rules
 - Uplift alone is a warning, and rules no pole out.
@@ -64,8 +67,8 @@ None.
   not. A title or a crossing's name stands alone, so the order of its own words is left to the
   viewer.
 - A comment starts at a `#` that begins a line or stands alone, so a pole can be named `#12`.
-- A job makes one sheet, which shows the ground between the end poles. Its scales are round ones, of
-  1:100 or smaller.
+- A job makes one sheet, which shows the ground between the end poles. At full size, its scales are
+  round ones, of 1:100 or smaller.
 - `--out` may not name a file that reads as a job, or that ends with the one that was read. So a
   file that's there already has to be readable. Any other file is replaced, even one that holds just
   a part of the job.
@@ -100,3 +103,14 @@ None.
 - The sheet has a side view for each wire, from the top down and all to the same scales, with only
   that wire's marks. Top's also shows all the other wires in gray, and a lower wire's shows the one
   above it.
+
+### With `--paper`
+- What has to fit is the whole sheet that's made without `--paper`, with its margins. That's at
+  least 420 by 297 mm, so A4 always shrinks it. Exactly half size is allowed.
+- A shrunk sheet prints the scales that it has on that paper. So that they're exact and easy to use,
+  it's shrunk by the least of 1.1, 1.2 … 2 that fits, and 1:1000 becomes 1:1100, 1:1200 and so on.
+  If either scale is 1:125, the steps are 1.04, 1.08 … 2, which keep it a whole number.
+- The page is turned by the largest size that would fit each way, before those steps. A sheet is
+  never enlarged, so one that fits both ways is a tie.
+- A sheet that's too large gets just that message on standard error, without the findings, like any
+  other output that can't be written. A mistake in the job or the options comes first.
