@@ -3,6 +3,7 @@ import io
 import system
 import ./job { Job }
 import ./job_file { Mistake }
+import ./paper { Paper }
 import ./plan { Plan }
 import ./report { Report }
 import ./sheet
@@ -10,14 +11,17 @@ import ./sheet
 // Finds the shortest replacement pole that keeps an overhead line clear on hot and cold days, and
 // draws the line's side view as an SVG sheet.
 // Exits with 0 if a pole is chosen, 1 if none passes, 2 for a mistake in the job or the options,
-// and 3 if the output can't be written.
+// and 3 if the output can't be written, or the sheet is too large for the paper.
 data Options {
   job: cli.FileOrDash,  // the job file, or - for standard input
   out: cli.File?,       // save to this file instead of printing
+  paper: Paper?,        // fit the sheet to one page of A4, A3, A2 or A1, down to half size
   text: Bool,           // make a plain report instead of the sheet
-}
+} where paper is none or not text, "--paper is for the sheet, and can't be used with --text"
 
-Options is cli.Cli { job as "JOB", out as "-o --out FILE" }
+Options is cli.Cli {
+  job as "JOB", out as "-o --out FILE", paper as "--paper SIZE"
+}
 
 type BadOutput { error: io.Error }
 
@@ -65,10 +69,14 @@ fn main() -> u8 {
     any Plan.new(planned) returned made { identical(job, planned) and identical(plan, made) }
   }
 
-  claim before sheet.draw(job, plan, report) {
+  claim before sheet.draw(job, plan, report, _) {
     any Report.new(reported, planned) returned made {
       identical(job, reported) and identical(plan, planned) and identical(report, made)
     }
+  }
+
+  claim before sheet.draw(_, _, _, paper) {
+    any cli.read<Options>(_) returned given { paper == given.paper }
   }
 
   claim before Report.plain_text(report) {
@@ -103,7 +111,12 @@ fn main() -> u8 {
 
   plan = Plan(job)
   report = Report(job, plan)
-  output = if options.text { report.plain_text() } else { sheet.draw(job, plan, report) }
+  output = if options.text {
+    report.plain_text()
+  } else {
+    sheet.draw(job, plan, report, options.paper) catch e { return complain(3, e.describe()) }
+  }
+
   deliver(output, options.out) catch e { return complain(3, "{e}") }
 
   is_report_printed = options.text and options.out is none

@@ -182,6 +182,105 @@ test "it exits with 3 if the sheet can't be saved" with scenarios {
   })
 }
 
+test "the sheet is one page of the paper, saved or printed, with the same findings" with scenarios {
+  short_stock = mill_road.lines().filter(line => not line.starts_with("stock")).join("\n")
+    + "\nstock 9 buried 1.5\nstock 10 buried 1.6"
+  (job, paper, width, height, exit_code, verdict) = each(
+    (copy mill_road, "A3", 420, 297, u8(0), "Set the 11 m pole at P3, 1.7 m deep."),
+    (copy with_phone, "A2", 420, 594, u8(0), "Set the 12 m pole at P3, 1.8 m deep."),
+    (short_stock, "a1", 841, 594, u8(1), "No pole in stock passes at P3. The highest, 10 m,"),
+    (copy mill_road, "a4", 297, 210, u8(0), "Set the 11 m pole at P3, 1.7 m deep."),
+    (copy with_phone, "A4", 210, 297, u8(0), "Set the 12 m pole at P3, 1.8 m deep."),
+  )
+  with_tool(() => {
+    write_file("job", job)
+    stderr = run_command("job").stderr
+    expect stderr.starts_with(verdict)
+    expect run_command("job --paper {paper} -o sheet.svg") == CommandResult { exit_code, stderr }
+
+    stdout = read_file("sheet.svg") else panic("it was saved")
+    expect stdout.lines()[0].contains(" width='{width}.00mm' height='{height}.00mm' ")
+    expect run_command("--paper {paper} job") == CommandResult { exit_code, stdout, stderr }
+  })
+}
+
+const two_more_wires = """
+  wire Neutral below 0.6
+  wire Neutral gap 0.4
+  wire Neutral weight 0.43 kg/m
+  wire Neutral hot 1.3 kN
+  wire Neutral cold 3.6 kN
+  wire Neutral clearance 4.8
+  wire Neutral clearance 5.8 from 168 to 184
+  wire Neutral clearance 5 from 262 to 268
+  wire Fiber below 2.2
+  wire Fiber gap 0.3
+  wire Fiber weight 0.1 kg/m
+  wire Fiber hot 0.6 kN
+  wire Fiber cold 1.6 kN
+  wire Fiber clearance 4
+  wire Fiber clearance 5 from 168 to 184
+  wire Fiber clearance 4.4 from 262 to 268
+  """
+
+fn forty_spans() -> Text {
+  poles = List.filled_by(41, index => {
+    if index == 3 { "replace P3 at 180" } else { "pole P{index} at {60 * index} wire 8.1" }
+  })
+
+  """
+    title Forty spans
+    weight 0.43 kg/m
+    hot 2.3 kN
+    cold 3.6 kN
+    clearance 5.2
+    attach 0.3 below top
+    {poles.join("\n")}
+    stock 10 buried 1.6
+    ground 0 100
+    ground 2400 100
+    """
+}
+
+test "a sheet that's too large for the paper isn't written, and a paper is advised" with scenarios {
+  (input, paper, advice) = each(
+    (with_phone + two_more_wires, "A3", "The smallest paper that would do is A2."),
+    (with_phone + two_more_wires, "A4", "The smallest paper that would do is A2."),
+    (forty_spans(), "A4", "The smallest paper that would do is A1."),
+    (mill_road + "stock 9 buried 2\n".repeat(400), "A1", "None of the four papers would do."),
+  )
+  stderr = "sag: the sheet is too large for {paper}, even at half size. {advice}\n"
+  with_tool(() => {
+    write_file("last.svg", "the last sheet")
+    expect run_command("- --paper {paper}" + each("", " -o last.svg", " -o new.svg"), input: input)
+      == CommandResult { exit_code: 3, stderr }
+    expect read_file("last.svg") == "the last sheet" and read_file("new.svg") is none
+  })
+}
+
+test "any other paper, or a paper for the plain report, is a mistake" with scenarios {
+  options = each(" A5", " A0", " letter", " 4", " A44", "=", "", " A4 --text", " --text")
+  with_tool(() => {
+    result = run_command("job -o out --paper{options}")
+    expect result.exit_code == 2 and result.stdout == "" and read_file("out") is none
+    expect result.stderr.lines()[0].contains("--paper")
+  })
+}
+
+test "with a paper, a mistake in the job is still refused, and the job is kept" with scenarios {
+  with_tool(() => {
+    result = run_command("- --paper A3", input: mill_road.replace("hot 1.3 kN", "hot 1.3"))
+    expect result.exit_code == 2 and result.stdout == "" and result.stderr.contains("line 5")
+    expect run_command("job --paper A4 -o job") == refused("--out is the job file")
+  })
+}
+
+test "the help has the papers" with scenarios {
+  with_tool(() => {
+    expect run_command("--help").stdout.contains(each("--paper SIZE", "A4, A3, A2 or A1"))
+  })
+}
+
 // Changes one byte of an example, or cuts it off there.
 fn expect_refused_or_drawn(example: Str, position: u16, new_byte: u8?) {
   var bytes = copy example.bytes

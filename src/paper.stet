@@ -8,8 +8,14 @@ pub table Paper | long: Int | short: Int {
   a1            | 841       | 594
 }
 
-Paper is Shown {
+pub Paper is Shown {
   fn text(self) -> Text { @name.upper_ascii() }
+}
+
+pub Paper is FromText {
+  misfit = "must be A4, A3, A2 or A1"
+
+  fn read(text: Str) -> Paper? { Paper.from_name(text.lower_ascii()) }
 }
 
 // How many of the sheet's millimeters go into 100 of the paper's. Under half size, nobody could

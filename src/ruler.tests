@@ -57,6 +57,24 @@ fn shape(line: Str) -> Shape? {
   }
 }
 
+// `width` and `height` are on paper, and `right` and `bottom` are those edges in the shapes' units.
+pub data Page { width: F64, height: F64, right: F64, bottom: F64 }
+
+pub fn Page.new(svg: Str) -> Page {
+  ["0", "0", right, bottom] =
+    (attribute(svg, "viewBox") else "").words().list() else panic("a sheet has a view box")
+  page = Page {
+    width: number(attribute(svg, "width")?.strip_suffix("mm")),
+    height: number(attribute(svg, "height")?.strip_suffix("mm")),
+    right: number(right),
+    bottom: number(bottom),
+  }
+
+  // Otherwise a viewer would center the sheet.
+  expect (page.right / page.width - page.bottom / page.height).abs() < 1e-12
+  page
+}
+
 // `views` has the shapes of each wire's side view, and `rest` has the others, in the order drawn.
 // `view` is the one that's being measured.
 pub data Sheet {

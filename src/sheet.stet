@@ -1,13 +1,14 @@
-// Lays out the sheet, in millimeters.
+// Lays out the sheet, in millimeters at its full size.
 import markup
 import ./job { Job }
 import ./marks
+import ./paper { Page, Paper, Reduction }
 import ./plan { Plan, Trial }
 import ./profile
 import ./report { Report, Table, wire_name }
 import ./svg { Place }
 import ./tables
-import ./view { Scale, View }
+import ./view { Scale, View, shrinking_step }
 
 // A3, on its side. A sheet is larger only if what's on it needs more room.
 const paper_width = 420.0
@@ -50,12 +51,14 @@ fn draw_lines(lines: [Line], top: F64) -> List<Html> {
 }
 
 // The bar stays true if the sheet is printed at another size, which the ratio doesn't.
-fn draw_scale(name: Str, scale: Scale, place: Place) -> List<Html> {
+fn draw_scale(name: Str, scale: Scale, reduction: Reduction, place: Place) -> List<Html> {
+  proved require scale.denominator * reduction % 100 == 0
+
   (x, y) = place
   meters = scale.round_step(20.0)
   (start, end) = (x + 50.0, x + 50.0 + scale.on_paper(F64(meters)))
   [
-    svg.text("strong", place, 3.2, "{name} scale {scale.ratio()}"),
+    svg.text("strong", place, 3.2, "{name} scale {scale.ratio(reduction)}"),
     svg.line("rule", [(start, y - 2.0), (start, y), (end, y), (end, y - 2.0)]),
     svg.text("faint", (end + 2.0, y), 2.8, "{meters} m"),
   ]
@@ -138,6 +141,8 @@ fn sheet_width(lines: [Line], report: Report, side_view: F64) -> F64 {
   max(paper_width, widest + 2.0 * margin).ceil()
 }
 
+fn whole_mm(length: F64) -> Int { length.ceil().to_int() else panic("a sheet is finite") }
+
 // It says whose clearance the view shows, since a gray wire may well hang lower than that. A wire
 // that's alone needs no heading.
 fn view_heading(job: Job, level: Size) -> List<Line> {
@@ -147,7 +152,8 @@ fn view_heading(job: Job, level: Size) -> List<Line> {
 }
 
 // Each wire has a side view of its own, since the marks of several would fall on one another.
-pub fn draw(job: Job, plan: Plan, report: Report) -> Text {
+// Without a paper, the page is as large as the sheet.
+pub fn draw(job: Job, plan: Plan, report: Report, paper: Paper? = none) -> Text {
   // The side views, their marks and the key are all for the pole that the plan shows.
   claim before profile.draw(_, trial, _, _) { identical(trial, plan.trials[plan.shown()]) }
   claim before marks.draw(_, trial, _, _, _, _) { identical(trial, plan.trials[plan.shown()]) }
@@ -159,9 +165,20 @@ pub fn draw(job: Job, plan: Plan, report: Report) -> Text {
 
   // Both scales are drawn, and are the ones that each side view and its marks were drawn to.
   claim before marks.draw(_, _, level, view, _, _) { profile.draw(level: level, view: view) called }
-  claim after profile.draw(_, _, _, view) returned _ {
-    draw_scale("Horizontal", view.along.scale) called
-      and draw_scale("Vertical", view.up.scale) called
+
+  // They're shrunk as much as the page is.
+  claim if succeeds { svg.document returned result }
+  claim before svg.document(_, page, _) {
+    every profile.draw(_, _, _, view) returned _ {
+      draw_scale("Horizontal", view.along.scale, page.reduction) called
+        and draw_scale("Vertical", view.up.scale, page.reduction) called
+    }
+  }
+
+  // Only a paper can shrink the sheet or refuse it, and then the page is the one that was fitted.
+  claim if paper is none { succeeds }
+  claim before svg.document(_, page, _) {
+    if paper is some(asked) { Paper.fit(asked) returned page } else { page.reduction == 100 }
   }
 
   trial = plan.trials[plan.shown()]
@@ -199,18 +216,24 @@ pub fn draw(job: Job, plan: Plan, report: Report) -> Text {
     key_top = view.bottom() + 17.0
   }
 
-  shapes += draw_scale("Horizontal", along.scale, (margin, key_top))
-  shapes += draw_scale("Vertical", up.scale, (margin, key_top + 6.0))
-  shapes += draw_key(trial, (margin + 135.0, key_top))
+  var key = draw_key(trial, (margin + 135.0, key_top))
   var tables_top = key_top + 13.0
   if job.has_lower_wires() {
-    shapes += draw_lower_key((margin + 135.0, key_top + 12.0))
+    key += draw_lower_key((margin + 135.0, key_top + 12.0))
     tables_top += 6.0
   }
 
   (drawn_tables, bottom) = draw_tables(report, tables_top)
   foot_top = bottom + 3.0
-  shapes += drawn_tables + draw_lines(foot, foot_top)
-  height = max(paper_height, foot_top + height_of(foot) + margin).ceil()
-  svg.document(report.title, width, height, shapes)
+  height = max(paper_height, foot_top + height_of(foot) + margin)
+  (across, down) = (whole_mm(width), whole_mm(height))
+  page = match paper {
+    some(asked) => asked.fit(across, down, shrinking_step(along.scale, up.scale))
+    none => Page { width: across, height: down }
+  }
+
+  shapes += draw_scale("Horizontal", along.scale, page.reduction, (margin, key_top))
+  shapes += draw_scale("Vertical", up.scale, page.reduction, (margin, key_top + 6.0))
+  shapes += key + drawn_tables + draw_lines(foot, foot_top)
+  svg.document(report.title, page, shapes)
 }

@@ -14,10 +14,10 @@ const with_phone: Str = embed "../examples/mill-road-phone.txt"
 const style: Str = embed "style.html"
 const lower_wires_style: Str = embed "lower_wires.html"
 
-fn sheet_for(text: Str) -> Text {
+fn sheet_for(text: Str, paper: Paper? = none) -> Text {
   job = job_file.parse(text)
   plan = Plan(job)
-  draw(job, plan, Report(job, plan))
+  draw(job, plan, Report(job, plan), paper)
 }
 
 // Leaves out the key, which has a sample of each mark.
@@ -49,6 +49,19 @@ test "a pole has an arrow only if it's pulled upward" {
 test "a job without lower wires has the very sheet that it had before there were any" {
   expect codec.hex(sha256.sha256(sheet_for(mill_road)))
     == "74c0e1b5b230446ce1bfccf32bd112f571ef6f77b47275736cb67a8957aabd84"
+}
+
+test "without a paper, a job with lower wires has the very sheet that it had before" {
+  expect codec.hex(sha256.sha256(sheet_for(with_phone)))
+    == "fe82284a15a6194dc1bca8a60148f6286a6f13a1257079f9780929fd5a33d1c0"
+}
+
+test "a sheet prints the scales that it has on its paper" {
+  expect sheet_for(mill_road, :a3) == sheet_for(mill_road)
+  (paper, along, up) = each((Paper.a1, 1000, 150), (Paper.a4, 1500, 225))
+  sheet = sheet_for(mill_road, paper)
+  expect sheet.contains(">Horizontal scale 1:{along}<")
+    and sheet.contains(">Vertical scale 1:{up}<")
 }
 
 test "a wire's name can't become markup" {
@@ -143,6 +156,43 @@ fn Drawing.expect_line(self, places: [Place], from: F64, to: F64, elevation_at: 
       drawn = y0 + (y1 - y0) * (x - x0) / (x1 - x0)
       expect (drawn - elevation_at(x)).abs() <= ruler.accuracy * @ruler.up
       x += model.step
+    }
+  }
+}
+
+test "on any paper, the whole sheet is there, and a ruler agrees with its scales" (_run: u32) {
+  job = random_job.with_lower_wires()
+  plan = Plan(job)
+  report = Report(job, plan)
+  whole = draw(job, plan, report)
+  full_size = Sheet(whole)
+  for paper in Paper.all {
+    fitted = draw(job, plan, report, paper) catch _ {
+      (short, long) =
+        (min(full_size.width, full_size.height), max(full_size.width, full_size.height))
+      expect short > F64(2 * paper.short) or long > F64(2 * paper.long)
+      continue
+    }
+
+    page = ruler.Page(fitted)
+    expect [page.width, page.height].sorted() == [F64(paper.short), F64(paper.long)]
+    expect page.right >= full_size.width and page.bottom >= full_size.height
+
+    // Nothing differs but the page, its white background and the scales.
+    (before, after) = (whole.lines(), fitted.lines())
+    expect before.size == after.size
+    for index in 1..after.size {
+      line = after[index]
+      if line.starts_with("<rect class='paper'") {
+        expect line.contains("width='{page.right.to_fixed(2)}' height='{page.bottom.to_fixed(2)}'")
+      } else if line.cut_text(" scale 1:") is (start, some(rest)) {
+        name = start.cut('>').1 else panic("a scale is a text")
+        printed = rest.cut('<').0.to_int() else panic("a scale is a whole number")
+        measured = 1000.0 * full_size.meters_per_mm(name) * page.right / page.width
+        expect before[index].starts_with(start) and (F64(printed) - measured).abs() < 1e-6
+      } else {
+        expect line == before[index]
+      }
     }
   }
 }

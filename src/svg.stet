@@ -1,6 +1,7 @@
 // SVG shapes, measured in millimeters. Their classes are in style.html.
 import markup
 import unicode
+import ./paper { Page }
 
 pub type Place = (F64, F64)
 pub type Anchor = start | middle | end
@@ -56,13 +57,16 @@ pub fn text_width(words: Str, size: F64) -> F64 {
   ems * size
 }
 
-pub fn document(title: Str, width: F64, height: F64, shapes: [Html]) -> Text {
-  (across, down) = (mm(width), mm(height))
-  page: Html = """
-    <svg xmlns='http://www.w3.org/2000/svg' width='{across}mm' height='{down}mm' viewBox='0 0 {across} {down}'>
+// The view box is the page in the sheet's own millimeters, so it shrinks all the shapes together.
+pub fn document(title: Str, page: Page, shapes: [Html]) -> Text {
+  (across, down) = (mm(F64(page.width)), mm(F64(page.height)))
+  width = F64(page.width * page.reduction) / 100.0
+  height = F64(page.height * page.reduction) / 100.0
+  root: Html = """
+    <svg xmlns='http://www.w3.org/2000/svg' width='{across}mm' height='{down}mm' viewBox='0 0 {mm(width)} {mm(height)}'>
     <title>{title}</title>
     {style}{box("paper", (0.0, 0.0), width, height)}{shapes}</svg>
 
     """
-  page.xml()
+  root.xml()
 }

@@ -1,7 +1,8 @@
 // Maps stations and elevations, in meters, to millimeters on the sheet, at round scales.
+import ./paper { Reduction, Step }
 
 // A scale of 1 to `denominator`.
-pub data Scale { denominator: Int } where denominator >= 100
+pub data Scale { denominator: Int } where denominator >= 100 and denominator % 25 == 0
 
 const round_denominators = [100, 125, 150, 200, 250, 300, 400, 500, 750]
 
@@ -24,7 +25,17 @@ pub fn Scale.on_paper(self, meters: F64) -> F64 { meters * 1000.0 / F64(@denomin
 
 pub fn Scale.is_largest(self) -> Bool { @denominator == round_denominators[0] }
 
-pub fn Scale.ratio(self) -> Text { "1:{@denominator}" }
+// Returns the step that a sheet may be shrunk by, for both its scales to stay whole numbers.
+pub fn shrinking_step(along: Scale, up: Scale) -> Step {
+  if along.denominator % 10 == 0 and up.denominator % 10 == 0 { 10 } else { 4 }
+}
+
+// What a ruler finds once the sheet has been shrunk. It's never rounded.
+pub fn Scale.ratio(self, reduction: Reduction = 100) -> Text {
+  proved require @denominator * reduction % 100 == 0
+
+  "1:{@denominator * reduction / 100}"
+}
 
 // Returns the least of 1, 2, 5, 10, 20 … meters that takes `at_least` millimeters.
 pub fn Scale.round_step(self, at_least: F64) -> Int {

@@ -1,6 +1,8 @@
 expect Scale.fitting(350.0, 350.0).ratio() == "1:1000"
 expect Scale.fitting(350.1, 350.0).ratio() == "1:1250"
 expect Scale.fitting(0.0, 350.0).ratio() == "1:100"
+expect Scale { denominator: 750 }.ratio(150) == "1:1125"
+expect Scale { denominator: 125 }.ratio(144) == "1:180"
 expect Scale { denominator: 750 }.round_step(20.0) == 20
 
 test "a round scale fits, and fills at least two thirds of the room" (extra: u16) {
