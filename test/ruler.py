@@ -10,7 +10,8 @@ def ground_at(station):
     return 50 + abs(station % 400 - 200) / 20
 
 
-def check_sheet(span_count, span, ground_every, stock_count, required, exit_code, lower_count=0):
+def check_sheet(span_count, span, ground_every, stock_count, required, exit_code, lower_count=0,
+                paper=None, page=None):
     stations = [index * span for index in range(span_count + 1)]
     lines = ["weight 5 N/m", "hot 2000 N", "cold 8000 N", f"clearance {required}", "attach 0 below top"]
     lines += [f"stock {11 + index / 10:.1f} buried 2" for index in range(stock_count)]
@@ -21,13 +22,22 @@ def check_sheet(span_count, span, ground_every, stock_count, required, exit_code
         facts = [f"below {level / 4}", "gap 0.25", "weight 5 N/m", "hot 2 kN", "cold 8 kN", "clearance 4"]
         facts += [f"clearance 4.5 from {s + 20} to {s + 30}" for s in stations[:-1:10]]
         lines += [f"wire W{level} {fact}" for fact in facts]
-    done = subprocess.run([os.environ["PROGRAM"], "-", "-o", "sheet.svg"], input="\n".join(lines),
+    options = ["--paper", paper] if paper else []
+    done = subprocess.run([os.environ["PROGRAM"], *options, "-", "-o", "sheet.svg"], input="\n".join(lines),
                           capture_output=True, text=True, timeout=50)
     assert done.returncode == exit_code, done.stderr
+    if exit_code == 3:
+        assert f"too large for {paper}" in done.stderr
+        return
 
     sheet = ET.parse("sheet.svg").getroot()
     width, height = sheet.get("viewBox").split()[2:]
-    assert (sheet.get("width"), sheet.get("height")) == (width + "mm", height + "mm")
+    size = [f"{side}.00" for side in page] if paper else [width, height]
+    assert [sheet.get("width"), sheet.get("height")] == [side + "mm" for side in size]
+
+    # The millimeters of paper that a unit of the drawing takes.
+    unit = float(size[0]) / float(width)
+    assert math.isclose(unit, float(size[1]) / float(height))
     texts = list(sheet.iterfind(".//{*}text"))
     for text in texts:
         assert 0 < float(text.get("x")) < float(width) and 0 < float(text.get("y")) < float(height)
@@ -41,7 +51,7 @@ def check_sheet(span_count, span, ground_every, stock_count, required, exit_code
 
     def drawn(*classes, level=0):
         return [
-            [tuple(map(float, pair.split(","))) for pair in shape.get("points").split()]
+            [tuple(unit * float(each) for each in pair.split(",")) for pair in shape.get("points").split()]
             for shape in views[level] if shape.get("class") in classes
         ]
 
@@ -96,6 +106,17 @@ check_sheet(span_count=1, span=40, ground_every=10, stock_count=1, required=5, e
 check_sheet(span_count=4, span=100, ground_every=20, stock_count=3, required=5, exit_code=0)
 check_sheet(span_count=4, span=100, ground_every=20, stock_count=1, required=8, exit_code=1)
 
+# On paper: at 1:125 before it's shrunk, shrunk on its side, shrunk upright, and with room to spare.
+check_sheet(span_count=1, span=40, ground_every=10, stock_count=1, required=5, exit_code=0,
+            paper="A4", page=(297, 210))
+check_sheet(span_count=30, span=100, ground_every=20, stock_count=1, required=8, exit_code=1,
+            paper="A1", page=(841, 594))
+check_sheet(span_count=4, span=100, ground_every=20, stock_count=3, required=5, exit_code=0, lower_count=3,
+            paper="A2", page=(420, 594))
+check_sheet(span_count=4, span=100, ground_every=20, stock_count=3, required=5, exit_code=0,
+            paper="A2", page=(594, 420))
+
 # Far more than a crew would enter: 100 km, measured at every meter.
 check_sheet(span_count=1000, span=100, ground_every=1, stock_count=50, required=5, exit_code=0)
 check_sheet(span_count=1000, span=100, ground_every=1, stock_count=5, required=5, exit_code=0, lower_count=3)
+check_sheet(span_count=1000, span=100, ground_every=1, stock_count=1, required=5, exit_code=3, paper="A1")
