@@ -43,3 +43,45 @@ README.md or NOTES.md names each of these. The ones that could do most harm come
 6. **A title of very wide characters is cut off,** though rule 13 and the ticket say that nothing is.
    With 90 of `Щ` or `—` and `--paper A4`, about the last sixth of it is off the page, without a
    warning. Ordinary titles of that length in English and Russian capitals fit.
+
+## 2027-01-07, at ffff733
+No new bug was found. This review looked where the one above didn't, and its six gaps still stand.
+
+### What was tried
+- 2,000 random jobs of up to five wires, with round figures so that ties and exact passes are common.
+  The release build, the build from before `--paper`, and for one wire the build from before lower
+  wires, all gave the same bytes as today's. The release build passes the owner's 24 cases.
+- The 1,702 of those that were accepted, written another way: mirrored and moved to station 998,000,
+  raised by 9 km, in other units, with the lines shuffled, with extra ground points on the straights,
+  and with every crossing twice. No pole, margin or uplift changed. In two, a span was equally tight
+  at both its poles, and the other pole was shown.
+- Their stations and notes, against a separate model. Each printed station is where its figure is
+  found. Each low span and small gap has its note and the right advice, in the report, on the sheet
+  and on standard error.
+- 737 slips in the phone example: a word dropped, doubled, swapped or run into the next, and two
+  lines joined. Those that got through changed only the title, a name or a comment, or were a ground
+  point that was lost in a comment or still in order with its two numbers swapped.
+- Control, format and space characters in a title and a name. Each was refused or gave valid XML.
+- Saving to a pipe, a hard link, a folder and a name of 255 bytes, with closed standard streams, with
+  a write that fails halfway, and with 80 runs at once on one file. No partial sheet was left.
+- 300,000 ground points, 2,000 stock, 2,000 crossings or 200 wires on four spans. None took 2 s.
+- `--out` reads the whole of the file that it would replace. A 200 MB table took 0.3 s and 400 MB, but
+  with 6 GB of zeros the program was killed at 24 GB. Nobody would save a sheet over such a file, so
+  it isn't counted as a bug.
+
+### More known gaps, for the owner to decide
+README.md or NOTES.md names each of these too. The ones that could do most harm come first.
+
+7. **A lost `at` line can pass a wire that's too low.** In the phone example, change the last line to
+   `wire Phone at 5.6 on P2`, and no pole passes. Run that line into a comment, and 12 m is chosen.
+   The only sign is "fixed heights 0", since fixed heights are counted and not listed. This is the
+   slip of gap 4, on a newer kind of line. Should the report list them, as it does crossings?
+8. **The sheet doesn't say that its scales hold only at 100%.** Printed to PDF by Chromium with its
+   default settings, the A4 sheet of examples/mill-road.txt comes out on upright Letter at 66%, and
+   still says 1:1500 and 1:225. The scale bars stay true. Should the sheet say "Print at 100%"?
+9. **The sheet doesn't say that clearance is measured straight down.** The owner has accepted the
+   rule. Take the example's wire, `clearance 5.2`, `attach 0.3 below top`, `pole A at 0 wire 6.3`,
+   `replace B at 40`, `stock 8 buried 1.4`, `ground 0 100` and `ground 40 140`. It passes with 5.38 m,
+   and the wire is 3.8 m from the bank. Should the sheet warn of steep ground?
+10. **Uplift of any size rules no pole out.** The owner has accepted this too. With `cold 8 kN`,
+    examples/mill-road.txt gets the 11 m pole and a warning of 491 N, though 14 m has no uplift.
