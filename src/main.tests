@@ -40,6 +40,7 @@ test "the owner's reports with lower wires" with scenarios {
     ("no-pole-helps", u8(1)),
     ("fiber-warnings", u8(0)),
     ("close-elsewhere", u8(1)),
+    ("shared-stations", u8(0)),
   )
   with_tool(() => {
     expect run_command("- --text", input: case_file(name))
@@ -54,6 +55,18 @@ test "the owner's mistakes with lower wires" with scenarios {
       == refused("line 30: no crossing has these two stations")
     expect run_command("- --text", input: "{start}\nwire Phone at 9.4 on C\n")
       == refused("line 30: Phone isn't under Top on C (see also line 9)")
+  })
+}
+
+test "a wire's own figure is refused if two crossings have its stations" with scenarios {
+  alike = case_file("shared-stations").replace("clearance 7 ", "clearance 6.5 ")
+  (input, line) = each(
+    (with_phone + "clearance 7 from 168 to 184 Railway\n", 54),
+    (alike + "wire Fiber clearance 5.5 from 82 to 94\n", 29),
+  )
+  with_tool(() => {
+    expect run_command("- --text", input: input)
+      == refused("line {line}: more than one crossing has these two stations")
   })
 }
 
