@@ -99,7 +99,7 @@ pub fn Wire.is_slacker_than(self, other: Wire, weather: Weather) -> Bool {
     < other.tension(weather).micronewtons() * @weight.piconewtons_per_meter()
 }
 
-// The wires go from the top down.
+// The wires go from the top down. Each of a wire's own figures is for just one crossing.
 pub data Job {
   title: Text,
   wires: List<Wire>,
@@ -115,7 +115,12 @@ pub data Job {
     stock.size >= 1,
     wires.size >= 1,
     wires[0].below == 0 and wires[0].fixed_heights.is_empty() and wires[0].own_figures.is_empty(),
-    every i in 1..wires.size { wires[i - 1].below < wires[i].below }
+    every i in 1..wires.size { wires[i - 1].below < wires[i].below },
+    every wire in wires {
+      every stations, _ in wire.own_figures {
+        crossings.count(crossing => (crossing.from, crossing.to) == stations) == 1
+      }
+    }
 
 pub fn Job.has_lower_wires(self) -> Bool { @wires.size > 1 }
 

@@ -320,6 +320,35 @@ test "a job reads back whole, however its lines are mixed, spaced and commented"
   expect parse(text) == job
 }
 
+test "a crossing that's added binds every wire, or a figure that's in doubt is refused" (
+  _run: u32,
+) {
+  job = random_job.with_lower_wires()
+  if job.crossings.is_empty() { return }
+
+  // It shares one station or both with another, and may need just as much.
+  other = job.crossings[Sim.below(job.crossings.size)]
+  from = other.from - sim.one_of([Meters(0), 0, 0.001])
+  to = other.to + sim.one_of([Meters(0), 0, 0.001])
+  needs = sim.one_of([other.required, 0, 9])
+  var lines = written(job).flat_map(kind => kind)
+  lines.insert(Sim.below(lines.size + 1), "clearance {needs} from {from} to {to} Railway")
+  text = lines.join("\n")
+
+  in_doubt =
+    lines.find_where(line => line.starts_with("wire ") and line.ends_with(" {from} to {to}"))
+  if in_doubt is some(index) {
+    expect refusal(text) == "{index + 1}: more than one crossing has these two stations"
+    return
+  }
+
+  added = parse(text)
+  for wire in added.wires {
+    railway = added.requirements(wire).crossings.filter(each => each.name == "Railway")
+    expect railway.map(each => each.required) == [needs]
+  }
+}
+
 // Puts a job's crossings on lines as a person might, with some added to the end of the line before.
 // Returns the lines, and the position of the first that has more than one.
 fn run_together(crossings: [Crossing]) -> (List<Text>, Int?) {

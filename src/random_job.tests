@@ -115,8 +115,10 @@ fn lower_wire(job: Job) -> Wire {
   }
 
   for crossing in job.crossings {
-    if Sim.below(3) > 0 {
-      lower.own_figures[(crossing.from, crossing.to)] = Required.units(draw(100, 700))
+    stations = (crossing.from, crossing.to)
+    is_alone = job.crossings.count(other => (other.from, other.to) == stations) == 1
+    if is_alone and Sim.below(3) > 0 {
+      lower.own_figures[stations] = Required.units(draw(100, 700))
     }
   }
 

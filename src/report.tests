@@ -205,7 +205,7 @@ test "crossings are listed in the file's order, with their own stations and clea
   ]
 }
 
-test "a crossing's own figures are listed from the top down, on every crossing that they replace" {
+test "a crossing's own figures are listed from the top down, on that crossing alone" {
   wires = [("Phone", 2, "5.5"), ("Fiber", 3, "6.5"), ("Neutral", 1, "1")].map(
     ((name, below, own)) => """
       wire {name} below {below}
@@ -223,14 +223,14 @@ test "a crossing's own figures are listed from the top down, on every crossing t
     {wires.join("\n")}
     clearance 6.5 from 30 to 42 Lane
     clearance 6 from 30 to 50 Yard
-    clearance 7 from 30 to 42 Gate
+    clearance 7 from 35 to 42 Gate
     """)
   own = "1.00 for Neutral, 5.50 for Phone, 6.50 for Fiber"
   expect what_was_read(report) == [
     "Read from the job: poles 3, stock 2, ground points 3, crossings 3, lower wires 3, fixed heights 3.",
     "From 30 to 42, needs 6.50, {own}: Lane",
     "From 30 to 50, needs 6.00: Yard",
-    "From 30 to 42, needs 7.00, {own}: Gate",
+    "From 35 to 42, needs 7.00: Gate",
   ]
 }
 
