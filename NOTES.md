@@ -77,8 +77,7 @@ None.
 - Wires are ordered by `below`, which has to be above 0, even where `at` lines fix their heights.
   Names are compared exactly, so only `Top` itself is taken.
 - A wire's own figure for a crossing may be more or less than the crossing's, but can't ask for less
-  than that wire's general clearance. It replaces the figure of every crossing with those two
-  stations, and its line takes no name.
+  than that wire's general clearance. Its line takes no name.
 - A gap is measured straight down from the next wire above, with both hot and with both cold. It's
   negative where they cross, and exactly enough passes.
 - A gap loses the same micrometer as a clearance, except at a pole and between parallel wires, where
@@ -87,9 +86,10 @@ None.
 - Where a gap is equally least, before it's rounded, the lowest station is shown. Its note and its
   mark are for the tighter day, or the hot one if both have the same whole centimeters.
 - A job is refused for a missing or repeated line of a wire, the name Top, two wires with one
-  `below`, an unknown pole, stations that match no crossing, and a wire that's too slack or isn't
-  above ground on some pole or stock. So is a wire that isn't under the one before it on an old
-  pole. On the new pole, that's just a gap. Where two lines clash, the refusal gives both.
+  `below`, an unknown pole, stations that match no crossing or more than one, and a wire that's too
+  slack or isn't above ground on some pole or stock. So is a wire that isn't under the one before it
+  on an old pole. On the new pole, that's just a gap. Where two lines clash, the refusal gives both,
+  but for a wire's own figure it gives just that line.
 - Uplift and the two warnings about tensions are judged for each wire alone. The wires' pulls on a
   pole aren't added up.
 - Notes go wire by wire from the top, each beginning with its name: too low, too close, uplift, and

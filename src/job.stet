@@ -58,9 +58,9 @@ pub data Stock { length: Height, buried: Meters, height: Height }
 pub const top_name = "Top"
 
 // One of the wires on the poles. It hangs `below` the top one, except at its fixed heights, which
-// go by the pole's position. `clearance` is what it needs everywhere, and its own figures replace
-// those of the crossings between the same two stations. `gap` is what it needs under the next wire
-// above, if there is one.
+// go by the pole's position. `clearance` is what it needs everywhere, and each of its own figures
+// replaces that of the crossing between the same two stations. `gap` is what it needs under the
+// next wire above, if there is one.
 pub data Wire {
   name: Text,
   weight: Weight,

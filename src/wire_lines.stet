@@ -100,8 +100,10 @@ fn WireDraft.finish(self, poles: [Pole], crossings: [Crossing]) -> LowerWire {
   }
 
   for stations, own in @own_figures {
-    if not crossings.any(crossing => (crossing.from, crossing.to) == stations) {
-      fail Mistake { line: own.line, message: "no crossing has these two stations" }
+    matches = crossings.count(crossing => (crossing.from, crossing.to) == stations)
+    if matches != 1 {
+      how_many = if matches == 0 { "no crossing" } else { "more than one crossing" }
+      fail Mistake { line: own.line, message: "{how_many} has these two stations" }
     }
 
     wire.own_figures[stations] = own.value
