@@ -1,6 +1,7 @@
 Mill Road crossing
 
 Set the 12 m pole at P3, 1.8 m deep. It's the shortest in stock that passes hot and cold.
+Phone: With Top hot and this wire cold, the gap is only 0.14 m at station 181.0.
 
 Tightest spot in each span, with the 12 m pole
 Wire   Span      Day   Station  Clearance  Required  To spare  Result

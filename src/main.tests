@@ -41,6 +41,7 @@ test "the owner's reports with lower wires" with scenarios {
     ("fiber-warnings", u8(0)),
     ("close-elsewhere", u8(1)),
     ("shared-stations", u8(0)),
+    ("hot-over-cold", u8(1)),
   )
   with_tool(() => {
     expect run_command("- --text", input: case_file(name))
@@ -125,6 +126,15 @@ test "a warning about units goes where the others do, and leaves the exit code" 
 
     plain = run_command("- --text", input: slip)
     expect plain.exit_code == exit_code and plain.stdout.count("\n{warning}\n\n") == 1
+  })
+}
+
+test "a hot wire near a cold one is warned of, on the sheet and on standard error" with scenarios {
+  warning = "Phone: With Top hot and this wire cold, the gap is only 0.14 m at station 181.0."
+  with_tool(() => {
+    drawn = run_command("-", input: with_phone)
+    expect drawn.exit_code == 0 and drawn.stderr.ends_with("\n{warning}\n")
+    expect drawn.stdout.count(">{warning}</text>") == 1
   })
 }
 

@@ -2,6 +2,7 @@ Chapel Lane
 
 No pole in stock passes at B. The highest, 13 m, is shown.
 Phone: C to D is 0.30 m too close to Top at station 159.5 on the hot day. A longer pole at B wouldn't help.
+Phone: With Top hot and this wire cold, the gap is only 0.62 m at station 158.1.
 
 Tightest spot in each span, with the 13 m pole
 Wire   Span    Day   Station  Clearance  Required  To spare  Result

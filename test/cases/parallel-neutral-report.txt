@@ -1,6 +1,8 @@
 Chapel Lane
 
 Set the 12 m pole at B, 1.8 m deep. It's the shortest in stock that passes hot and cold.
+Neutral: With Top hot and this wire cold, the gap is only -0.13 m at station 89.5.
+Phone: With Neutral hot and this wire cold, the gap is only 0.31 m at station 89.5.
 
 Tightest spot in each span, with the 12 m pole
 Wire     Span    Day   Station  Clearance  Required  To spare  Result
