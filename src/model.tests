@@ -1,6 +1,7 @@
 // A slow model, which shares no arithmetic with the program. It finds the textbook curve by
 // bisection, and walks under it in steps that land on every ground point and edge of a crossing.
 import ./job { Job, Stock, Tension, Weather, Wire }
+import ./requirements { Clearance }
 
 pub const step = 0.25
 
@@ -43,9 +44,9 @@ pub data Curve { from: F64, to: F64, parameter: F64, vertex: F64, base: F64 }
 
 pub fn Curve.at(self, x: F64) -> F64 { @base + @parameter * ((x - @vertex) / @parameter).cosh() }
 
-fn Curve.length_from_vertex(self, x: F64) -> F64 {
-  @parameter * ((x - @vertex) / @parameter).sinh()
-}
+fn Curve.slope(self, x: F64) -> F64 { ((x - @vertex) / @parameter).sinh() }
+
+fn Curve.length_from_vertex(self, x: F64) -> F64 { @parameter * @slope(x) }
 
 pub fn curve(job: Job, wire: Wire, span: Size, stock: Stock, weather: Weather) -> Curve {
   (from, to) = (F64(job.poles[span].station), F64(job.poles[span + 1].station))
@@ -100,6 +101,28 @@ pub fn least_gap(upper: Curve, lower: Curve) -> F64 {
   }
 
   least
+}
+
+pub data Approach { station: F64, rounded_down: Clearance }
+
+// Finds the least gap even between the steps, knowing only that a gap turns at most once. At a pole
+// it's whole millimeters, and in between it loses a micrometer.
+pub fn closest_approach(upper: Curve, lower: Curve) -> Approach {
+  var low = upper.from, high = upper.to
+  for _ in 0..60 {
+    x = (low + high) / 2.0
+    if upper.slope(x) < lower.slope(x) { low = x } else { high = x }
+  }
+
+  [left, right, between] = [upper.from, upper.to, low].map(x => upper.at(x) - lower.at(x))
+    else panic("there are three places")
+  if between < min(left, right) - 1e-9 { return approach(low, between - 1e-6) }
+  if left < right + 1e-9 { approach(upper.from, left + 1e-6) } else { approach(upper.to, right + 1e-6) }
+}
+
+fn approach(station: F64, gap: F64) -> Approach {
+  centimeters = (gap * 100.0).floor().to_int() else panic("a gap is finite")
+  Approach { station, rounded_down: Clearance.units(centimeters) }
 }
 
 // The weight of cold wire that hangs on a pole, from the vertex on one side to that on the other.

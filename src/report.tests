@@ -325,6 +325,20 @@ fn expected_shortfalls(job: Job, wires: [Wire], checks: [SpanCheck], fault: Str)
   expected
 }
 
+// The warning about a lower wire that's cold while the one above is hot, by the model alone.
+fn expected_mixed_gap(job: Job, above: Wire, wire: Wire, stock: Stock) -> List<Note> {
+  gaps = List.filled_by(job.poles.size - 1, span => {
+    upper = model.curve(job, above, span, stock, :hot)
+    model.closest_approach(upper, model.curve(job, wire, span, stock, :cold))
+  })
+
+  least = gaps.min_by(gap => gap.rounded_down) else panic("a line has a span")
+  if least.rounded_down >= wire.gap { return [] }
+  text = "With {above.name} hot and this wire cold, the gap is only {least.rounded_down} m "
+    + "at station {station(least.station)}."
+  [Note { text, tone: :warning }]
+}
+
 fn expected_warnings(job: Job, wire: Wire, stock: Stock) -> List<Note> {
   var expected = List<Text>()
   for pole in 0..job.poles.size {
@@ -360,6 +374,7 @@ test "the notes give each wire's low spans, gaps and warnings, and nothing else"
     if job.wires.get(level - 1) is some(above) {
       gaps = trial.wires[level].gaps
       own += expected_shortfalls(job, [above, wire], gaps, "too close to {above.name}")
+      own += expected_mixed_gap(job, above, wire, trial.stock)
     }
 
     for note in own + expected_warnings(job, wire, trial.stock) {
