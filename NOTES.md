@@ -25,6 +25,8 @@ None.
     gaps and no count of lower wires.
 13. With `--paper`, the sheet is exactly that paper's size, and nothing is cut off or left out.
 14. Without `--paper`, a report or a sheet has no trace of that option.
+15. I'm warned whenever a hot wire would be nearer to a cold one under it than that wire's gap, and
+    never otherwise.
 
 ## Other rules
 - Uplift alone is a warning, and rules no pole out.
@@ -85,6 +87,9 @@ None.
   units, and they're equally far apart at both poles.
 - Where a gap is equally least, before it's rounded, the lowest station is shown. Its note and its
   mark are for the tighter day, or the hot one if both have the same whole centimeters.
+- The gap from a hot wire down to a cold one is measured and rounded in the same way, and only
+  from the next wire above. A wire gets one warning at most, for its least such gap, in the first
+  span that has those whole centimeters. It gets it even if it's already too close on the same day.
 - A job is refused for a missing or repeated line of a wire, the name Top, two wires with one
   `below`, an unknown pole, stations that match no crossing or more than one, and a wire that's too
   slack or isn't above ground on some pole or stock. So is a wire that isn't under the one before it
@@ -92,9 +97,10 @@ None.
   but for a wire's own figure it gives just that line.
 - Uplift and the two warnings about tensions are judged for each wire alone. The wires' pulls on a
   pole aren't added up.
-- Notes go wire by wire from the top, each beginning with its name: too low, too close, uplift, and
-  then the warnings. A longer pole is said not to help whenever the note's wires don't move with the
-  new pole in that span, because the span is elsewhere or `at` lines fix them there.
+- Notes go wire by wire from the top, each beginning with its name: too low, too close, too near the
+  hot wire above, uplift, and then the warnings about tensions. A longer pole is said not to help
+  whenever the wires that are too low or too close don't move with the new pole in that span,
+  because the span is elsewhere or `at` lines fix them there.
 - The stock table has a row for each pole and wire. "Spare, gap" is the least beside the new pole,
   on either day. For a pole that fails, a row's result is the first that's true of that wire: "too
   low", "too close", "too low elsewhere", "too close elsewhere" or "clear".

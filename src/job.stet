@@ -89,14 +89,14 @@ pub fn Wire.parameter(self, weather: Weather) -> F64 {
   @tension(weather).newtons() / @weight.newtons_per_meter()
 }
 
-// Whether its parameter is less than the other's, in exact arithmetic.
-pub fn Wire.is_slacker_than(self, other: Wire, weather: Weather) -> Bool {
+// Whether its parameter is less than the other's, each in its own weather, in exact arithmetic.
+pub fn Wire.is_slacker_than(self, weather: Weather, other: Wire, other_weather: Weather) -> Bool {
   claim result
     == (exact_pull(@tension(weather)) * exact_weight(other.weight)
-      < exact_pull(other.tension(weather)) * exact_weight(@weight))
+      < exact_pull(other.tension(other_weather)) * exact_weight(@weight))
 
   @tension(weather).micronewtons() * other.weight.piconewtons_per_meter()
-    < other.tension(weather).micronewtons() * @weight.piconewtons_per_meter()
+    < other.tension(other_weather).micronewtons() * @weight.piconewtons_per_meter()
 }
 
 // The wires go from the top down. Each of a wire's own figures is for just one crossing.

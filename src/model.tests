@@ -117,7 +117,11 @@ pub fn closest_approach(upper: Curve, lower: Curve) -> Approach {
   [left, right, between] = [upper.from, upper.to, low].map(x => upper.at(x) - lower.at(x))
     else panic("there are three places")
   if between < min(left, right) - 1e-9 { return approach(low, between - 1e-6) }
-  if left < right + 1e-9 { approach(upper.from, left + 1e-6) } else { approach(upper.to, right + 1e-6) }
+  if left < right + 1e-9 {
+    approach(upper.from, left + 1e-6)
+  } else {
+    approach(upper.to, right + 1e-6)
+  }
 }
 
 fn approach(station: F64, gap: F64) -> Approach {

@@ -113,11 +113,12 @@ fn least_gap(
   wire: Wire,
   span: Size,
   stock: Stock,
+  weather_above: Weather,
   weather: Weather,
 ) -> Spot {
   job.curve(wire, span, stock, weather).least_gap(
-    job.curve(above, span, stock, weather),
-    above.is_slacker_than(wire, weather),
+    job.curve(above, span, stock, weather_above),
+    above.is_slacker_than(weather_above, wire, weather),
     job.ground,
     wire.gap,
   )
@@ -137,7 +138,7 @@ fn check_gap(job: Job, above: Wire, wire: Wire, span: Size, stock: Stock) -> Spa
       result.spot(weather),
       job.curve(wire, span, stock, weather).least_gap(
         job.curve(above, span, stock, weather),
-        above.is_slacker_than(wire, weather),
+        above.is_slacker_than(weather, wire, weather),
         job.ground,
         wire.gap,
       ),
@@ -151,9 +152,24 @@ fn check_gap(job: Job, above: Wire, wire: Wire, span: Size, stock: Stock) -> Spa
   claim if result.is_clear() { keeps_gap_at_poles(job, above, wire, span, stock) }
 
   SpanCheck {
-    hot: least_gap(job, above, wire, span, stock, :hot),
-    cold: least_gap(job, above, wire, span, stock, :cold),
+    hot: least_gap(job, above, wire, span, stock, :hot, :hot),
+    cold: least_gap(job, above, wire, span, stock, :cold, :cold),
   }
+}
+
+// A span's least gap under a hot wire, down to a cold one. No pole is judged by it.
+pub fn mixed_gap(job: Job, above: Wire, wire: Wire, span: Size, stock: Stock) -> Spot {
+  claim identical(
+    result,
+    job.curve(wire, span, stock, :cold).least_gap(
+      job.curve(above, span, stock, :hot),
+      above.is_slacker_than(:hot, wire, :cold),
+      job.ground,
+      wire.gap,
+    ),
+  )
+
+  least_gap(job, above, wire, span, stock, :hot, :cold)
 }
 
 // The cold wire's upward pull on a pole, in newtons. An end pole has wire on only one side.

@@ -3,7 +3,7 @@ import unicode
 import ./direction
 import ./ground { Meters }
 import ./job { Figure, Job, Stock, Tension, Weather, Weight, Wire }
-import ./plan { Plan, SpanCheck, Trial, WireCheck, are_clear }
+import ./plan { Plan, SpanCheck, Trial, WireCheck, are_clear, mixed_gap }
 import ./requirements { Clearance, Crossing }
 
 pub type Tone = plain | strong | good | bad | warning
@@ -136,6 +136,26 @@ fn shortfall_notes(job: Job, wires: [Wire], checks: [SpanCheck], fault: Str) -> 
   notes
 }
 
+// A loaded wire may run hot while the one under it stays cold. The warning is for the line's least
+// gap, in the first span that has it.
+fn mixed_gap_note(job: Job, above: Wire, wire: Wire, stock: Stock) -> Note? {
+  // There's a warning just if some span has less than the wire's gap.
+  claim (result is none) == every span in 0..job.poles.size - 1 {
+    mixed_gap(job, above, wire, span, stock).clearance >= wire.gap
+  }
+
+  claim if result is some(note) { note.tone == :warning and note.text.starts_with("With ") }
+
+  gaps = List.filled_by(job.span_count(), span => mixed_gap(job, above, wire, span, stock))
+  least = gaps.min_by(gap => gap.clearance) else panic("a line has a span")
+  if least.clearance >= wire.gap { return none }
+  Note {
+    text: "With {wire_name(above)} hot and this wire cold, the gap is only {least.clearance} m "
+      + "at station {station(least.station)}.",
+    tone: :warning,
+  }
+}
+
 fn uplift_notes(job: Job, check: WireCheck) -> List<Note> {
   claim every note in result { note.text.starts_with("The cold wire ") }
 
@@ -160,7 +180,7 @@ spec fn is_over_5_km(tension: Tension, weight: Weight) -> Bool {
 }
 
 // `level` is the wire's position, from the top. These don't have its name yet.
-fn wire_notes(job: Job, level: Size, check: WireCheck) -> List<Note> {
+fn wire_notes(job: Job, trial: Trial, level: Size) -> List<Note> {
   require level < job.wires.size
 
   // The units are questioned, once and last, just if either day's tension is over the limit.
@@ -173,11 +193,25 @@ fn wire_notes(job: Job, level: Size, check: WireCheck) -> List<Note> {
     if note == warning { is_over and index == result.size - 1 }
   }
 
-  wire = job.wires[level]
+  // A lower wire has its warning about the next one above, if that's due, and no other like it.
+  claim if level > 0
+      and mixed_gap_note(job, job.wires[level - 1], entered, trial.stock) is some(note) {
+    result.has(note)
+  }
+
+  claim every note in result {
+    if note.tone == :warning and note.text.starts_with("With ") {
+      level > 0 and mixed_gap_note(job, job.wires[level - 1], entered, trial.stock) == note
+    }
+  }
+
+  (wire, check) = (job.wires[level], trial.wires[level])
   var all = shortfall_notes(job, job.wires[level..=level], check.spans, "too low")
   if level > 0 {
-    fault = "too close to {wire_name(job.wires[level - 1])}"
+    above = job.wires[level - 1]
+    fault = "too close to {wire_name(above)}"
     all += shortfall_notes(job, job.wires[level - 1..=level], check.gaps, fault)
+    if mixed_gap_note(job, above, wire, trial.stock) is some(note) { all.push(note) }
   }
 
   all += uplift_notes(job, check)
@@ -197,7 +231,7 @@ fn wire_notes(job: Job, level: Size, check: WireCheck) -> List<Note> {
 
 fn named_notes(job: Job, trial: Trial, level: Size) -> List<Note> {
   // Each of the wire's notes is kept, in order, with only its name put before it.
-  spec bare = wire_notes(job, level, trial.wires[level])
+  spec bare = wire_notes(job, trial, level)
   claim result.size == bare.size
   claim every index, note in bare {
     result[index].tone == note.tone
@@ -205,7 +239,7 @@ fn named_notes(job: Job, trial: Trial, level: Size) -> List<Note> {
   }
 
   name = whose(job, job.wires[level])
-  wire_notes(job, level, trial.wires[level]).map(note => Note { ..note, text: name + note.text })
+  wire_notes(job, trial, level).map(note => Note { ..note, text: name + note.text })
 }
 
 // They go wire by wire, from the top.
@@ -219,7 +253,7 @@ fn notes(job: Job, trial: Trial) -> List<Note> {
     any level in 0..job.wires.size { named_notes(job, trial, level).has(note) }
   }
 
-  claim if job.wires.size == 1 { result == wire_notes(job, 0, trial.wires[0]) }
+  claim if job.wires.size == 1 { result == wire_notes(job, trial, 0) }
 
   List.filled_by(job.wires.size, level => named_notes(job, trial, level)).flat_map(each => each)
 }

@@ -185,6 +185,51 @@ const lane = """
   ground 135 103.2
   """
 
+// Two level spans of 100 m, under a hot wire that sags 1.25026 m in each. Phone hangs 1.5 m lower.
+fn level_findings(gap: Str, cold: Str, more: Str = "") -> Text {
+  report_for("""
+    weight 1 N/m
+    hot 1 kN
+    cold 2 kN
+    clearance 1
+    pole A at 0 wire 8
+    replace B at 100
+    pole C at 200 wire 8
+    attach 0 below top
+    stock 10 buried 2
+    ground 0 0
+    ground 200 0
+    wire Phone below 1.5
+    wire Phone gap {gap}
+    wire Phone weight 3 N/m
+    wire Phone hot 2 kN
+    wire Phone cold {cold} N
+    wire Phone clearance 1
+    {more}
+    """)
+    .findings()
+}
+
+test "a cold wire with just enough under a hot one isn't warned of, and a centimeter less is" {
+  // It's slacker than the hot one, parallel to it, very nearly parallel, or sags 0.62502 m.
+  (cold, enough, more, station) = each(
+    ("2500", "1.50", "1.51", "0.0"),
+    ("3000", "1.50", "1.51", "0.0"),
+    ("3000.001", "1.49", "1.50", "50.0"),
+    ("6000", "0.87", "0.88", "50.0"),
+  )
+  expect not level_findings(enough, cold).contains("With Top hot")
+  expect level_findings(more, cold).ends_with(" the gap is only {enough} m at station {station}.")
+}
+
+test "of spans with the same whole centimeters under a hot wire, the first is warned of" {
+  // These leave 0.8728 m and 0.8698 m in the second span, and the first has 0.8748 m.
+  expect level_findings("1", "6000", "wire Phone at 6.504 on C")
+    .ends_with("0.87 m at station 50.0.")
+  expect level_findings("1", "6000", "wire Phone at 6.51 on C")
+    .ends_with("0.86 m at station 150.2.")
+}
+
 test "a job with no crossings says so" {
   expect what_was_read(report_for(lane))
     == ["Read from the job: poles 3, stock 2, ground points 3, crossings 0."]

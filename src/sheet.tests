@@ -51,9 +51,9 @@ test "a job without lower wires has the very sheet that it had before there were
     == "74c0e1b5b230446ce1bfccf32bd112f571ef6f77b47275736cb67a8957aabd84"
 }
 
-test "without a paper, a job with lower wires has the very sheet that it had before" {
+test "without a paper, a job with lower wires has the very sheet that was last looked over" {
   expect codec.hex(sha256.sha256(sheet_for(with_phone)))
-    == "fe82284a15a6194dc1bca8a60148f6286a6f13a1257079f9780929fd5a33d1c0"
+    == "4896783b31f05870b6b8dfb052e3a9cc8a5012df644007525ef67f93ffd45c55"
 }
 
 test "a sheet prints the scales that it has on its paper" {

@@ -3,6 +3,7 @@
 ranges that a job may use, where floating point is at its worst."""
 import os
 import random
+import re
 import subprocess
 from decimal import Decimal as D, getcontext
 
@@ -131,6 +132,16 @@ def check_gap():
         is_at_pole = exact == min(upper[0] - lower[0], upper[1] - lower[1])
         assert printed <= exact < printed + D("0.01" if is_at_pole else "0.010002"), (job, printed, exact)
         assert printed >= 0 or report.returncode == 1, job
+
+    # The gap that's asked for is 0, so a warning is due just if the hot wire dips under the cold one.
+    exact = least_gap(points, upper, pulls[0] * 1000 / weight, lower, lower_pulls[1] * 500 / weight)
+    is_at_pole = exact == min(upper[0] - lower[0], upper[1] - lower[1])
+    if warning := re.search(r"With Top hot and this wire cold, the gap is only (\S+) m", report.stdout):
+        printed = D(warning[1])
+        assert printed < 0, job
+        assert printed <= exact < printed + D("0.01" if is_at_pole else "0.010002"), (job, printed, exact)
+    else:
+        assert exact >= 0, (job, exact)
 
     sheet = subprocess.run([os.environ["PROGRAM"], "-"], input=job, capture_output=True, text=True)
     assert sheet.returncode == report.returncode and "NaN" not in sheet.stdout, (job, sheet.stderr)
