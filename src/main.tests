@@ -188,6 +188,20 @@ test "no job is saved over, whichever way the one that's read arrives" with scen
   })
 }
 
+const not_ours = "--out is not an earlier sheet or report"
+
+test "a survey or a job with a mistake in it isn't saved over" with scenarios {
+  survey = mill_road.lines().filter(line => line.starts_with("ground")).join("\n") + "\n"
+  (arguments, kept) = each(("-", survey), ("job", mill_road.replace("hot 1.3 kN", "hot 1.3")))
+  with_tool(() => {
+    write_file("kept", kept)
+
+    // The survey ends the job, but isn't all of it.
+    expect run_command("{arguments} -o kept", input: mill_road) == refused(not_ours)
+    expect read_file("kept") == kept
+  })
+}
+
 test "an earlier sheet or report is saved over" with scenarios {
   earlier = each("job -o out", "job --text -o out")
   with_tool(() => {
