@@ -35,6 +35,11 @@ fn saved_contents(path: Path) -> List<u8>? {
   if existing.kind is :file { io.read(path) } else { none }
 }
 
+spec fn is_expendable(saved: List<u8>?) -> Bool {
+  contents = saved else return true
+  contents.size == 0 or contents.contains("Read from the job:")
+}
+
 // This goes by what the file holds, since a job that comes through a pipe can't be traced to its
 // file. A script may have read the first lines itself, or edited the job on its way.
 fn refuse_overwriting(job_bytes: [u8], out: cli.File) {
@@ -85,6 +90,14 @@ fn main() -> u8 {
 
   claim before deliver(output, _) {
     sheet.draw returned output or Report.plain_text returned output
+  }
+
+  // The output only goes to a path that was looked at first, and had nothing of the crew's to lose.
+  claim never uses files except [files.read, deliver]
+  claim before deliver(_, out) {
+    if out is some(file) {
+      any saved_contents(path) returned saved { path == file.path() and is_expendable(saved) }
+    }
   }
 
   // Once there's a plan, the exit code says whether a pole was chosen, unless the output was lost.

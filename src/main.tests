@@ -1,4 +1,4 @@
-import server/scenarios { CommandResult, read_file, run_command, write_file }
+import server/scenarios { CommandResult, read_file, read_file_bytes, run_command, write_file }
 
 const mill_road: Str = embed "../examples/mill-road.txt"
 const mill_road_report: Str = embed "../examples/mill-road-report.txt"
@@ -199,6 +199,23 @@ test "a survey or a job with a mistake in it isn't saved over" with scenarios {
     // The survey ends the job, but isn't all of it.
     expect run_command("{arguments} -o kept", input: mill_road) == refused(not_ours)
     expect read_file("kept") == kept
+  })
+}
+
+test "a file is saved over just if it's empty or has the words of a sheet or a report" (
+  before: List<u8>,
+  after: List<u8>,
+) with scenarios {
+  words = each("", "\n", "Read from the job", "read from the job:", "Read from the job:")
+  held = concat([before, words, after])
+  with_tool(() => {
+    write_file("out", held)
+    result = run_command("job --text -o out")
+    if held.is_empty() or held.contains("Read from the job:") {
+      expect result.exit_code == 0 and read_file("out") == mill_road_report
+    } else {
+      expect result == refused(not_ours) and read_file_bytes("out") == held
+    }
   })
 }
 
