@@ -27,6 +27,7 @@ None.
 14. Without `--paper`, a report or a sheet has no trace of that option.
 15. I'm warned whenever a hot wire would be nearer to a cold one under it than that wire's gap, and
     never otherwise.
+16. Saving never replaces anything but an empty file, or an earlier sheet or report.
 
 ## Other rules
 - Uplift alone is a warning, and rules no pole out.
@@ -71,9 +72,10 @@ None.
 - A comment starts at a `#` that begins a line or stands alone, so a pole can be named `#12`.
 - A job makes one sheet, which shows the ground between the end poles. At full size, its scales are
   round ones, of 1:100 or smaller.
-- `--out` may not name a file that reads as a job, or that ends with the one that was read. So a
-  file that's there already has to be readable. Any other file is replaced, even one that holds just
-  a part of the job.
+- `--out` goes by what a file holds, so one that's there already has to be readable. One that ends
+  with the job that was read is refused as "the job file", and any other that reads as a job as "a
+  job file". A file of blank lines isn't empty. `/dev/stdout` is judged as the file that it leads to,
+  if any, even with `>>`.
 
 ### With lower wires
 - Wires are ordered by `below`, which has to be above 0, even where `at` lines fix their heights.

@@ -5,7 +5,7 @@ import ./job { Job }
 import ./job_file { Mistake }
 import ./paper { Paper }
 import ./plan { Plan }
-import ./report { Report }
+import ./report { Report, counts_heading }
 import ./sheet
 
 // Finds the shortest replacement pole that keeps an overhead line clear on hot and cold days, and
@@ -29,8 +29,20 @@ fn parse_job(bytes: [u8]) -> Job {
   job_file.parse(bytes.utf8() else fail Mistake { message: "the job isn't UTF-8 text" })
 }
 
+fn is_job(bytes: [u8]) -> Bool {
+  _ = parse_job(bytes) catch _ { return false }
+  true
+}
+
 // Returns what saving to this path would replace. A pipe or a terminal has nothing to lose.
 fn saved_contents(path: Path) -> List<u8>? {
+  claim if succeeds {
+    match result {
+      some(contents) => any io.read(from, _) returned held { from == path and held == contents }
+      none => any io.stat(of) returned found { of == path and found?.kind != :file }
+    }
+  }
+
   existing = try io.stat(path)
   if existing.kind is :file { io.read(path) } else { none }
 }
@@ -46,8 +58,10 @@ fn refuse_overwriting(job_bytes: [u8], out: cli.File) {
   saved = saved_contents(out.path()) catch error { fail BadOutput { error } }
   contents = saved else return
   if contents.ends_with(job_bytes) { fail Mistake { message: "--out is the job file" } }
-  _ = parse_job(contents) catch _ { return }
-  fail Mistake { message: "--out is a job file" }
+  if is_job(contents) { fail Mistake { message: "--out is a job file" } }
+  if not contents.is_empty() and not contents.contains(counts_heading) {
+    fail Mistake { message: "--out is not an earlier sheet or report" }
+  }
 }
 
 fn read_job(options: Options) -> Job {
@@ -93,10 +107,10 @@ fn main() -> u8 {
   }
 
   // The output only goes to a path that was looked at first, and had nothing of the crew's to lose.
-  claim never uses files except [files.read, deliver]
-  claim before deliver(_, out) {
-    if out is some(file) {
-      any saved_contents(path) returned saved { path == file.path() and is_expendable(saved) }
+  claim never uses files except [files.read, io.save_or_print]
+  claim before io.save_or_print(out, _) {
+    if out is some(target) {
+      any saved_contents(path) returned saved { path == target and is_expendable(saved) }
     }
   }
 

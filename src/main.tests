@@ -219,13 +219,21 @@ test "a file is saved over just if it's empty or has the words of a sheet or a r
   })
 }
 
-test "an earlier sheet or report is saved over" with scenarios {
-  earlier = each("job -o out", "job --text -o out")
+test "a job is refused as a job, even if it quotes a report" with scenarios {
   with_tool(() => {
-    expect run_command(earlier).exit_code == 0
+    write_file("other", with_phone + each("", "# Read from the job: poles 5\n"))
+    expect run_command("job -o other") == refused("--out is a job file")
+  })
+}
+
+test "an earlier sheet or report is saved over by either" with scenarios {
+  earlier = each("", " --paper A4", " --text")
+  kind = each("", " --text")
+  with_tool(() => {
+    expect run_command("- -o out{earlier}", input: each(mill_road, with_phone)).exit_code == 0
     changed = mill_road.replace("hot 1.3", "hot 1.2")
-    expect run_command("- -o out", input: changed).exit_code == 0
-    expect read_file("out") == run_command("-", input: changed).stdout
+    expect run_command("- -o out{kind}", input: changed).exit_code == 0
+    expect read_file("out") == run_command("-{kind}", input: changed).stdout
   })
 }
 
@@ -305,10 +313,10 @@ test "a sheet that's too large for the paper isn't written, and a paper is advis
   )
   stderr = "sag: the sheet is too large for {paper}, even at half size. {advice}\n"
   with_tool(() => {
-    write_file("last.svg", "the last sheet")
+    write_file("last.svg", mill_road_report)
     expect run_command("- --paper {paper}" + each("", " -o last.svg", " -o new.svg"), input: input)
       == CommandResult { exit_code: 3, stderr }
-    expect read_file("last.svg") == "the last sheet" and read_file("new.svg") is none
+    expect read_file("last.svg") == mill_road_report and read_file("new.svg") is none
   })
 }
 

@@ -270,8 +270,11 @@ fn basis(job: Job) -> List<Text> {
   if job.has_lower_wires() { lines } else { [lines.join(" ")] }
 }
 
+// Every sheet and report has these words, and they're how --out knows an earlier one.
+pub const counts_heading = "Read from the job:"
+
 fn counts(job: Job) -> Text {
-  var text = "Read from the job: poles {job.poles.size}, stock {job.stock.size}, "
+  var text = "{counts_heading} poles {job.poles.size}, stock {job.stock.size}, "
     + "ground points {job.ground.points.size}, crossings {job.crossings.size}"
   if job.has_lower_wires() {
     fixed = job.wires.sum(wire => wire.fixed_heights.size)

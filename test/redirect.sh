@@ -7,7 +7,7 @@ printf '%s\n' 'weight 5 N/m' 'hot 2 kN' 'cold 8 kN' 'clearance 5' 'attach 0 belo
 cp job original
 
 "$PROGRAM" job > expected.svg
-echo 'the last sheet' > sheet.svg
+"$PROGRAM" job --text > sheet.svg
 "$PROGRAM" - -o sheet.svg < job
 cmp sheet.svg expected.svg
 
@@ -15,7 +15,7 @@ expect_refused() {
   status=0
   sh -c "$1" 2> complaint || status=$?
   test "$status" = 2
-  test "$(cat complaint)" = 'sag: --out is the job file'
+  test "$(cat complaint)" = "sag: --out is ${2:-the job file}"
   cmp job original
 }
 
@@ -39,3 +39,12 @@ cat expected.svg expected.svg | cmp - sheet.svg
 { echo 'Work order 12'; cat original; } > job
 cp job original
 expect_refused '{ read -r heading; "$PROGRAM" - -o job; } < job'
+
+# The file has just a part of the job.
+grep -v ground original | tail -n +2 > head
+grep ground original > job
+cp job original
+not_ours='not an earlier sheet or report'
+expect_refused 'cat head job | "$PROGRAM" - -o job' "$not_ours"
+expect_refused 'cat head job | "$PROGRAM" - -o link' "$not_ours"
+expect_refused 'cat head job | "$PROGRAM" - -o /dev/stdout 1<> job' "$not_ours"
