@@ -1,22 +1,19 @@
 #!/usr/bin/env python3
 """Renders sheets in Chromium, and checks that no name changes the order of the words around it."""
-import html
-import json
 import os
 import re
-import shutil
 import subprocess
 import sys
 import unicodedata
 
-# Replaces the page with each text's visible characters, and the place where each is drawn.
-MEASURE = r"""<script>
-document.body.textContent = JSON.stringify([...document.querySelectorAll("text")].map(text =>
+import browser
+
+# Each text's visible characters, and the place where each is drawn.
+MEASURE = r"""[...document.querySelectorAll("text")].map(text =>
   [...text.textContent.matchAll(/[^\s\p{Default_Ignorable_Code_Point}]/gu)].map(found => {
     const box = text.getExtentOfChar(found.index)
     return [found[0], box.x + box.width / 2]
-  })))
-</script>"""
+  }))"""
 
 
 def sheet_for(names, clearance, wires=()):
@@ -36,23 +33,12 @@ def sheet_for(names, clearance, wires=()):
     return done.stdout
 
 
-def render(sheets):
-    with open("page.html", "w", encoding="utf-8") as page:
-        page.write("<!doctype html><meta charset='utf-8'><body>" + "".join(sheets) + MEASURE)
-
-    # Chromium's sandbox won't start as root, and the page is all our own.
-    done = subprocess.run(["chromium", "--headless", "--no-sandbox", "--user-data-dir=profile",
-                           "--dump-dom", os.path.abspath("page.html")],
-                          capture_output=True, encoding="utf-8", timeout=120, check=True)
-    return json.loads(html.unescape(re.search("<body>(.*)</body>", done.stdout, re.S)[1]))
-
-
 def check_order(names, sheets):
     """Each name is drawn in one piece, and the pieces of every text run from left to right."""
     names = [name.replace("\u200c", "") for name in names]  # It's invisible, so it isn't measured.
     piece = re.compile("|".join(map(re.escape, sorted(names, key=len, reverse=True))) + "|.")
     seen = set()
-    for drawn in render(sheets):
+    for drawn in browser.evaluate(sheets, MEASURE):
         text = "".join(char for char, _ in drawn)
         reached = float("-inf")
         for found in piece.finditer(text):
@@ -63,10 +49,7 @@ def check_order(names, sheets):
     assert seen >= set(names)
 
 
-if not shutil.which("chromium"):
-    with open(os.environ["SKIP_FILE"], "w") as reason:
-        reason.write("it needs Chromium")
-    sys.exit()
+browser.skip_if_missing()
 
 names = ["P2", "עמוד", "P4"]
 check_order(names, [sheet_for(names, clearance=5)])
