@@ -36,7 +36,7 @@ fn attribute(line: Str, name: Str) -> Text? { between(line, " {name}='", "'") }
 
 fn number(word: Str?) -> F64 { word?.to_float() else panic("a sheet has a bad number") }
 
-fn shape(line: Str) -> Shape? {
+pub fn shape(line: Str) -> Shape? {
   tag = try between(line, "<", " ")
   places: List<Place> = match tag {
     "text" => [(number(attribute(line, "x")), number(attribute(line, "y")))]

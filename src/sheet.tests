@@ -197,6 +197,25 @@ test "on any paper, the whole sheet is there, and a ruler agrees with its scales
   }
 }
 
+test "every sheet gives the printer its own size, and says by its scales to print at 100%" (
+  _run: u32,
+) {
+  job = random_job.with_lower_wires()
+  plan = Plan(job)
+  paper: Paper? = if Sim.below(2) == 0 { none } else { sim.one_of(Paper.all) }
+  drawn = draw(job, plan, Report(job, plan), paper) catch _ { return }
+  page = ruler.Page(drawn)
+  expect drawn.count("@page") == 1
+  expect drawn.contains("@page \{ size: {page.width}mm {page.height}mm; margin: 0 }")
+
+  texts = drawn.lines().filter_map(ruler.shape)
+  [advice] = texts.filter(text => text.words == "Print at 100%") else panic("it's said once")
+  scale = texts.first_where(text => text.words.starts_with("Horizontal scale "))
+    else panic("it has a scale")
+  ((x, y), (scale_x, scale_y)) = (advice.places[0], scale.places[0])
+  expect x == scale_x and (y - scale_y).abs() < 7.0
+}
+
 test "each scale's bar is as long as its label says" (_run: u32) {
   sheet = random_drawing().sheet
   for name in ["Horizontal", "Vertical"] {

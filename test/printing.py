@@ -3,6 +3,7 @@
 import math
 import os
 import pathlib
+import random
 import re
 import subprocess
 import xml.etree.ElementTree as ET
@@ -44,5 +45,13 @@ browser.skip_if_missing()
 mill_road = (EXAMPLES / "mill-road.txt").read_text()
 with_phone = (EXAMPLES / "mill-road-phone.txt").read_text()
 
-check_print(mill_road, "--paper", "A4")
-check_print(with_phone)
+for job in (mill_road, with_phone):
+    check_print(job)
+    for paper in ("A4", "A3", "A2", "A1"):
+        check_print(job, "--paper", paper)
+
+# Without a paper, a sheet can be any size, and a page that's rounded the wrong way would spill over.
+rng = random.Random(1)
+for _ in range(6):
+    title = "W" * rng.randint(60, 600)
+    check_print(with_phone.replace("Mill Road crossing", title) + "stock 9 buried 2\n" * rng.randint(0, 200))
