@@ -72,6 +72,7 @@ None.
 - A comment starts at a `#` that begins a line or stands alone, so a pole can be named `#12`.
 - A job makes one sheet, which shows the ground between the end poles. At full size, its scales are
   round ones, of 1:100 or smaller.
+- "Print at 100%" stands just above the two scales, and takes no more room on the sheet.
 - `--out` goes by what a file holds, so one that's there already has to be readable. One that ends
   with the job that was read is refused as "the job file", and any other that reads as a job as "a
   job file". A file of blank lines isn't empty. `/dev/stdout` is judged as the file that it leads to,

@@ -232,6 +232,7 @@ pub fn draw(job: Job, plan: Plan, report: Report, paper: Paper? = none) -> Text 
     none => Page { width: across, height: down }
   }
 
+  shapes.push(svg.text("strong", (margin, key_top - 6.0), 3.2, "Print at 100%"))
   shapes += draw_scale("Horizontal", along.scale, page.reduction, (margin, key_top))
   shapes += draw_scale("Vertical", up.scale, page.reduction, (margin, key_top + 6.0))
   shapes += key + drawn_tables + draw_lines(foot, foot_top)

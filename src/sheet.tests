@@ -46,14 +46,14 @@ test "a pole has an arrow only if it's pulled upward" {
     == 0
 }
 
-test "a job without lower wires has the very sheet that it had before there were any" {
+test "a job without lower wires has the very sheet that was last looked over" {
   expect codec.hex(sha256.sha256(sheet_for(mill_road)))
-    == "74c0e1b5b230446ce1bfccf32bd112f571ef6f77b47275736cb67a8957aabd84"
+    == "e508ad883b15f7d59565b94a1e3dec22c32432bffecc762565908a3940aa4775"
 }
 
 test "without a paper, a job with lower wires has the very sheet that was last looked over" {
   expect codec.hex(sha256.sha256(sheet_for(with_phone)))
-    == "4896783b31f05870b6b8dfb052e3a9cc8a5012df644007525ef67f93ffd45c55"
+    == "eb9ded03dbed64c63ff8b0ec80002cb20521106470baba5ede65c50cbb9423be"
 }
 
 test "a sheet prints the scales that it has on its paper" {
@@ -185,6 +185,8 @@ test "on any paper, the whole sheet is there, and a ruler agrees with its scales
       line = after[index]
       if line.starts_with("<rect class='paper'") {
         expect line.contains("width='{page.right.to_fixed(2)}' height='{page.bottom.to_fixed(2)}'")
+      } else if line.starts_with("<style>@page ") {
+        expect line.contains(" size: {page.width}mm {page.height}mm;")
       } else if line.cut_text(" scale 1:") is (start, some(rest)) {
         name = start.cut('>').1 else panic("a scale is a text")
         printed = rest.cut('<').0.to_int() else panic("a scale is a whole number")

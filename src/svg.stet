@@ -57,6 +57,12 @@ pub fn text_width(words: Str, size: F64) -> F64 {
   ems * size
 }
 
+// Without this, a browser prints on its own paper, and shrinks the sheet to fit its margins. An
+// Html literal takes no values in a style, but these are just two whole numbers.
+fn print_style(page: Page) -> Html {
+  markup.any_html("<style>@page \{ size: {page.width}mm {page.height}mm; margin: 0 }</style>\n")
+}
+
 // The view box is the page in the sheet's own millimeters, so it shrinks all the shapes together.
 pub fn document(title: Str, page: Page, shapes: [Html]) -> Text {
   (across, down) = (mm(F64(page.width)), mm(F64(page.height)))
@@ -65,7 +71,7 @@ pub fn document(title: Str, page: Page, shapes: [Html]) -> Text {
   root: Html = """
     <svg xmlns='http://www.w3.org/2000/svg' width='{across}mm' height='{down}mm' viewBox='0 0 {mm(width)} {mm(height)}'>
     <title>{title}</title>
-    {style}{box("paper", (0.0, 0.0), width, height)}{shapes}</svg>
+    {print_style(page)}{style}{box("paper", (0.0, 0.0), width, height)}{shapes}</svg>
 
     """
   root.xml()
