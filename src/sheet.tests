@@ -99,6 +99,15 @@ test "a short line fits on A3, and a sheet grows for what doesn't" {
   expect not sheet_for(mill_road + "stock 20 buried 2\n".repeat(30)).contains("height='297.00mm'")
 }
 
+test "a title of wide letters or dashes is whole on the paper" {
+  // These are their widths in Liberation Sans Bold, as shares of its size.
+  (char, share) = each(("Щ", 1.019), ("—", 1.0))
+  sheet = sheet_for(mill_road.replace("Mill Road crossing", char.repeat(90)), :a3)
+  title = sheet.lines().filter_map(ruler.shape)[0]
+  expect title.words == char.repeat(90)
+  expect title.places[0].0 + 90.0 * share * title.size < ruler.Page(sheet).right
+}
+
 test "a line with many labels is drawn at least as wide as they are" {
   expect sheet_for(mill_road).contains("Horizontal scale 1:1000")
   expect sheet_for(mill_road.replace("P2", "P2".repeat(60))).contains("Horizontal scale 1:750")
