@@ -244,6 +244,8 @@ test "it exits with 3 if the sheet can't be saved" with scenarios {
   })
 }
 
+fn wide_title() -> Text { mill_road.replace("Mill Road crossing", "Щ".repeat(90)) }
+
 test "the sheet is one page of the paper, saved or printed, with the same findings" with scenarios {
   short_stock = mill_road.lines().filter(line => not line.starts_with("stock")).join("\n")
     + "\nstock 9 buried 1.5\nstock 10 buried 1.6"
@@ -253,6 +255,7 @@ test "the sheet is one page of the paper, saved or printed, with the same findin
     (short_stock, "a1", 841, 594, u8(1), "No pole in stock passes at P3. The highest, 10 m,"),
     (copy mill_road, "a4", 297, 210, u8(0), "Set the 11 m pole at P3, 1.7 m deep."),
     (copy with_phone, "A4", 210, 297, u8(0), "Set the 12 m pole at P3, 1.8 m deep."),
+    (wide_title(), "A3", 420, 297, u8(0), "Set the 11 m pole at P3, 1.7 m deep."),
   )
   with_tool(() => {
     write_file("job", job)
@@ -308,6 +311,7 @@ test "a sheet that's too large for the paper isn't written, and a paper is advis
   (input, paper, advice) = each(
     (with_phone + two_more_wires, "A3", "The smallest paper that would do is A2."),
     (with_phone + two_more_wires, "A4", "The smallest paper that would do is A2."),
+    (wide_title(), "A4", "The smallest paper that would do is A3."),
     (forty_spans(), "A4", "The smallest paper that would do is A1."),
     (mill_road + "stock 9 buried 2\n".repeat(400), "A1", "None of the four papers would do."),
   )

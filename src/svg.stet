@@ -42,7 +42,8 @@ pub fn text(class: Str, place: Place, size: F64, words: Str, anchor: Anchor = :s
 
 pub fn group(class: Str, shapes: [Html]) -> Html { "<g class='{class}'>\n{shapes}</g>\n" }
 
-// The viewer chooses the font, so this is an estimate that errs on the wide side.
+// The viewer chooses the font, so this is an estimate that errs on the wide side. Any letter beyond
+// ASCII gets at least the room of a bold Щ or Љ.
 pub fn text_width(words: Str, size: F64) -> F64 {
   var ems = 0.0
   for char in words.chars {
@@ -50,6 +51,7 @@ pub fn text_width(words: Str, size: F64) -> F64 {
       ' ' | '.' | ',' | ':' | 'i' | 'l' => 0.35
       'M' | 'W' | 'm' | 'w' | '@' | '%' => 1.0
       'a'..='z' | '0'..='9' => 0.6
+      _ if char > '~' and unicode.char_width(char) == 1 => 1.1
       else => 0.78 * F64(unicode.char_width(char))
     }
   }
