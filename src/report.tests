@@ -370,17 +370,22 @@ fn expected_shortfalls(job: Job, wires: [Wire], checks: [SpanCheck], fault: Str)
   expected
 }
 
-// The warning about a lower wire that's cold while the one above is hot, by the model alone.
+// The warning about a lower wire that's cold while the one above is hot, by the model.
 fn expected_mixed_gap(job: Job, above: Wire, wire: Wire, stock: Stock) -> List<Note> {
   gaps = List.filled_by(job.poles.size - 1, span => {
     upper = model.curve(job, above, span, stock, :hot)
     model.closest_approach(upper, model.curve(job, wire, span, stock, :cold))
   })
 
-  least = gaps.min_by(gap => gap.rounded_down) else panic("a line has a span")
+  span = gaps.find_min_by(gap => gap.rounded_down) else panic("a line has a span")
+  least = gaps[span]
   if least.rounded_down >= wire.gap { return [] }
+
+  // The middle of a level span can be at 5.25, which either may round up or down.
+  spot = mixed_gap(job, above, wire, span, stock)
+  expect spot.station.is_near(least.station, 0.001)
   text = "With {above.name} hot and this wire cold, the gap is only {least.rounded_down} m "
-    + "at station {station(least.station)}."
+    + "at station {station(spot.station)}."
   [Note { text, tone: :warning }]
 }
 
