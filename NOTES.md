@@ -72,11 +72,11 @@ None.
 - A comment starts at a `#` that begins a line or stands alone, so a pole can be named `#12`.
 - A job makes one sheet, which shows the ground between the end poles. At full size, its scales are
   round ones, of 1:100 or smaller.
-- "Print at 100%" stands just above the two scales, and takes no more room on the sheet.
+- "Print at 100%" stands just above the two scales.
 - `--out` goes by what a file holds, so one that's there already has to be readable. One that ends
   with the job that was read is refused as "the job file", and any other that reads as a job as "a
-  job file". A file of blank lines isn't empty. `/dev/stdout` is judged as the file that it leads to,
-  if any, even with `>>`.
+  job file". A file of blank lines isn't empty. `/dev/stdout` is judged as the file that it leads
+  to, if any, even with `>>`.
 
 ### With lower wires
 - Wires are ordered by `below`, which has to be above 0, even where `at` lines fix their heights.
@@ -92,7 +92,7 @@ None.
   mark are for the tighter day, or the hot one if both have the same whole centimeters.
 - The gap from a hot wire down to a cold one is measured and rounded in the same way, and only
   from the next wire above. A wire gets one warning at most, for its least such gap, in the first
-  span that has those whole centimeters. It gets it even if it's already too close on the same day.
+  span that has those whole centimeters. It's given even beside a "too close" note.
 - A job is refused for a missing or repeated line of a wire, the name Top, two wires with one
   `below`, an unknown pole, stations that match no crossing or more than one, and a wire that's too
   slack or isn't above ground on some pole or stock. So is a wire that isn't under the one before it

@@ -1,4 +1,5 @@
 # Reviews
+Gaps 1, 2, 3, 6 and 8 below have since been closed. The others stand.
 
 ## 2027-01-07, at 50bdd36
 No new bug was found. One known gap, the last below, breaks the letter of a rule.
