@@ -108,20 +108,21 @@ pub data Approach { station: F64, rounded_down: Clearance }
 // Finds the least gap even between the steps, knowing only that a gap turns at most once. At a pole
 // it's whole millimeters, and in between it loses a micrometer.
 pub fn closest_approach(upper: Curve, lower: Curve) -> Approach {
-  var low = upper.from, high = upper.to
+  (from, to) = (upper.from, upper.to)
+
+  // Unless it narrows away from both poles, it's least at one. Parallel slopes differ by rounding.
+  if upper.slope(from) > lower.slope(from) - 1e-11 or upper.slope(to) < lower.slope(to) + 1e-11 {
+    (left, right) = (upper.at(from) - lower.at(from), upper.at(to) - lower.at(to))
+    return approach(if left < right + 1e-6 { from } else { to }, min(left, right) + 1e-6)
+  }
+
+  var low = from, high = to
   for _ in 0..60 {
     x = (low + high) / 2.0
     if upper.slope(x) < lower.slope(x) { low = x } else { high = x }
   }
 
-  [left, right, between] = [upper.from, upper.to, low].map(x => upper.at(x) - lower.at(x))
-    else panic("there are three places")
-  if between < min(left, right) - 1e-9 { return approach(low, between - 1e-6) }
-  if left < right + 1e-9 {
-    approach(upper.from, left + 1e-6)
-  } else {
-    approach(upper.to, right + 1e-6)
-  }
+  approach(low, upper.at(low) - lower.at(low) - 1e-6)
 }
 
 fn approach(station: F64, gap: F64) -> Approach {

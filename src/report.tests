@@ -230,6 +230,29 @@ test "of spans with the same whole centimeters under a hot wire, the first is wa
     .ends_with("0.86 m at station 150.2.")
 }
 
+test "a gap that dips by nanometers just beside a pole is warned of" {
+  report = report_for("""
+    weight 1 N/m
+    hot 1 kN
+    cold 2 kN
+    clearance 1
+    pole A at 0 wire 10
+    replace B at 100
+    attach 0 below top
+    stock 12 buried 2
+    ground 0 0
+    ground 100 0
+    wire Phone below 1.5
+    wire Phone at 6 on B
+    wire Phone gap 1.5
+    wire Phone weight 1 N/m
+    wire Phone hot 1 kN
+    wire Phone cold 2 kN
+    wire Phone clearance 1
+    """)
+  expect report.findings().contains(" the gap is only 1.49 m at station 0.0.")
+}
+
 test "a job with no crossings says so" {
   expect what_was_read(report_for(lane))
     == ["Read from the job: poles 3, stock 2, ground points 3, crossings 0."]
