@@ -33,6 +33,15 @@ test "the report of the example that has a lower wire" with scenarios {
   })
 }
 
+test "the owner's reports with one wire, typed with either kind of line end" with scenarios {
+  (name, exit_code) = each(("pump-house", u8(0)), ("quarry-lane", u8(1)))
+  input = case_file(name).replace("\n", each("\n", "\r\n"))
+  with_tool(() => {
+    expect run_command("- --text", input: input)
+      == CommandResult { exit_code, stdout: case_file("{name}-report") }
+  })
+}
+
 test "the owner's reports with lower wires" with scenarios {
   (name, exit_code) = each(
     ("fixed-on-new-pole", u8(0)),
@@ -42,6 +51,7 @@ test "the owner's reports with lower wires" with scenarios {
     ("close-elsewhere", u8(1)),
     ("shared-stations", u8(0)),
     ("hot-over-cold", u8(1)),
+    ("orchard-row", u8(1)),
   )
   with_tool(() => {
     expect run_command("- --text", input: case_file(name))
@@ -56,6 +66,27 @@ test "the owner's mistakes with lower wires" with scenarios {
       == refused("line 30: no crossing has these two stations")
     expect run_command("- --text", input: "{start}\nwire Phone at 9.4 on C\n")
       == refused("line 30: Phone isn't under Top on C (see also line 9)")
+  })
+}
+
+test "a refusal names its wire, and gives the lines of a lower one" with scenarios {
+  too_slack = "wire would sag by more than the span is long, so check the weight, the tension and "
+    + "their units"
+  job = case_file("orchard-row")
+  (input, message) = each(
+    (job.replace("wire Fiber gap 0.5\n", ""), "a line is missing: wire Fiber gap METERS"),
+    (
+      job.replace("cold 2.5 kN", "cold 2.5 N"),
+      "line 19: Fiber: from A to B, the cold {too_slack} (see also line 17)",
+    ),
+    (job.replace("hot 2.2 kN", "hot 2.2 N"), "Top: from A to B, the hot {too_slack}"),
+    (
+      job + "stock 3 buried 1.7\n",
+      "line 15: Fiber wouldn't be above ground on a pole in stock (see also line 21)",
+    ),
+  )
+  with_tool(() => {
+    expect run_command("- --text", input: input) == refused(message)
   })
 }
 
@@ -220,9 +251,12 @@ test "a file is saved over just if it's empty or has the words of a sheet or a r
 }
 
 test "a job is refused as a job, even if it quotes a report" with scenarios {
+  kept = each(copy with_phone, case_file("quarry-lane"))
+    + each("", "# Read from the job: poles 3, stock 3, ground points 4, crossings 1.\n")
   with_tool(() => {
-    write_file("other", with_phone + each("", "# Read from the job: poles 5\n"))
+    write_file("other", kept)
     expect run_command("job -o other") == refused("--out is a job file")
+    expect read_file("other") == kept
   })
 }
 
