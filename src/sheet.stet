@@ -1,9 +1,10 @@
 // Lays out the sheet, in millimeters at its full size.
 import markup
 import ./job { Job }
+import ./key
 import ./marks
 import ./paper { Page, Paper, Reduction }
-import ./plan { Plan, Trial }
+import ./plan { Plan }
 import ./profile
 import ./report { Report, Table, wire_name }
 import ./svg { Place }
@@ -17,6 +18,10 @@ const margin = 14.0
 
 // Beside the drawing, for its elevations.
 const gutter = 10.0
+
+// The key starts on the right of the scales.
+const scales_width = 135.0
+const under_key = 7.0
 
 const table_gap = 14.0
 const stacked_table_gap = 6.0
@@ -62,50 +67,6 @@ fn draw_scale(name: Str, scale: Scale, reduction: Reduction, place: Place) -> Li
     svg.line("rule", [(start, y - 2.0), (start, y), (end, y), (end, y - 2.0)]),
     svg.text("faint", (end + 2.0, y), 2.8, "{meters} m"),
   ]
-}
-
-// Two rows of three entries, the first of which has its baseline at `place`.
-fn draw_key(trial: Trial, place: Place) -> List<Html> {
-  (left, upper) = place
-  (middle, right, lower) = (left + 45.0, left + 100.0, upper + 6.0)
-  new_pole = if trial.passes() { "New pole" } else { "Pole tried" }
-  [
-    line_sample("hot", (left, upper)),
-    key_text("Wire on the hot day", (left, upper)),
-    line_sample("cold", (left, lower)),
-    key_text("Wire on the cold day", (left, lower)),
-    line_sample("required", (middle, upper)),
-    key_text("Required clearance", (middle, upper)),
-    line_sample(profile.new_pole_class(trial), (middle, lower)),
-    key_text("{new_pole}, up to the wire", (middle, lower)),
-    svg.dot("spot", (right + 4.0, upper - 1.0), 1.2),
-    key_text("Tightest spot: least to spare in the span", (right, upper)),
-    marks.uplift_arrow((right + 4.0, lower + 1.2), 5.0),
-    key_text("Pulled upward by the cold wire", (right, lower)),
-  ]
-}
-
-// A third row of the key, for a sheet with lower wires.
-fn draw_lower_key(place: Place) -> List<Html> {
-  (left, y) = place
-  (middle, right) = (left + 45.0, left + 100.0)
-  [
-    line_sample("other-hot", place),
-    key_text("Another wire, hot", place),
-    line_sample("other-cold", (middle, y)),
-    key_text("Another wire, cold", (middle, y)),
-    marks.gap_mark((right + 4.0, y + 1.0), (right + 4.0, y - 2.6), true),
-    key_text("Least gap to the wire above", (right, y)),
-  ]
-}
-
-fn line_sample(class: Str, place: Place) -> Html {
-  (x, y) = place
-  svg.line(class, [(x, y - 1.0), (x + 8.0, y - 1.0)])
-}
-
-fn key_text(words: Str, place: Place) -> Html {
-  svg.text("plain", (place.0 + 10.0, place.1), 2.9, words)
 }
 
 // The table of spans is about as long as the others together, so those share a column.
@@ -157,7 +118,7 @@ pub fn draw(job: Job, plan: Plan, report: Report, paper: Paper? = none) -> Text 
   // The side views, their marks and the key are all for the pole that the plan shows.
   claim before profile.draw(_, trial, _, _) { identical(trial, plan.trials[plan.shown()]) }
   claim before marks.draw(_, trial, _, _, _, _) { identical(trial, plan.trials[plan.shown()]) }
-  claim before draw_key(trial, _) { identical(trial, plan.trials[plan.shown()]) }
+  claim before key.draw(_, trial, _) { identical(trial, plan.trials[plan.shown()]) }
 
   // Every wire is drawn and marked, once.
   claim profile.draw.calls.size == job.wires.size and marks.draw.calls.size == job.wires.size
@@ -216,13 +177,7 @@ pub fn draw(job: Job, plan: Plan, report: Report, paper: Paper? = none) -> Text 
     key_top = view.bottom() + 17.0
   }
 
-  var key = draw_key(trial, (margin + 135.0, key_top))
-  var tables_top = key_top + 13.0
-  if job.has_lower_wires() {
-    key += draw_lower_key((margin + 135.0, key_top + 12.0))
-    tables_top += 6.0
-  }
-
+  tables_top = key_top + key.depth(job) + under_key
   (drawn_tables, bottom) = draw_tables(report, tables_top)
   foot_top = bottom + 3.0
   height = max(paper_height, foot_top + height_of(foot) + margin)
@@ -235,6 +190,7 @@ pub fn draw(job: Job, plan: Plan, report: Report, paper: Paper? = none) -> Text 
   shapes.push(svg.text("strong", (margin, key_top - 6.0), 3.2, "Print at 100%"))
   shapes += draw_scale("Horizontal", along.scale, page.reduction, (margin, key_top))
   shapes += draw_scale("Vertical", up.scale, page.reduction, (margin, key_top + 6.0))
-  shapes += key + drawn_tables + draw_lines(foot, foot_top)
+  shapes += key.draw(job, trial, (margin + scales_width, key_top))
+  shapes += drawn_tables + draw_lines(foot, foot_top)
   svg.document(report.title, page, shapes)
 }

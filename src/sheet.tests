@@ -4,7 +4,7 @@ import sim
 import ./job { Weather, Wire }
 import ./job_file
 import ./model
-import ./plan { SpanCheck, WireCheck }
+import ./plan { SpanCheck, Trial, WireCheck }
 import ./random_job
 import ./ruler { Box, Ruler, Sheet }
 import ./span { Spot }
