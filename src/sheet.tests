@@ -4,7 +4,7 @@ import sim
 import ./job { Weather, Wire }
 import ./job_file
 import ./model
-import ./plan { SpanCheck, Trial, WireCheck }
+import ./plan { SpanCheck, WireCheck }
 import ./random_job
 import ./ruler { Box, Ruler, Sheet }
 import ./span { Spot }
@@ -485,11 +485,11 @@ test "each pole, spot and crossing has a label that points to it" (_run: u32) {
   for span in 0..job.poles.size - 1 {
     (day, spot) = tightest(drawing.check().spans[span])
     spare = spot.clearance - spot.required
-    margin = if spare < 0 { "{-spare} TOO LOW" } else { "{spare} to spare" }
+    last_line = if spare < 0 { "{-spare} TOO LOW" } else { "{spare} to spare" }
     label = labels[2 * span + 1]
     if not is_alone { expect label.lines[0] == wire.name }
     expect label.lines[if is_alone { 0 } else { 1 }..]
-      == ["{spot.clearance} m {day.name}", "needs {spot.required}", margin]
+      == ["{spot.clearance} m {day.name}", "needs {spot.required}", last_line]
     expect drawing.points_to(label, 1.5, spot.station, spot.upper)
   }
 

@@ -1,4 +1,4 @@
-// Draws a report's table on the sheet.
+// Measures, arranges and draws a report's tables on the sheet.
 import markup
 import ./report { Table }
 import ./svg { Anchor, Place }
@@ -7,6 +7,10 @@ const text_size = 3.1
 const caption_size = 3.4
 const row_height = 4.8
 const padding = 3.0
+
+// Between one table and the next.
+const space_across = 14.0
+const space_down = 6.0
 
 fn column_widths(table: Table) -> List<F64> {
   var widths = table.columns.map(column => svg.text_width(column.heading, text_size))
@@ -19,12 +23,42 @@ fn column_widths(table: Table) -> List<F64> {
   widths.map(each => each + 2.0 * padding)
 }
 
-pub fn width(table: Table) -> F64 {
+fn width(table: Table) -> F64 {
   max(column_widths(table).sum(), svg.text_width(table.caption, caption_size))
 }
 
 // The caption and the headings take a row each.
-pub fn height(table: Table) -> F64 { row_height * F64(table.rows.size + 2) }
+fn height(table: Table) -> F64 { row_height * F64(table.rows.size + 2) }
+
+// The table of spans is about as long as the others together, so those share a stack beside it.
+fn stacks(tables: [Table]) -> [[Table]; 2] { [tables[..1], tables[1..]] }
+
+fn stack_width(stack: [Table]) -> F64 {
+  var widest = 0.0
+  for table in stack { widest = max(widest, width(table)) }
+  widest
+}
+
+pub fn total_width(tables: [Table]) -> F64 {
+  stacks(tables).sum(stack => stack_width(stack) + space_across) - space_across
+}
+
+// Returns each table's top left corner, and where the lowest one ends.
+pub fn arrange(tables: [Table], corner: Place) -> (List<Place>, F64) {
+  var corners = List<Place>(), left = corner.0, bottom = corner.1
+  for stack in stacks(tables) {
+    var y = corner.1
+    for table in stack {
+      corners.push((left, y))
+      bottom = max(bottom, y + height(table))
+      y += height(table) + space_down
+    }
+
+    left += stack_width(stack) + space_across
+  }
+
+  (corners, bottom)
+}
 
 fn draw_cells(table: Table, widths: [F64], cells: [Text], class: Str, corner: Place) -> List<Html> {
   var shapes = List<Html>(), left = corner.0
