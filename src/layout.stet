@@ -6,10 +6,11 @@ import ./key
 import ./marks
 import ./plan { Trial }
 import ./profile
-import ./report { Report, wire_name }
+import ./report { Report }
 import ./svg { Place }
 import ./tables
 import ./view { Axis, View }
+import ./wording { wire_name }
 
 // A3, on its side. A sheet is larger only if what's on it needs more room.
 const least_width = 420.0

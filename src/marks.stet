@@ -1,13 +1,14 @@
 // Marks a wire's tightest spots, least gaps and uplift on its side view, and labels them, the poles
 // and the crossings. A `level` is the wire's position, from the top.
 import markup
+import ./findings { Note }
 import ./job { Job, Wire }
 import ./plan { SpanCheck, Trial }
 import ./profile
-import ./report { Note, Tone }
 import ./spread { Wish }
 import ./svg { Place }
 import ./view { View }
+import ./wording { Tone }
 
 const text_size = 2.9
 const line_height = 3.7
@@ -40,7 +41,7 @@ fn pole_label(job: Job, trial: Trial, level: Size, index: Size) -> Label {
   pole = job.poles[index]
   var lines: List<Note> = [Note { text: pole.name, tone: :strong }]
   if pole.height is none {
-    length = report.meters(trial.stock.length)
+    length = wording.meters(trial.stock.length)
     lines.push(
       if trial.passes() {
         Note { text: "new {length} pole", tone: :good }
@@ -55,7 +56,7 @@ fn pole_label(job: Job, trial: Trial, level: Size, index: Size) -> Label {
   if trial.wires[level].uplifts[index] is some(newtons) {
     wire = job.wires[level]
     standoff += arrow_length
-    text = "{report.whose(job, wire)}uplift {report.force(newtons)}"
+    text = "{wording.whose(job, wire)}uplift {wording.force(newtons)}"
     lines.push(Note { text, tone: :warning })
   }
 
@@ -89,7 +90,7 @@ fn span_labels(job: Job, trial: Trial, level: Size, span: Size) -> List<Label> {
   spot = spot_label(check.spans[span], name, "TOO LOW")
   above = job.wires.get(level - 1) else return [spot]
 
-  heading = "{report.wire_name(wire)}, gap to {report.wire_name(above)}"
+  heading = "{wording.wire_name(wire)}, gap to {wording.wire_name(above)}"
   gap = spot_label(check.gaps[span], heading, "TOO CLOSE")
   if gap.station < spot.station { [gap, spot] } else { [spot, gap] }
 }

@@ -1,14 +1,14 @@
 // Puts a plan into words and tables, for the sheet or for plain text.
 import unicode
 import ./direction
-import ./ground { Meters }
-import ./job { Figure, Job, Stock, Tension, Weather, Weight, Wire }
-import ./plan { Plan, SpanCheck, Trial, WireCheck, are_clear, mixed_gap }
+import ./findings { Note, notes, verdict }
+import ./job { Job, Weather, Wire }
+import ./plan { Plan, SpanCheck, Trial, WireCheck, are_clear }
 import ./requirements { Clearance, Crossing }
+import ./wording {
+  Tone, bare_meters, figure, force, meters, pole_name, signed, span_name, station, whose, wire_name,
+}
 
-pub type Tone = plain | strong | good | bad | warning
-
-pub data Note { text: Text, tone: Tone }
 pub data Column { heading: Text, align: unicode.Align }
 pub data Row { cells: List<Text>, tone: Tone }
 pub data Table { caption: Text, columns: List<Column>, rows: List<Row> }
@@ -24,239 +24,8 @@ pub data Report {
   tables: List<Table>,
 }
 
-fn bare_meters(length: Meters) -> Text { length.text().without_trailing_zeros() }
-
-pub fn meters(length: Meters) -> Text { "{bare_meters(length)} m" }
-
-pub fn signed(margin: Clearance) -> Text {
-  if margin > 0 { "+{margin}" } else { "{margin}" }
-}
-
-// It's rounded up, so that it never looks smaller than it is.
-pub fn force(newtons: F64) -> Text { "{newtons.ceil().to_fixed(0)} N" }
-
-fn figure(number: Figure) -> Text { number.text().without_trailing_zeros() }
-
-fn station(meters: F64) -> Text {
-  if meters.abs() < 0.05 { "0.0" } else { meters.to_fixed(1) }  // This avoids -0.0.
-}
-
-// A name that stands among other words has to come from here. Plain text leaves its marks out.
-fn pole_name(job: Job, pole: Size) -> Text { direction.marked(job.poles[pole].name) }
-
-pub fn wire_name(wire: Wire) -> Text { direction.marked(wire.name) }
-
-// What's said about one wire begins with this.
-pub fn whose(job: Job, wire: Wire) -> Text {
-  if job.has_lower_wires() { "{wire_name(wire)}: " } else { "" }
-}
-
-fn span_name(job: Job, span: Size) -> Text {
-  "{pole_name(job, span)} to {pole_name(job, span + 1)}"
-}
-
 fn left(heading: Str) -> Column { Column { heading, align: :left } }
 fn right(heading: Str) -> Column { Column { heading, align: :right } }
-
-fn verdict(job: Job, plan: Plan) -> Note {
-  // It tells the crew to set the pole that was chosen, in the gap and at that pole's depth, or else
-  // says that none passes.
-  spec gap = direction.marked(job.poles[job.replaced()].name)
-  claim if plan.chosen is some(chosen) {
-    pole = plan.trials[chosen].stock
-    result.tone == :good
-      and result.text.starts_with(
-        "Set the {meters(pole.length)} pole at {gap}, {meters(pole.buried)} deep. "
-      )
-  } else {
-    result.tone == :bad and result.text.starts_with("No pole in stock passes at ")
-  }
-
-  name = pole_name(job, job.replaced())
-  stock = plan.trials[plan.shown()].stock
-  length = meters(stock.length)
-  if plan.chosen is none {
-    return Note {
-      text: "No pole in stock passes at {name}. The highest, {length}, is shown.",
-      tone: :bad,
-    }
-  }
-
-  Note {
-    text: "Set the {length} pole at {name}, {meters(stock.buried)} deep. "
-      + "It's the shortest in stock that passes hot and cold.",
-    tone: :good,
-  }
-}
-
-// No pole in stock can move the wire here, since the pole is standing or the height is fixed.
-spec fn is_held(job: Job, wire: Wire, pole: Size) -> Bool {
-  pole < job.poles.size and (job.poles[pole].height is not none or wire.fixed_heights.has(pole))
-}
-
-fn moves_with_new_pole(job: Job, wire: Wire, span: Size) -> Bool {
-  require span < job.poles.size - 1
-
-  claim result == not (is_held(job, wire, span) and is_held(job, wire, span + 1))
-  claim every one: Stock, other: Stock, weather: Weather {
-    if job.curve(wire, span, one, weather) returns first
-        and job.curve(wire, span, other, weather) returns second {
-      result or identical(first, second)
-    }
-  }
-
-  replaced = job.replaced()
-  (span == replaced or span + 1 == replaced) and not wire.fixed_heights.has(replaced)
-}
-
-// `wires` are the ones that the note is about.
-fn advice(job: Job, wires: [Wire], span: Size) -> Text {
-  require span < job.poles.size - 1
-
-  // It's said just when no stock can move any of them in this span.
-  claim (result != "") == every wire in wires { not moves_with_new_pole(job, wire, span) }
-
-  if wires.any(wire => moves_with_new_pole(job, wire, span)) { return "" }
-  " A longer pole at {pole_name(job, job.replaced())} wouldn't help."
-}
-
-// Returns a note for each span that has too little, in which `fault` says of what.
-fn shortfall_notes(job: Job, wires: [Wire], checks: [SpanCheck], fault: Str) -> List<Note> {
-  claim every note in result { note.tone == :bad }
-
-  var notes = List<Note>()
-  for span, check in checks {
-    if check.is_clear() { continue }
-    spot = check.tightest()
-    text = "{span_name(job, span)} is {-spot.margin()} m {fault} at station "
-      + "{station(spot.station)} on the {check.tighter_day().name} day.{advice(job, wires, span)}"
-    notes.push(Note { text, tone: :bad })
-  }
-
-  notes
-}
-
-// A loaded wire may run hot while the one under it stays cold. The warning is for the line's least
-// gap, in the first span that has it.
-fn mixed_gap_note(job: Job, above: Wire, wire: Wire, stock: Stock) -> Note? {
-  // There's a warning just if some span has less than the wire's gap.
-  claim (result is none) == every span in 0..job.poles.size - 1 {
-    mixed_gap(job, above, wire, span, stock).clearance >= wire.gap
-  }
-
-  claim if result is some(note) { note.tone == :warning and note.text.starts_with("With ") }
-
-  gaps = List.filled_by(job.span_count(), span => mixed_gap(job, above, wire, span, stock))
-  least = gaps.min_by(gap => gap.clearance) else panic("a line has a span")
-  if least.clearance >= wire.gap { return none }
-  Note {
-    text: "With {wire_name(above)} hot and this wire cold, the gap is only {least.clearance} m "
-      + "at station {station(least.station)}.",
-    tone: :warning,
-  }
-}
-
-fn uplift_notes(job: Job, check: WireCheck) -> List<Note> {
-  claim every note in result { note.text.starts_with("The cold wire ") }
-
-  var notes = List<Note>()
-  for pole, uplift in check.uplifts {
-    newtons = uplift else continue
-    var text = "The cold wire would pull {pole_name(job, pole)} upward with {force(newtons)}."
-    if pole == 0 or pole == job.span_count() { text += " That leaves out any span beyond it." }
-    notes.push(Note { text, tone: :warning })
-  }
-
-  notes
-}
-
-const units_warning = "A tension is more than the weight of 5 km of this wire. Check the units."
-
-// A kilogram weighs 9.80665 N. Both sides are exact, and in the same small fraction of a newton.
-spec fn is_over_5_km(tension: Tension, weight: Weight) -> Bool {
-  pull = tension.amount.units * 100_000 * if tension.unit is :kilonewtons { 1000 } else { 1 }
-  meter = weight.amount.units * if weight.unit is :kilograms_per_meter { 980_665 } else { 100_000 }
-  pull > 5000 * meter
-}
-
-// `level` is the wire's position, from the top. These don't have its name yet.
-fn wire_notes(job: Job, trial: Trial, level: Size) -> List<Note> {
-  require level < job.wires.size
-
-  // The units are questioned, once and last, just if either day's tension is over the limit.
-  spec entered = job.wires[level]
-  spec is_over =
-    is_over_5_km(entered.hot, entered.weight) or is_over_5_km(entered.cold, entered.weight)
-  spec warning = Note { text: units_warning, tone: :warning }
-  claim if is_over { result.last() == warning }
-  claim every index, note in result {
-    if note == warning { is_over and index == result.size - 1 }
-  }
-
-  // A lower wire has its warning about the next one above, if that's due, and no other like it.
-  claim if level > 0
-      and mixed_gap_note(job, job.wires[level - 1], entered, trial.stock) is some(note) {
-    result.has(note)
-  }
-
-  claim every note in result {
-    if note.tone == :warning and note.text.starts_with("With ") {
-      level > 0 and mixed_gap_note(job, job.wires[level - 1], entered, trial.stock) == note
-    }
-  }
-
-  (wire, check) = (job.wires[level], trial.wires[level])
-  var all = shortfall_notes(job, job.wires[level..=level], check.spans, "too low")
-  if level > 0 {
-    above = job.wires[level - 1]
-    fault = "too close to {wire_name(above)}"
-    all += shortfall_notes(job, job.wires[level - 1..=level], check.gaps, fault)
-    if mixed_gap_note(job, above, wire, trial.stock) is some(note) { all.push(note) }
-  }
-
-  all += uplift_notes(job, check)
-  if wire.hot.newtons() > wire.cold.newtons() {
-    all.push(Note {
-      text: "The hot tension is above the cold one. Are they swapped?",
-      tone: :warning,
-    })
-  }
-
-  if Weather.all.any(weather => wire.tension(weather).exceeds_weight_of(5000, wire.weight)) {
-    all.push(Note { text: units_warning, tone: :warning })
-  }
-
-  all
-}
-
-fn named_notes(job: Job, trial: Trial, level: Size) -> List<Note> {
-  // Each of the wire's notes is kept, in order, with only its name put before it.
-  spec bare = wire_notes(job, trial, level)
-  claim result.size == bare.size
-  claim every index, note in bare {
-    result[index].tone == note.tone
-      and result[index].text == whose(job, job.wires[level]) + note.text
-  }
-
-  name = whose(job, job.wires[level])
-  wire_notes(job, trial, level).map(note => Note { ..note, text: name + note.text })
-}
-
-// They go wire by wire, from the top.
-fn notes(job: Job, trial: Trial) -> List<Note> {
-  // No wire's note is lost, and there are no others.
-  claim every level in 0..job.wires.size {
-    every note in named_notes(job, trial, level) { result.has(note) }
-  }
-
-  claim every note in result {
-    any level in 0..job.wires.size { named_notes(job, trial, level).has(note) }
-  }
-
-  claim if job.wires.size == 1 { result == wire_notes(job, trial, 0) }
-
-  List.filled_by(job.wires.size, level => named_notes(job, trial, level)).flat_map(each => each)
-}
 
 fn wire_basis(job: Job, wire: Wire) -> Text {
   "{whose(job, wire)}Wire {figure(wire.weight.amount)} {wire.weight.unit.symbol}. "
