@@ -1,6 +1,6 @@
 // Measures, arranges and draws a report's tables on the sheet.
 import markup
-import ./report { Table }
+import ./report_tables { Table }
 import ./svg { Anchor, Place }
 
 const text_size = 3.1
