@@ -6,7 +6,7 @@ import ./direction
 import ./findings { Note, notes, verdict }
 import ./job { Job, Wire }
 import ./plan { Plan }
-import ./report_tables { Table, gap_table, span_table, stock_table }
+import ./report_tables { Table, spot_table, stock_table }
 import ./requirements { Crossing }
 import ./wording { bare_meters, figure, whose }
 
@@ -61,9 +61,10 @@ pub fn Report.new(job: Job, plan: Plan) -> Report {
   claim result.notes == notes(job, plan.trials[plan.shown()])
   spec shown = plan.trials[plan.shown()]
   claim if job.has_lower_wires() {
-    result.tables == [span_table(job, shown), gap_table(job, shown), stock_table(job, plan)]
+    result.tables
+      == [spot_table(job, shown, :clearance), spot_table(job, shown, :gap), stock_table(job, plan)]
   } else {
-    result.tables == [span_table(job, shown), stock_table(job, plan)]
+    result.tables == [spot_table(job, shown, :clearance), stock_table(job, plan)]
   }
 
   // It has a line for each crossing that the poles are judged by, in order, and for no other.
@@ -73,8 +74,8 @@ pub fn Report.new(job: Job, plan: Plan) -> Report {
   }
 
   trial = plan.trials[plan.shown()]
-  var tables: List<Table> = [span_table(job, trial)]
-  if job.has_lower_wires() { tables.push(gap_table(job, trial)) }
+  var tables: List<Table> = [spot_table(job, trial, :clearance)]
+  if job.has_lower_wires() { tables.push(spot_table(job, trial, :gap)) }
   tables.push(stock_table(job, plan))
   Report {
     title: job.title,
