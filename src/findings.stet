@@ -1,7 +1,7 @@
 // Puts what a plan found into sentences: the verdict, and the notes about each wire.
 import ./direction
 import ./job { Job, Stock, Tension, Weather, Weight, Wire }
-import ./plan { Plan, SpanCheck, Trial, WireCheck, mixed_gap }
+import ./plan { Plan, SpanCheck, Trial, WireCheck, hot_over_cold_gap }
 import ./wording { Tone, force, meters, pole_name, span_name, station, whose, wire_name }
 
 pub data Note { text: Text, tone: Tone }
@@ -86,15 +86,15 @@ fn shortfall_notes(job: Job, wires: [Wire], checks: [SpanCheck], fault: Str) -> 
 
 // A loaded wire may run hot while the one under it stays cold. The warning is for the line's least
 // gap, in the first span that has it.
-fn mixed_gap_note(job: Job, above: Wire, wire: Wire, stock: Stock) -> Note? {
+fn hot_over_cold_note(job: Job, above: Wire, wire: Wire, stock: Stock) -> Note? {
   // There's a warning just if some span has less than the wire's gap.
   claim (result is none) == every span in 0..job.poles.size - 1 {
-    mixed_gap(job, above, wire, span, stock).clearance >= wire.gap
+    hot_over_cold_gap(job, above, wire, span, stock).clearance >= wire.gap
   }
 
   claim if result is some(note) { note.tone == :warning and note.text.starts_with("With ") }
 
-  gaps = List.filled_by(job.span_count(), span => mixed_gap(job, above, wire, span, stock))
+  gaps = List.filled_by(job.span_count(), span => hot_over_cold_gap(job, above, wire, span, stock))
   least = gaps.min_by(gap => gap.clearance) else panic("a line has a span")
   if least.clearance >= wire.gap { return none }
   Note {
@@ -143,13 +143,13 @@ fn wire_notes(job: Job, trial: Trial, level: Size) -> List<Note> {
 
   // A lower wire has its warning about the next one above, if that's due, and no other like it.
   claim if level > 0
-      and mixed_gap_note(job, job.wires[level - 1], entered, trial.stock) is some(note) {
+      and hot_over_cold_note(job, job.wires[level - 1], entered, trial.stock) is some(note) {
     result.has(note)
   }
 
   claim every note in result {
     if note.tone == :warning and note.text.starts_with("With ") {
-      level > 0 and mixed_gap_note(job, job.wires[level - 1], entered, trial.stock) == note
+      level > 0 and hot_over_cold_note(job, job.wires[level - 1], entered, trial.stock) == note
     }
   }
 
@@ -159,7 +159,7 @@ fn wire_notes(job: Job, trial: Trial, level: Size) -> List<Note> {
     above = job.wires[level - 1]
     fault = "too close to {wire_name(above)}"
     all += shortfall_notes(job, job.wires[level - 1..=level], check.gaps, fault)
-    if mixed_gap_note(job, above, wire, trial.stock) is some(note) { all.push(note) }
+    if hot_over_cold_note(job, above, wire, trial.stock) is some(note) { all.push(note) }
   }
 
   all += uplift_notes(job, check)

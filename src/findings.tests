@@ -236,7 +236,7 @@ fn expected_shortfalls(job: Job, wires: [Wire], checks: [SpanCheck], fault: Str)
 }
 
 // The warning about a lower wire that's cold while the one above is hot, by the model.
-fn expected_mixed_gap(job: Job, above: Wire, wire: Wire, stock: Stock) -> List<Note> {
+fn expected_hot_over_cold(job: Job, above: Wire, wire: Wire, stock: Stock) -> List<Note> {
   gaps = List.filled_by(job.poles.size - 1, span => {
     upper = model.curve(job, above, span, stock, :hot)
     model.closest_approach(upper, model.curve(job, wire, span, stock, :cold))
@@ -247,7 +247,7 @@ fn expected_mixed_gap(job: Job, above: Wire, wire: Wire, stock: Stock) -> List<N
   if least.rounded_down >= wire.gap { return [] }
 
   // The middle of a level span can be at 5.25, which either may round up or down.
-  spot = mixed_gap(job, above, wire, span, stock)
+  spot = hot_over_cold_gap(job, above, wire, span, stock)
   expect spot.station.is_near(least.station, 0.001)
   text = "With {above.name} hot and this wire cold, the gap is only {least.rounded_down} m "
     + "at station {station(spot.station)}."
@@ -289,7 +289,7 @@ test "the notes give each wire's low spans, gaps and warnings, and nothing else"
     if job.wires.get(level - 1) is some(above) {
       gaps = trial.wires[level].gaps
       own += expected_shortfalls(job, [above, wire], gaps, "too close to {above.name}")
-      own += expected_mixed_gap(job, above, wire, trial.stock)
+      own += expected_hot_over_cold(job, above, wire, trial.stock)
     }
 
     for note in own + expected_warnings(job, wire, trial.stock) {

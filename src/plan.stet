@@ -1,4 +1,4 @@
-// Tries each pole in stock, and chooses one.
+// Tries each pole in stock, and chooses one. A `level` is a wire's position, from the top.
 import ./job { Job, Stock, Weather, Wire }
 import ./requirements { Requirements }
 import ./span { Spot }
@@ -107,20 +107,18 @@ fn check_span(job: Job, wire: Wire, needs: Requirements, span: Size, stock: Stoc
   }
 }
 
-fn least_gap(
-  job: Job,
-  above: Wire,
-  wire: Wire,
-  span: Size,
-  stock: Stock,
-  weather_above: Weather,
-  weather: Weather,
-) -> Spot {
-  job.curve(wire, span, stock, weather).least_gap(
-    job.curve(above, span, stock, weather_above),
-    above.is_slacker_than(weather_above, wire, weather),
+// A wire at its tension for one of the two days.
+data Strung { wire: read Wire, weather: Weather }
+
+fn hot(wire: Wire) -> Strung { Strung { wire, weather: :hot } }
+fn cold(wire: Wire) -> Strung { Strung { wire, weather: :cold } }
+
+fn least_gap(job: Job, upper: Strung, lower: Strung, span: Size, stock: Stock) -> Spot {
+  job.curve(lower.wire, span, stock, lower.weather).least_gap(
+    job.curve(upper.wire, span, stock, upper.weather),
+    upper.wire.is_slacker_than(upper.weather, lower.wire, lower.weather),
     job.ground,
-    wire.gap,
+    lower.wire.gap,
   )
 }
 
@@ -152,13 +150,13 @@ fn check_gap(job: Job, above: Wire, wire: Wire, span: Size, stock: Stock) -> Spa
   claim if result.is_clear() { keeps_gap_at_poles(job, above, wire, span, stock) }
 
   SpanCheck {
-    hot: least_gap(job, above, wire, span, stock, :hot, :hot),
-    cold: least_gap(job, above, wire, span, stock, :cold, :cold),
+    hot: least_gap(job, hot(above), hot(wire), span, stock),
+    cold: least_gap(job, cold(above), cold(wire), span, stock),
   }
 }
 
 // A span's least gap under a hot wire, down to a cold one. No pole is judged by it.
-pub fn mixed_gap(job: Job, above: Wire, wire: Wire, span: Size, stock: Stock) -> Spot {
+pub fn hot_over_cold_gap(job: Job, above: Wire, wire: Wire, span: Size, stock: Stock) -> Spot {
   claim identical(
     result,
     job.curve(wire, span, stock, :cold).least_gap(
@@ -169,7 +167,7 @@ pub fn mixed_gap(job: Job, above: Wire, wire: Wire, span: Size, stock: Stock) ->
     ),
   )
 
-  least_gap(job, above, wire, span, stock, :hot, :cold)
+  least_gap(job, hot(above), cold(wire), span, stock)
 }
 
 // The cold wire's upward pull on a pole, in newtons. An end pole has wire on only one side.
@@ -191,33 +189,33 @@ fn uplift(job: Job, wire: Wire, pole: Size, stock: Stock) -> F64? {
   if pull > 0.0 { pull } else { none }
 }
 
-fn check_wire(job: Job, index: Size, stock: Stock) -> WireCheck {
+fn check_wire(job: Job, level: Size, stock: Stock) -> WireCheck {
   claim result.spans.size == job.poles.size - 1
   claim every span, check in result.spans {
     identical(
       check,
-      check_span(job, job.wires[index], job.requirements(job.wires[index]), span, stock),
+      check_span(job, job.wires[level], job.requirements(job.wires[level]), span, stock),
     )
   }
 
   claim every span, check in result.spans { check.is_sound(job, span) }
 
   // A lower wire is checked against the next one above, in every span.
-  claim result.gaps.size == if index == 0 { 0 } else { job.poles.size - 1 }
+  claim result.gaps.size == if level == 0 { 0 } else { job.poles.size - 1 }
   claim every span, check in result.gaps {
-    identical(check, check_gap(job, job.wires[index - 1], job.wires[index], span, stock))
+    identical(check, check_gap(job, job.wires[level - 1], job.wires[level], span, stock))
   }
 
   claim every span, check in result.gaps { check.is_sound(job, span) }
 
-  wire = job.wires[index]
-  gap_count = if index == 0 { 0 } else { job.span_count() }
+  wire = job.wires[level]
+  gap_count = if level == 0 { 0 } else { job.span_count() }
   needs = job.requirements(wire)
   WireCheck {
     spans: List.filled_by(job.span_count(), span => check_span(job, wire, needs, span, stock)),
     gaps: List.filled_by(
       gap_count,
-      span => check_gap(job, job.wires[index - 1], wire, span, stock),
+      span => check_gap(job, job.wires[level - 1], wire, span, stock),
     ),
     uplifts: List.filled_by(job.poles.size, pole => uplift(job, wire, pole, stock)),
   }
@@ -225,9 +223,9 @@ fn check_wire(job: Job, index: Size, stock: Stock) -> WireCheck {
 
 // It has a sound check for every span of every wire, and for every gap.
 spec fn Trial.covers(self, job: Job) -> Bool {
-  @wires.size == job.wires.size and every index, wire in @wires {
+  @wires.size == job.wires.size and every level, wire in @wires {
     wire.spans.size == job.poles.size - 1
-      and wire.gaps.size == (if index == 0 { 0 } else { job.poles.size - 1 })
+      and wire.gaps.size == (if level == 0 { 0 } else { job.poles.size - 1 })
       and (every span, check in wire.spans { check.is_sound(job, span) })
       and (every span, check in wire.gaps { check.is_sound(job, span) })
   }
@@ -235,9 +233,9 @@ spec fn Trial.covers(self, job: Job) -> Bool {
 
 fn try_pole(job: Job, stock: Stock) -> Trial {
   claim result.stock == stock and result.covers(job)
-  claim every index, wire in result.wires { identical(wire, check_wire(job, index, stock)) }
+  claim every level, wire in result.wires { identical(wire, check_wire(job, level, stock)) }
 
-  Trial { stock, wires: List.filled_by(job.wires.size, index => check_wire(job, index, stock)) }
+  Trial { stock, wires: List.filled_by(job.wires.size, level => check_wire(job, level, stock)) }
 }
 
 // The chosen trial passes and no shorter one does, or else none is chosen and none passes.
