@@ -1,7 +1,8 @@
 // Puts what a plan found into sentences: the verdict, and the notes about each wire.
 import ./direction
 import ./job { Job, Stock, Tension, Weather, Weight, Wire }
-import ./plan { Plan, SpanCheck, Trial, WireCheck, hot_over_cold_gap }
+import ./plan { Plan, SpanCheck, WireCheck }
+import ./span { Spot }
 import ./wording { Tone, force, meters, pole_name, span_name, station, whose, wire_name }
 
 pub data Note { text: Text, tone: Tone }
@@ -84,19 +85,9 @@ fn shortfall_notes(job: Job, wires: [Wire], checks: [SpanCheck], fault: Str) -> 
   notes
 }
 
-// A loaded wire may run hot while the one under it stays cold. The warning is for the line's least
-// gap, in the first span that has it.
-fn hot_over_cold_note(job: Job, above: Wire, wire: Wire, stock: Stock) -> Note? {
-  // There's a warning just if some span has less than the wire's gap.
-  claim (result is none) == every span in 0..job.poles.size - 1 {
-    hot_over_cold_gap(job, above, wire, span, stock).clearance >= wire.gap
-  }
+fn hot_over_cold_note(above: Wire, least: Spot) -> Note {
+  claim result.tone == :warning and result.text.starts_with("With ")
 
-  claim if result is some(note) { note.tone == :warning and note.text.starts_with("With ") }
-
-  gaps = List.filled_by(job.span_count(), span => hot_over_cold_gap(job, above, wire, span, stock))
-  least = gaps.min_by(gap => gap.clearance) else panic("a line has a span")
-  if least.clearance >= wire.gap { return none }
   Note {
     text: "With {wire_name(above)} hot and this wire cold, the gap is only {least.clearance} m "
       + "at station {station(least.station)}.",
@@ -128,7 +119,7 @@ spec fn is_over_5_km(tension: Tension, weight: Weight) -> Bool {
 }
 
 // `level` is the wire's position, from the top. These don't have its name yet.
-fn wire_notes(job: Job, trial: Trial, level: Size) -> List<Note> {
+fn wire_notes(job: Job, plan: Plan, level: Size) -> List<Note> {
   require level < job.wires.size
 
   // The units are questioned, once and last, just if either day's tension is over the limit.
@@ -142,24 +133,25 @@ fn wire_notes(job: Job, trial: Trial, level: Size) -> List<Note> {
   }
 
   // A lower wire has its warning about the next one above, if that's due, and no other like it.
-  claim if level > 0
-      and hot_over_cold_note(job, job.wires[level - 1], entered, trial.stock) is some(note) {
-    result.has(note)
+  claim if level > 0 and plan.hot_over_cold[level] is some(least) {
+    result.has(hot_over_cold_note(job.wires[level - 1], least))
   }
 
   claim every note in result {
     if note.tone == :warning and note.text.starts_with("With ") {
-      level > 0 and hot_over_cold_note(job, job.wires[level - 1], entered, trial.stock) == note
+      level > 0
+        and plan.hot_over_cold[level] is some(least)
+        and note == hot_over_cold_note(job.wires[level - 1], least)
     }
   }
 
-  (wire, check) = (job.wires[level], trial.wires[level])
+  (wire, check) = (job.wires[level], plan.trials[plan.shown()].wires[level])
   var all = shortfall_notes(job, job.wires[level..=level], check.spans, "too low")
   if level > 0 {
     above = job.wires[level - 1]
     fault = "too close to {wire_name(above)}"
     all += shortfall_notes(job, job.wires[level - 1..=level], check.gaps, fault)
-    if hot_over_cold_note(job, above, wire, trial.stock) is some(note) { all.push(note) }
+    if plan.hot_over_cold[level] is some(least) { all.push(hot_over_cold_note(above, least)) }
   }
 
   all += uplift_notes(job, check)
@@ -177,9 +169,9 @@ fn wire_notes(job: Job, trial: Trial, level: Size) -> List<Note> {
   all
 }
 
-fn named_notes(job: Job, trial: Trial, level: Size) -> List<Note> {
+fn named_notes(job: Job, plan: Plan, level: Size) -> List<Note> {
   // Each of the wire's notes is kept, in order, with only its name put before it.
-  spec bare = wire_notes(job, trial, level)
+  spec bare = wire_notes(job, plan, level)
   claim result.size == bare.size
   claim every index, note in bare {
     result[index].tone == note.tone
@@ -187,21 +179,21 @@ fn named_notes(job: Job, trial: Trial, level: Size) -> List<Note> {
   }
 
   name = whose(job, job.wires[level])
-  wire_notes(job, trial, level).map(note => Note { ..note, text: name + note.text })
+  wire_notes(job, plan, level).map(note => Note { ..note, text: name + note.text })
 }
 
-// They go wire by wire, from the top.
-pub fn notes(job: Job, trial: Trial) -> List<Note> {
+// They're for the pole that's shown, and go wire by wire from the top.
+pub fn notes(job: Job, plan: Plan) -> List<Note> {
   // No wire's note is lost, and there are no others.
   claim every level in 0..job.wires.size {
-    every note in named_notes(job, trial, level) { result.has(note) }
+    every note in named_notes(job, plan, level) { result.has(note) }
   }
 
   claim every note in result {
-    any level in 0..job.wires.size { named_notes(job, trial, level).has(note) }
+    any level in 0..job.wires.size { named_notes(job, plan, level).has(note) }
   }
 
-  claim if job.wires.size == 1 { result == wire_notes(job, trial, 0) }
+  claim if job.wires.size == 1 { result == wire_notes(job, plan, 0) }
 
-  List.filled_by(job.wires.size, level => named_notes(job, trial, level)).flat_map(each => each)
+  List.filled_by(job.wires.size, level => named_notes(job, plan, level)).flat_map(each => each)
 }

@@ -125,14 +125,14 @@ fn in_both_units(newtons: Int) -> List<Tension> {
 
 test "tensions are questioned just when the hot one is greater, in any units" {
   var job = job_file.parse(mill_road)
-  trial = Plan(job).trials[0]
+  plan = Plan(job)
   for hot in 1000..20_000 {
     for cold in hot - 1..=hot + 1 {
       for hot_tension in in_both_units(hot) {
         for cold_tension in in_both_units(cold) {
           job.wires[0].hot = hot_tension
           job.wires[0].cold = cold_tension
-          expect notes(job, trial).any(note => note.text.ends_with("swapped?")) == (hot > cold)
+          expect notes(job, plan).any(note => note.text.ends_with("swapped?")) == (hot > cold)
         }
       }
     }
@@ -170,7 +170,7 @@ test "the heaviest and the lightest wire are judged against the greatest tension
 
 test "units are questioned from one step over the limit, on either day, in any units" (_run: u32) {
   var job = job_file.parse(mill_road)
-  trial = Plan(job).trials[0]
+  plan = Plan(job)
   job.wires[0].hot = Tension { amount: 0.000001, unit: :newtons }
   job.wires[0].cold = job.wires[0].hot
 
@@ -186,7 +186,7 @@ test "units are questioned from one step over the limit, on either day, in any u
   for amount in limit - 1..=limit + 1 {
     tension = Tension { amount: Amount.units(amount), unit }
     if is_hot { job.wires[0].hot = tension } else { job.wires[0].cold = tension }
-    expect notes(job, trial).any(note => note.text == units_warning) == (amount > limit)
+    expect notes(job, plan).any(note => note.text == units_warning) == (amount > limit)
   }
 }
 
@@ -236,18 +236,18 @@ fn expected_shortfalls(job: Job, wires: [Wire], checks: [SpanCheck], fault: Str)
 }
 
 // The warning about a lower wire that's cold while the one above is hot, by the model.
-fn expected_hot_over_cold(job: Job, above: Wire, wire: Wire, stock: Stock) -> List<Note> {
+fn expected_hot_over_cold(job: Job, plan: Plan, level: Size) -> List<Note> {
+  (above, wire, stock) = (job.wires[level - 1], job.wires[level], job.stock[plan.shown()])
   gaps = List.filled_by(job.poles.size - 1, span => {
     upper = model.curve(job, above, span, stock, :hot)
     model.closest_approach(upper, model.curve(job, wire, span, stock, :cold))
   })
 
-  span = gaps.find_min_by(gap => gap.rounded_down) else panic("a line has a span")
-  least = gaps[span]
+  least = gaps.min_by(gap => gap.rounded_down) else panic("a line has a span")
   if least.rounded_down >= wire.gap { return [] }
 
   // The middle of a level span can be at 5.25, which either may round up or down.
-  spot = hot_over_cold_gap(job, above, wire, span, stock)
+  spot = plan.hot_over_cold[level] else panic("the plan missed a gap")
   expect spot.station.is_near(least.station, 0.001)
   text = "With {above.name} hot and this wire cold, the gap is only {least.rounded_down} m "
     + "at station {station(spot.station)}."
@@ -289,7 +289,7 @@ test "the notes give each wire's low spans, gaps and warnings, and nothing else"
     if job.wires.get(level - 1) is some(above) {
       gaps = trial.wires[level].gaps
       own += expected_shortfalls(job, [above, wire], gaps, "too close to {above.name}")
-      own += expected_hot_over_cold(job, above, wire, trial.stock)
+      own += expected_hot_over_cold(job, plan, level)
     }
 
     for note in own + expected_warnings(job, wire, trial.stock) {

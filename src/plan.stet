@@ -74,7 +74,14 @@ pub fn Trial.passes(self) -> Bool {
 }
 
 // There's a trial for each pole in stock, in the job's order, and `chosen` is a position in them.
-pub type Plan { pub readonly trials: List<Trial>, pub readonly chosen: Size? }
+// For each wire, `hot_over_cold` has the least gap that it's left when it's cold and the one above
+// is hot, if that's too little. No pole is judged by it, so it's found only for the one that's
+// shown.
+pub type Plan {
+  pub readonly trials: List<Trial>,
+  pub readonly chosen: Size?,
+  pub readonly hot_over_cold: List<Spot?>,
+}
   claim is_right_choice(@trials, @chosen)
 
 fn check_span(job: Job, wire: Wire, needs: Requirements, span: Size, stock: Stock) -> SpanCheck {
@@ -155,8 +162,8 @@ fn check_gap(job: Job, above: Wire, wire: Wire, span: Size, stock: Stock) -> Spa
   }
 }
 
-// A span's least gap under a hot wire, down to a cold one. No pole is judged by it.
-pub fn hot_over_cold_gap(job: Job, above: Wire, wire: Wire, span: Size, stock: Stock) -> Spot {
+// A span's least gap under a hot wire, down to a cold one.
+fn hot_over_cold_gap(job: Job, above: Wire, wire: Wire, span: Size, stock: Stock) -> Spot {
   claim identical(
     result,
     job.curve(wire, span, stock, :cold).least_gap(
@@ -168,6 +175,25 @@ pub fn hot_over_cold_gap(job: Job, above: Wire, wire: Wire, span: Size, stock: S
   )
 
   least_gap(job, hot(above), cold(wire), span, stock)
+}
+
+// A loaded wire may run hot while the one under it stays cold. If that leaves the wire at `level`
+// too little, this returns the line's least gap, in the first span that has it.
+fn hot_over_cold_shortfall(job: Job, level: Size, stock: Stock) -> Spot? {
+  require level < job.wires.size
+
+  // There's one just if some span has less than the wire's gap from the next one above.
+  claim (result is none)
+    == (level == 0 or every span in 0..job.poles.size - 1 {
+      hot_over_cold_gap(job, job.wires[level - 1], job.wires[level], span, stock).clearance
+        >= job.wires[level].gap
+    })
+
+  if level == 0 { return none }
+  (above, wire) = (job.wires[level - 1], job.wires[level])
+  gaps = List.filled_by(job.span_count(), span => hot_over_cold_gap(job, above, wire, span, stock))
+  least = gaps.min_by(gap => gap.clearance) else panic("a line has a span")
+  if least.clearance < wire.gap { least } else { none }
 }
 
 // The cold wire's upward pull on a pole, in newtons. An end pole has wire on only one side.
@@ -265,6 +291,10 @@ fn shortest_passing(trials: [Trial]) -> Size? {
   shortest
 }
 
+fn trial_to_show(trials: [Trial], chosen: Size?) -> Size {
+  chosen else trials.find_max_by(trial => trial.stock.height) else panic("a job has stock")
+}
+
 pub fn Plan.new(job: Job) -> Plan {
   // Every pole in stock is tried, with every wire in every span.
   claim result.trials.size == job.stock.size
@@ -283,9 +313,18 @@ pub fn Plan.new(job: Job) -> Plan {
     }
   }
 
+  // Every wire is also tried cold under a hot one, with the pole that's shown.
+  claim result.hot_over_cold.size == job.wires.size
+  claim every level, shortfall in result.hot_over_cold {
+    identical(shortfall, hot_over_cold_shortfall(job, level, result.trials[result.shown()].stock))
+  }
+
   trials = job.stock.map(stock => try_pole(job, stock))
   chosen = shortest_passing(trials)
-  Plan { trials, chosen }
+  stock = trials[trial_to_show(trials, chosen)].stock
+  hot_over_cold =
+    List.filled_by(job.wires.size, level => hot_over_cold_shortfall(job, level, stock))
+  Plan { trials, chosen, hot_over_cold }
 }
 
 // The position of the trial to draw. If none passes, it's the one that holds the top wire highest.
@@ -300,6 +339,5 @@ pub fn Plan.shown(self) -> Size {
   // The sheet draws a pole as the new one if it passes, so that has to mean that it was chosen.
   claim keeps_clear(@trials[result]) == (@chosen is not none)
 
-  if @chosen is some(chosen) { return chosen }
-  @trials.find_max_by(trial => trial.stock.height) else panic("a job has stock")
+  trial_to_show(@trials, @chosen)
 }

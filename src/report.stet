@@ -58,7 +58,7 @@ fn crossing_line(job: Job, crossing: Crossing) -> Text {
 
 pub fn Report.new(job: Job, plan: Plan) -> Report {
   claim result.verdict == verdict(job, plan)
-  claim result.notes == notes(job, plan.trials[plan.shown()])
+  claim result.notes == notes(job, plan)
   spec shown = plan.trials[plan.shown()]
   claim if job.has_lower_wires() {
     result.tables
@@ -80,7 +80,7 @@ pub fn Report.new(job: Job, plan: Plan) -> Report {
   Report {
     title: job.title,
     verdict: verdict(job, plan),
-    notes: notes(job, trial),
+    notes: notes(job, plan),
     basis: basis(job),
     counts: counts(job),
     crossings: job.crossings.map(crossing => crossing_line(job, crossing)),
