@@ -7,6 +7,22 @@ import ./wording { Tone, force, meters, pole_name, span_name, station, whose, wi
 
 pub data Note { text: Text, tone: Tone }
 
+// What a note about a wire can say, in the order that it's said.
+type Topic = shortfall | hot_over_cold | uplift | swapped_tensions | units
+
+fn Topic.tone(self) -> Tone {
+  // Only a shortfall rules a pole out.
+  claim result == if self is :shortfall { Tone.bad } else { Tone.warning }
+
+  match self {
+    :shortfall => :bad
+    :hot_over_cold | :uplift | :swapped_tensions | :units => :warning
+  }
+}
+
+// A note that doesn't have its wire's name yet.
+data WireNote { topic: Topic, text: Text }
+
 pub fn verdict(job: Job, plan: Plan) -> Note {
   // It tells the crew to set the pole that was chosen, in the broken one's place and at its own
   // depth, or else says that none passes.
@@ -70,40 +86,40 @@ fn advice(job: Job, wires: [Wire], span: Size) -> Text {
 }
 
 // Returns a note for each span that has too little, in which `fault` says of what.
-fn shortfall_notes(job: Job, wires: [Wire], checks: [SpanCheck], fault: Str) -> List<Note> {
-  claim every note in result { note.tone == :bad }
+fn shortfall_notes(job: Job, wires: [Wire], checks: [SpanCheck], fault: Str) -> List<WireNote> {
+  // This lets wire_notes prove that none of these is one of its warnings.
+  claim every note in result { note.topic == :shortfall }
 
-  var notes = List<Note>()
+  var notes = List<WireNote>()
   for span, check in checks {
     if check.is_clear() { continue }
     spot = check.tightest()
     text = "{span_name(job, span)} is {-spot.margin()} m {fault} at station "
       + "{station(spot.station)} on the {check.tighter_day().name} day.{advice(job, wires, span)}"
-    notes.push(Note { text, tone: :bad })
+    notes.push(WireNote { topic: :shortfall, text })
   }
 
   notes
 }
 
-fn hot_over_cold_note(above: Wire, least: Spot) -> Note {
-  claim result.tone == :warning and result.text.starts_with("With ")
-
-  Note {
+fn hot_over_cold_note(above: Wire, least: Spot) -> WireNote {
+  WireNote {
+    topic: :hot_over_cold,
     text: "With {wire_name(above)} hot and this wire cold, the gap is only {least.clearance} m "
       + "at station {station(least.station)}.",
-    tone: :warning,
   }
 }
 
-fn uplift_notes(job: Job, check: WireCheck) -> List<Note> {
-  claim every note in result { note.text.starts_with("The cold wire ") }
+fn uplift_notes(job: Job, check: WireCheck) -> List<WireNote> {
+  // This lets wire_notes prove that none of these repeats one of its other warnings.
+  claim every note in result { note.topic == :uplift and note.text != units_warning }
 
-  var notes = List<Note>()
+  var notes = List<WireNote>()
   for pole, uplift in check.uplifts {
     newtons = uplift else continue
     var text = "The cold wire would pull {pole_name(job, pole)} upward with {force(newtons)}."
     if pole == 0 or pole == job.span_count() { text += " That leaves out any span beyond it." }
-    notes.push(Note { text, tone: :warning })
+    notes.push(WireNote { topic: :uplift, text })
   }
 
   notes
@@ -118,18 +134,22 @@ spec fn is_over_5_km(tension: Tension, weight: Weight) -> Bool {
   pull > 5000 * meter
 }
 
-// `level` is the wire's position, from the top. These don't have its name yet.
-fn wire_notes(job: Job, plan: Plan, level: Size) -> List<Note> {
+// `level` is the wire's position, from the top.
+fn wire_notes(job: Job, plan: Plan, level: Size) -> List<WireNote> {
   require level < job.wires.size
 
   // The units are questioned, once and last, just if either day's tension is over the limit.
   spec entered = job.wires[level]
   spec is_over =
     is_over_5_km(entered.hot, entered.weight) or is_over_5_km(entered.cold, entered.weight)
-  spec warning = Note { text: units_warning, tone: :warning }
-  claim if is_over { result.last() == warning }
+  claim if is_over {
+    result.last() == WireNote { topic: :units, text: units_warning }
+  }
+
   claim every index, note in result {
-    if note == warning { is_over and index == result.size - 1 }
+    if note.topic != :shortfall and note.text == units_warning {
+      is_over and index == result.size - 1
+    }
   }
 
   // A lower wire has its warning about the next one above, if that's due, and no other like it.
@@ -138,7 +158,7 @@ fn wire_notes(job: Job, plan: Plan, level: Size) -> List<Note> {
   }
 
   claim every note in result {
-    if note.tone == :warning and note.text.starts_with("With ") {
+    if note.topic == :hot_over_cold {
       level > 0
         and plan.hot_over_cold[level] is some(least)
         and note == hot_over_cold_note(job.wires[level - 1], least)
@@ -156,14 +176,14 @@ fn wire_notes(job: Job, plan: Plan, level: Size) -> List<Note> {
 
   all += uplift_notes(job, check)
   if wire.hot.newtons() > wire.cold.newtons() {
-    all.push(Note {
+    all.push(WireNote {
+      topic: :swapped_tensions,
       text: "The hot tension is above the cold one. Are they swapped?",
-      tone: :warning,
     })
   }
 
   if Weather.all.any(weather => wire.tension(weather).exceeds_weight_of(5000, wire.weight)) {
-    all.push(Note { text: units_warning, tone: :warning })
+    all.push(WireNote { topic: :units, text: units_warning })
   }
 
   all
@@ -174,12 +194,12 @@ fn named_notes(job: Job, plan: Plan, level: Size) -> List<Note> {
   spec bare = wire_notes(job, plan, level)
   claim result.size == bare.size
   claim every index, note in bare {
-    result[index].tone == note.tone
+    result[index].tone == note.topic.tone()
       and result[index].text == whose(job, job.wires[level]) + note.text
   }
 
   name = whose(job, job.wires[level])
-  wire_notes(job, plan, level).map(note => Note { ..note, text: name + note.text })
+  wire_notes(job, plan, level).map(note => Note { text: name + note.text, tone: note.topic.tone() })
 }
 
 // They're for the pole that's shown, and go wire by wire from the top.
@@ -193,7 +213,11 @@ pub fn notes(job: Job, plan: Plan) -> List<Note> {
     any level in 0..job.wires.size { named_notes(job, plan, level).has(note) }
   }
 
-  claim if job.wires.size == 1 { result == wire_notes(job, plan, 0) }
+  // A wire that's alone has its notes as they are, with no name.
+  claim if job.wires.size == 1 {
+    result
+      == wire_notes(job, plan, 0).map(note => Note { text: note.text, tone: note.topic.tone() })
+  }
 
   List.filled_by(job.wires.size, level => named_notes(job, plan, level)).flat_map(each => each)
 }
