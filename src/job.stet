@@ -77,6 +77,11 @@ pub fn Wire.own_figure(self, crossing: Crossing) -> Required? {
   @own_figures.get((crossing.from, crossing.to))
 }
 
+// How far above the ground it is on a pole that holds the top wire at `top`.
+pub fn Wire.height_on(self, pole: Size, top: Height) -> Meters {
+  if @fixed_heights.get(pole) is some(fixed) { fixed } else { top - @below }
+}
+
 pub fn Wire.tension(self, weather: Weather) -> Tension {
   match weather {
     :hot => @hot
@@ -169,8 +174,7 @@ pub fn Job.height(self, wire: Wire, pole: Size, stock: Stock) -> Meters {
     (none, none) => stock.height.units - wire.below.units
   }
 
-  top = @poles[pole].height else stock.height
-  if wire.fixed_heights.get(pole) is some(fixed) { fixed } else { top - wire.below }
+  wire.height_on(pole, @poles[pole].height else stock.height)
 }
 
 pub fn Job.support(self, wire: Wire, pole: Size, stock: Stock) -> Support {

@@ -157,7 +157,7 @@ fn LowerWire.refuse_slack(self, job: Job) {
 fn Draft.refuse_buried_wire(self, job: Job, lower: LowerWire) {
   buried = "{lower.wire.name} wouldn't be above ground on"
   for index, pole in job.poles {
-    if pole.height is not none and job.height(lower.wire, index, job.stock[0]) <= 0 {
+    if pole.height is some(top) and lower.wire.height_on(index, top) <= 0 {
       fail clash(lower.below_line, @poles[index].line, "{buried} {pole.name}")
     }
   }
@@ -174,9 +174,8 @@ fn Draft.refuse_buried_wire(self, job: Job, lower: LowerWire) {
 fn Draft.refuse_wire_out_of_order(self, job: Job, lower: LowerWire, above: LowerWire?) {
   upper = above?.wire else job.wires[0]
   for index, pole in job.poles {
-    if pole.height is none { continue }
-    stock = job.stock[0]  // Any would do, for an old pole.
-    if job.height(lower.wire, index, stock) < job.height(upper, index, stock) { continue }
+    top = pole.height else continue
+    if lower.wire.height_on(index, top) < upper.height_on(index, top) { continue }
 
     message = "{lower.wire.name} isn't under {upper.name} on {pole.name}"
     upper_line = match above {
