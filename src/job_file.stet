@@ -31,8 +31,9 @@ table Keyword | form: Str {
   wire        | "wire NAME, and then below, gap, weight, hot, cold, clearance or at"
 }
 
-fn Keyword.misused(self) -> Mistake { Mistake { message: "expected: {@form}" } }
-fn Keyword.missing(self) -> Mistake { Mistake { message: "a line is missing: {@form}" } }
+// A `form` says how a line is written.
+fn misused(form: Str) -> Mistake { Mistake { message: "expected: {form}" } }
+fn missing(form: Str) -> Mistake { Mistake { message: "a line is missing: {form}" } }
 
 data StockEntry { length: Height, buried: Distance }
 
@@ -55,6 +56,8 @@ type Draft {
 }
 
 fn not_a(word: Str, expected: Str) -> Mistake { Mistake { message: "'{word}' isn't {expected}" } }
+
+fn not_one_of(word: Str, names: [Str]) -> Mistake { not_a(word, "one of: " + names.join(", ")) }
 
 fn meters(word: Str) -> Meters {
   Meters.read(word) else fail not_a(word, "a number of meters with at most 3 decimals")
@@ -148,7 +151,7 @@ fn crossing_name(words: [Str]) -> Text {
 }
 
 fn Draft.add_crossing(edit self, line: Int, words: [Str]) {
-  [clearance, "from", start, "to", end, ..] = words else fail Keyword.clearance.misused()
+  [clearance, "from", start, "to", end, ..] = words else fail misused(Keyword.clearance.form)
   from = station(start)
   to = station(end)
   if to <= from {
@@ -181,13 +184,13 @@ fn Draft.add(edit self, line: Int, keyword: Keyword, words: [Str]) {
       @stock.push(OnLine { line, value: entry })
     }
     (:wire, [name, fact, ..]) => @add_wire_line(line, name, fact, words[2..])
-    else => fail keyword.misused()
+    else => fail misused(keyword.form)
   }
 }
 
 fn Draft.checked_poles(self, ground: Ground) -> List<Pole> {
-  if @poles.all(pole => pole.value.height is not none) { fail Keyword.replace.missing() }
-  if @poles.size < 2 { fail Keyword.pole.missing() }
+  if @poles.all(pole => pole.value.height is not none) { fail missing(Keyword.replace.form) }
+  if @poles.size < 2 { fail missing(Keyword.pole.form) }
   if @poles.first_where(pole => not ground.covers(pole.value.station)) is some(pole) {
     fail Mistake { line: pole.line, message: "{pole.value.name} is beyond the measured ground" }
   }
@@ -206,8 +209,8 @@ fn Draft.checked_crossings(self, start: Station, end: Station) -> List<Crossing>
 }
 
 fn Draft.checked_stock(self) -> List<Stock> {
-  below_top = @below_top else fail Keyword.attach.missing()
-  if @stock.is_empty() { fail Keyword.stock.missing() }
+  below_top = @below_top else fail missing(Keyword.attach.form)
+  if @stock.is_empty() { fail missing(Keyword.stock.form) }
   @stock.map(entry => {
     wire = Height.of(entry.value.length - entry.value.buried - below_top) else fail Mistake {
       line: entry.line,
@@ -240,13 +243,13 @@ fn Draft.finish(self) -> Job {
 
   ground = Ground { points: @points }
   poles = @checked_poles(ground)
-  clearance = @everywhere else fail Mistake { message: "a line is missing: clearance METERS" }
+  clearance = @everywhere else fail missing("clearance METERS")
   crossings = @checked_crossings(poles[0].station, poles[poles.size - 1].station)
   top = Wire {
     name: top_name,
-    weight: @weight else fail Keyword.weight.missing(),
-    hot: @hot else fail Keyword.hot.missing(),
-    cold: @cold else fail Keyword.cold.missing(),
+    weight: @weight else fail missing(Keyword.weight.form),
+    hot: @hot else fail missing(Keyword.hot.form),
+    cold: @cold else fail missing(Keyword.cold.form),
     clearance,
   }
 
@@ -282,8 +285,7 @@ fn Draft.read_line(edit self, line: Int, text: Str) {
 
   words = words_before_comment(text)
   first = words.first() else return
-  keyword = Keyword.from_name(first)
-    else fail not_a(first, "one of: " + Keyword.all.map(each => each.name).join(", "))
+  keyword = Keyword.from_name(first) else fail not_one_of(first, Keyword.all.map(each => each.name))
   @add(line, keyword, words[1..])
 }
 

@@ -45,7 +45,7 @@ fn WireDraft.add(edit self, line: Int, fact: Fact, words: [Str]) {
       if @fixed_heights.has(pole) { fail repeated("{what} on {pole}") }
       @fixed_heights[pole] = OnLine { line, value: height(up) }
     }
-    else => fail Mistake { message: "expected: {fact.form}" }
+    else => fail misused(fact.form)
   }
 }
 
@@ -54,14 +54,13 @@ fn Draft.add_wire_line(edit self, line: Int, name: Str, word: Str, rest: [Str]) 
     fail Mistake { message: "{top_name} is the top wire, so a lower one needs another name" }
   }
 
-  fact = Fact.from_name(word)
-    else fail not_a(word, "one of: " + Fact.all.map(each => each.name).join(", "))
+  fact = Fact.from_name(word) else fail not_one_of(word, Fact.all.map(each => each.name))
   @lower_wires.get_or_insert(name, WireDraft { name }).add(line, fact, rest)
 }
 
 fn WireDraft.missing(self, fact: Fact) -> Mistake {
   first_form = fact.form.cut(',').0
-  Mistake { message: "a line is missing: {first_form.replace("NAME", @name)}" }
+  missing(first_form.replace("NAME", @name))
 }
 
 // A wire that has all its lines, and the numbers of those that a refusal may point to.
