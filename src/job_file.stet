@@ -37,16 +37,13 @@ fn missing(form: Str) -> Mistake { Mistake { message: "a line is missing: {form}
 
 data StockEntry { length: Height, buried: Distance }
 
-// A fact that can only be checked once the whole file is read.
+// A value keeps its line, in case it's refused once the whole file is read.
 data OnLine<T> { line: Int, value: T }
 
-// What the lines so far have said.
+// What the lines so far have said. The lower wires go by their names.
 type Draft {
   title: Text? = none,
-  weight: Weight? = none,
-  hot: Tension? = none,
-  cold: Tension? = none,
-  everywhere: Required? = none,
+  top: WireDraft = WireDraft { name: top_name },
   below_top: Distance? = none,
   points: List<Point> = [],
   crossings: List<OnLine<Crossing>> = [],
@@ -168,10 +165,10 @@ fn Draft.add_crossing(edit self, line: Int, words: [Str]) {
 fn Draft.add(edit self, line: Int, keyword: Keyword, words: [Str]) {
   match (keyword, words) {
     (:title, [_, ..]) => set_once(edit @title, words.join(" "), "the title")
-    (:weight, [number, unit]) => set_once(edit @weight, weight(number, unit), "the weight")
-    (:hot, [number, unit]) => set_once(edit @hot, tension(number, unit), "the hot tension")
-    (:cold, [number, unit]) => set_once(edit @cold, tension(number, unit), "the cold tension")
-    (:clearance, [least]) => set_once(edit @everywhere, required(least), "the general clearance")
+    (:weight, [_, _]) => @top.add(line, :weight, words, "the weight")
+    (:hot, [_, _]) => @top.add(line, :hot, words, "the hot tension")
+    (:cold, [_, _]) => @top.add(line, :cold, words, "the cold tension")
+    (:clearance, [_]) => @top.add(line, :clearance, words, "the general clearance")
     (:clearance, _) => @add_crossing(line, words)
     (:ground, [at, up]) => @add_point(Point { station: station(at), elevation: elevation(up) })
     (:pole, [name, "at", at, "wire", up]) =>
@@ -221,21 +218,6 @@ fn Draft.checked_stock(self) -> List<Stock> {
   })
 }
 
-// A span of five times the catenary's parameter sags by more than its own length. No line is strung
-// like that, and the sag soon grows past what a float can hold.
-fn refuse_slack_wire(job: Job, wire: Wire, weather: Weather) {
-  whose = if job.has_lower_wires() { "{wire.name}: " } else { "" }
-  for span in 0..job.span_count() {
-    (left, right) = (job.poles[span], job.poles[span + 1])
-    if F64(right.station - left.station) > 5.0 * wire.parameter(weather) {
-      fail Mistake {
-        message: "{whose}from {left.name} to {right.name}, the {weather.name} wire would sag by "
-          + "more than the span is long, so check the weight, the tension and their units",
-      }
-    }
-  }
-}
-
 fn Draft.finish(self) -> Job {
   if @points.size < 2 {
     fail Mistake { message: "at least two ground points are needed" }
@@ -243,28 +225,20 @@ fn Draft.finish(self) -> Job {
 
   ground = Ground { points: @points }
   poles = @checked_poles(ground)
-  clearance = @everywhere else fail missing("clearance METERS")
-  crossings = @checked_crossings(poles[0].station, poles[poles.size - 1].station)
-  top = Wire {
-    name: top_name,
-    weight: @weight else fail missing(Keyword.weight.form),
-    hot: @hot else fail missing(Keyword.hot.form),
-    cold: @cold else fail missing(Keyword.cold.form),
-    clearance,
-  }
 
-  lower_wires = @checked_lower_wires(poles, crossings)
+  // A job with no general clearance is told so before its crossings are looked at.
+  if @top.clearance is none { fail missing("clearance METERS") }
+  crossings = @checked_crossings(poles[0].station, poles[poles.size - 1].station)
   job = Job {
     title: @title else "Overhead line sag profile",
-    wires: [top] + lower_wires.map(lower => lower.wire),
+    wires: [@top.finish()] + @checked_lower_wires(poles, crossings),
     ground,
     crossings,
     poles,
     stock: @checked_stock(),
   }
 
-  for weather in Weather.all { refuse_slack_wire(job, top, weather) }
-  @refuse_impossible_wires(job, lower_wires)
+  @refuse_impossible_wires(job)
   job
 }
 

@@ -86,6 +86,12 @@ expect changing("4.2 kN", "4.2 N").starts_with("from #1 to B, the cold wire woul
 expect changing("replace B at 100", "pole B at 100 wire 8")
   == "a line is missing: replace NAME at STATION"
 
+expect changing("hot 1500 N", "") == "a line is missing: hot NUMBER N, or hot NUMBER kN"
+expect adding("cold 4 kN") == "11: the cold tension is already given"
+
+expect changing("clearance 5.5", "clearance 7 from 100 to 140")
+  == "a line is missing: clearance METERS"
+
 expect adding("ground 100 5") == "11: each ground point needs a greater station than the one before"
 expect adding("pole C at 100 wire 8") == "11: each pole needs a greater station than the one before"
 expect adding("clearance 7 from 40 to 40") == "11: a crossing has to end after it starts"

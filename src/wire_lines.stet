@@ -1,4 +1,4 @@
-// Reads the lines that describe lower wires.
+// Reads the lines that describe wires, and refuses wires that couldn't hang that way.
 part of job_file
 
 table Fact  | form: Str {
@@ -11,31 +11,33 @@ table Fact  | form: Str {
   at        | "wire NAME at HEIGHT on POLE"
 }
 
-// What the lines so far have said about one wire. Its fixed heights go by the pole's name.
+// What the lines so far have said about one wire. Its fixed heights go by the pole's name. Top has
+// only a weight, tensions and a clearance, whose lines leave out "wire NAME".
 type WireDraft {
   name: Text,
   below: OnLine<Height>? = none,
-  gap: Required? = none,
+  gap: OnLine<Required>? = none,
   weight: OnLine<Weight>? = none,
   hot: OnLine<Tension>? = none,
   cold: OnLine<Tension>? = none,
-  clearance: Required? = none,
+  clearance: OnLine<Required>? = none,
   fixed_heights: Map<Text, OnLine<Height>> = Map(),
   own_figures: Map<(Station, Station), OnLine<Required>> = Map(),
 }
 
-fn WireDraft.add(edit self, line: Int, fact: Fact, words: [Str]) {
-  what = "'{fact.name}' for {@name}"
+// `what` is how a refusal speaks of the fact, if it's given twice.
+fn WireDraft.add(edit self, line: Int, fact: Fact, words: [Str], what: Str) {
   match (fact, words) {
     (:below, [down]) => set_once(edit @below, OnLine { line, value: height(down) }, what)
-    (:gap, [least]) => set_once(edit @gap, required(least), what)
+    (:gap, [least]) => set_once(edit @gap, OnLine { line, value: required(least) }, what)
     (:weight, [number, unit]) =>
       set_once(edit @weight, OnLine { line, value: weight(number, unit) }, what)
     (:hot, [number, unit]) =>
       set_once(edit @hot, OnLine { line, value: tension(number, unit) }, what)
     (:cold, [number, unit]) =>
       set_once(edit @cold, OnLine { line, value: tension(number, unit) }, what)
-    (:clearance, [least]) => set_once(edit @clearance, required(least), what)
+    (:clearance, [least]) =>
+      set_once(edit @clearance, OnLine { line, value: required(least) }, what)
     (:clearance, [least, "from", from, "to", to]) => {
       stations = (station(from), station(to))
       if @own_figures.has(stations) { fail repeated("{what} from {from} to {to}") }
@@ -55,47 +57,38 @@ fn Draft.add_wire_line(edit self, line: Int, name: Str, word: Str, rest: [Str]) 
   }
 
   fact = Fact.from_name(word) else fail not_one_of(word, Fact.all.map(each => each.name))
-  @lower_wires.get_or_insert(name, WireDraft { name }).add(line, fact, rest)
+  edit draft = @lower_wires.get_or_insert(name, WireDraft { name })
+  draft.add(line, fact, rest, "'{fact.name}' for {name}")
 }
 
+// Top's line would have the fact for its keyword. A lower wire is shown only the first form.
 fn WireDraft.missing(self, fact: Fact) -> Mistake {
-  first_form = fact.form.cut(',').0
-  missing(first_form.replace("NAME", @name))
-}
-
-// A wire that has all its lines, and the numbers of those that a refusal may point to.
-data LowerWire {
-  wire: Wire,
-  below_line: Int,
-  weight_line: Int,
-  hot_line: Int,
-  cold_line: Int,
-  at_lines: Map<Size, Int>,
-}
-
-fn WireDraft.finish(self, poles: [Pole], crossings: [Crossing]) -> LowerWire {
-  below = @below else fail @missing(:below)
-  gap = @gap else fail @missing(:gap)
-  heft = @weight else fail @missing(:weight)
-  hot = @hot else fail @missing(:hot)
-  cold = @cold else fail @missing(:cold)
-  clearance = @clearance else fail @missing(:clearance)
-  var wire = Wire {
-    name: @name,
-    weight: heft.value,
-    hot: hot.value,
-    cold: cold.value,
-    clearance,
-    below: below.value,
-    gap,
+  if @name == top_name and Keyword.from_name(fact.name) is some(keyword) {
+    return missing(keyword.form)
   }
 
-  var at_lines = Map<Size, Int>()
+  missing(fact.form.cut(',').0.replace("NAME", @name))
+}
+
+// Returns a wire with the facts that every wire needs, which are all that Top has.
+fn WireDraft.finish(self) -> Wire {
+  Wire {
+    name: @name,
+    weight: @weight?.value else fail @missing(:weight),
+    hot: @hot?.value else fail @missing(:hot),
+    cold: @cold?.value else fail @missing(:cold),
+    clearance: @clearance?.value else fail @missing(:clearance),
+  }
+}
+
+fn WireDraft.finish_lower(self, poles: [Pole], crossings: [Crossing]) -> Wire {
+  below = @below?.value else fail @missing(:below)
+  gap = @gap?.value else fail @missing(:gap)
+  var wire = Wire { ..@finish(), below, gap }
   for name, fixed in @fixed_heights {
     pole = poles.find_where(each => each.name == name)
       else fail Mistake { line: fixed.line, message: "there's no pole named {name}" }
     wire.fixed_heights[pole] = fixed.value
-    at_lines[pole] = fixed.line
   }
 
   for stations, own in @own_figures {
@@ -108,14 +101,19 @@ fn WireDraft.finish(self, poles: [Pole], crossings: [Crossing]) -> LowerWire {
     wire.own_figures[stations] = own.value
   }
 
-  LowerWire {
-    wire,
-    below_line: below.line,
-    weight_line: heft.line,
-    hot_line: hot.line,
-    cold_line: cold.line,
-    at_lines,
-  }
+  wire
+}
+
+// Returns the draft that a lower wire was made from, for the lines that a refusal points to.
+fn Draft.source(self, lower: Wire) -> read WireDraft { @lower_wires[lower.name] }
+
+fn line_of<T>(fact: OnLine<T>?) -> Int { fact?.line else panic("a finished wire has every line") }
+
+fn Draft.below_line(self, lower: Wire) -> Int { line_of(@source(lower).below) }
+
+// It's none unless the wire has a fixed height on that pole.
+fn Draft.at_line(self, lower: Wire, pole: Pole) -> Int? {
+  @source(lower).fixed_heights.get(pole.name)?.line
 }
 
 // The mistake could be in either line, and is more likely in the first.
@@ -124,73 +122,84 @@ fn clash(line: Int, other: Int, message: Str) -> Mistake {
 }
 
 // Returns them from the top down.
-fn Draft.checked_lower_wires(self, poles: [Pole], crossings: [Crossing]) -> List<LowerWire> {
-  var lower = @lower_wires.map((_, draft) => draft.finish(poles, crossings))
-  lower.sort_by(each => (each.wire.below, each.below_line))
-  for index in 1..lower.size {
-    (first, second) = (lower[index - 1], lower[index])
-    if first.wire.below == second.wire.below {
-      fail clash(
-        second.below_line,
-        first.below_line,
-        "{second.wire.name} is as far below {top_name} as {first.wire.name} is",
-      )
+fn Draft.checked_lower_wires(self, poles: [Pole], crossings: [Crossing]) -> List<Wire> {
+  var wires = @lower_wires.map((_, draft) => draft.finish_lower(poles, crossings))
+  wires.sort_by(wire => (wire.below, @below_line(wire)))
+  for index in 1..wires.size {
+    (first, second) = (wires[index - 1], wires[index])
+    if first.below == second.below {
+      message = "{second.name} is as far below {top_name} as {first.name} is"
+      fail clash(@below_line(second), @below_line(first), message)
     }
   }
 
-  lower
+  wires
 }
 
-fn LowerWire.refuse_slack(self, job: Job) {
+// A span of five times the catenary's parameter sags by more than its own length. No line is strung
+// like that, and the sag soon grows past what a float can hold.
+fn refuse_slack_wire(job: Job, wire: Wire, weather: Weather) {
+  whose = if job.has_lower_wires() { "{wire.name}: " } else { "" }
+  for span in 0..job.span_count() {
+    (left, right) = (job.poles[span], job.poles[span + 1])
+    if F64(right.station - left.station) > 5.0 * wire.parameter(weather) {
+      fail Mistake {
+        message: "{whose}from {left.name} to {right.name}, the {weather.name} wire would sag by "
+          + "more than the span is long, so check the weight, the tension and their units",
+      }
+    }
+  }
+}
+
+fn Draft.refuse_slack_lower_wire(self, job: Job, lower: Wire) {
+  source = @source(lower)
   for weather in Weather.all {
-    refuse_slack_wire(job, @wire, weather) catch mistake {
-      fail clash(
-        if weather is :hot { @hot_line } else { @cold_line },
-        @weight_line,
-        mistake.message,
-      )
+    refuse_slack_wire(job, lower, weather) catch mistake {
+      tension_line = if weather is :hot { line_of(source.hot) } else { line_of(source.cold) }
+      fail clash(tension_line, line_of(source.weight), mistake.message)
     }
   }
 }
 
-fn Draft.refuse_buried_wire(self, job: Job, lower: LowerWire) {
-  buried = "{lower.wire.name} wouldn't be above ground on"
+fn Draft.refuse_buried_wire(self, job: Job, lower: Wire) {
+  buried = "{lower.name} wouldn't be above ground on"
   for index, pole in job.poles {
-    if pole.height is some(top) and lower.wire.height_on(index, top) <= 0 {
-      fail clash(lower.below_line, @poles[index].line, "{buried} {pole.name}")
+    if pole.height is some(top) and lower.height_on(index, top) <= 0 {
+      fail clash(@below_line(lower), @poles[index].line, "{buried} {pole.name}")
     }
   }
 
   replaced = job.replaced()
   for index, stock in job.stock {
-    if job.height(lower.wire, replaced, stock) <= 0 {
-      fail clash(lower.below_line, @stock[index].line, "{buried} a pole in stock")
+    if lower.height_on(replaced, stock.height) <= 0 {
+      fail clash(@below_line(lower), @stock[index].line, "{buried} a pole in stock")
     }
   }
 }
 
-// `above` is none if the wire before it is the top one. On the new pole, it's only a gap.
-fn Draft.refuse_wire_out_of_order(self, job: Job, lower: LowerWire, above: LowerWire?) {
-  upper = above?.wire else job.wires[0]
+// On the new pole, a wire that isn't under the one before it has only too small a gap.
+fn Draft.refuse_wire_out_of_order(self, job: Job, upper: Wire, lower: Wire) {
   for index, pole in job.poles {
     top = pole.height else continue
-    if lower.wire.height_on(index, top) < upper.height_on(index, top) { continue }
+    if lower.height_on(index, top) < upper.height_on(index, top) { continue }
 
-    message = "{lower.wire.name} isn't under {upper.name} on {pole.name}"
-    upper_line = match above {
-      some(other) => other.at_lines.get(index) else other.below_line
-      none => @poles[index].line
+    message = "{lower.name} isn't under {upper.name} on {pole.name}"
+    upper_line = if upper.name == top_name {
+      @poles[index].line
+    } else {
+      @at_line(upper, pole) else @below_line(upper)
     }
 
-    if lower.at_lines.get(index) is some(line) { fail clash(line, upper_line, message) }
-    fail clash(upper_line, lower.below_line, message)
+    if @at_line(lower, pole) is some(line) { fail clash(line, upper_line, message) }
+    fail clash(upper_line, @below_line(lower), message)
   }
 }
 
-fn Draft.refuse_impossible_wires(self, job: Job, lower_wires: [LowerWire]) {
-  for index, lower in lower_wires {
-    lower.refuse_slack(job)
-    @refuse_buried_wire(job, lower)
-    @refuse_wire_out_of_order(job, lower, lower_wires.get(index - 1))
+fn Draft.refuse_impossible_wires(self, job: Job) {
+  for weather in Weather.all { refuse_slack_wire(job, job.wires[0], weather) }
+  for level in 1..job.wires.size {
+    @refuse_slack_lower_wire(job, job.wires[level])
+    @refuse_buried_wire(job, job.wires[level])
+    @refuse_wire_out_of_order(job, job.wires[level - 1], job.wires[level])
   }
 }
