@@ -23,10 +23,17 @@ Options is cli.Cli {
   job as "JOB", out as "-o --out FILE", paper as "--paper SIZE"
 }
 
-type BadOutput { error: io.Error }
+// Its bytes are kept so that --out can be compared with them.
+data JobFile { bytes: List<u8>, job: Job }
 
 fn parse_job(bytes: [u8]) -> Job {
   job_file.parse(bytes.utf8() else fail Mistake { message: "the job isn't UTF-8 text" })
+}
+
+fn read_job(source: cli.FileOrDash) -> JobFile {
+  bytes = io.reader_or_stdin(source.path()).read_all()
+  job = parse_job(bytes)
+  JobFile { bytes, job }
 }
 
 fn is_job(bytes: [u8]) -> Bool {
@@ -52,23 +59,17 @@ spec fn is_expendable(saved: List<u8>?) -> Bool {
   contents.size == 0 or contents.contains("Read from the job:")
 }
 
-// This goes by what the file holds, since a job that comes through a pipe can't be traced to its
-// file. A script may have read the first lines itself, or edited the job on its way.
-fn refuse_overwriting(job_bytes: [u8], out: cli.File) {
-  saved = saved_contents(out.path()) catch error { fail BadOutput { error } }
-  contents = saved else return
-  if contents.ends_with(job_bytes) { fail Mistake { message: "--out is the job file" } }
-  if is_job(contents) { fail Mistake { message: "--out is a job file" } }
-  if not contents.is_empty() and not contents.contains(counts_heading) {
-    fail Mistake { message: "--out is not an earlier sheet or report" }
-  }
-}
-
-fn read_job(options: Options) -> Job {
-  bytes = io.reader_or_stdin(options.job.path()).read_all()
-  job = parse_job(bytes)
-  if options.out is some(out) { refuse_overwriting(bytes, out) }
-  job
+// Saving may replace only an empty file, or an earlier sheet or report, which is known by its
+// words. Returns why a file with these contents has to be kept, or none if it may go.
+//
+// The two checks for a job come first, since a job may quote those words in a comment. They go by
+// what the file holds, since a job that comes through a pipe can't be traced to its file. The first
+// allows for a script that has read a heading off the file, and the second finds any other job.
+fn reason_to_keep(contents: [u8], job_bytes: [u8]) -> Text? {
+  if contents.ends_with(job_bytes) { return "--out is the job file" }
+  if is_job(contents) { return "--out is a job file" }
+  if contents.is_empty() or contents.contains(counts_heading) { return none }
+  "--out is not an earlier sheet or report"
 }
 
 fn complain(exit_code: u8, message: Str) -> u8 {
@@ -81,7 +82,7 @@ fn main() -> u8 {
   // There's one plan, for the job that was read, and the report and the sheet are made from it.
   claim Plan.new.calls.size <= 1 and Report.new.calls.size <= 1
   claim before Plan.new(job) {
-    any read_job(_) returned read_in { identical(job, read_in) }
+    any read_job(_) returned read_in { identical(job, read_in.job) }
   }
 
   claim before Report.new(job, plan) {
@@ -128,11 +129,17 @@ fn main() -> u8 {
   claim Plan.new called or cli.report called or result >= 2
 
   options = cli.read<Options>("sag") catch e { return cli.report(e) }
-  job = read_job(options) catch e {
+  JobFile { bytes, job } = read_job(options.job) catch e {
     return match e {
       Mistake(mistake) => complain(2, mistake.describe())
       io.Error(error) => complain(2, "{error}")
-      BadOutput(output) => complain(3, "{output.error}")
+    }
+  }
+
+  if options.out is some(out) {
+    saved = saved_contents(out.path()) catch e { return complain(3, "{e}") }
+    if saved is some(contents) and reason_to_keep(contents, bytes) is some(reason) {
+      return complain(2, reason)
     }
   }
 
