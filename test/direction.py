@@ -1,12 +1,11 @@
 #!/usr/bin/env python3
 """Renders sheets in Chromium, and checks that no name changes the order of the words around it."""
-import os
 import re
-import subprocess
 import sys
 import unicodedata
 
 import browser
+import program
 
 # Each text's visible characters, and the place where each is drawn.
 MEASURE = r"""[...document.querySelectorAll("text")].map(text =>
@@ -27,10 +26,7 @@ def sheet_for(names, clearance, wires=()):
         facts = [f"below {index + 1}", f"gap {clearance - 4.5}", f"clearance {clearance - 3}",
                  "weight 0.43 kg/m", "hot 1.3 kN", "cold 9 kN"]
         lines += [f"wire {name} {fact}" for fact in facts]
-    done = subprocess.run([os.environ["PROGRAM"], "-"], input="\n".join(lines), capture_output=True,
-                          encoding="utf-8", timeout=50)
-    assert done.returncode in (0, 1), done.stderr
-    return done.stdout
+    return program.run("\n".join(lines)).stdout
 
 
 def check_order(names, sheets):

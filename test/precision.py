@@ -1,11 +1,11 @@
 #!/usr/bin/env python3
 """Compares the built program's clearances and gaps with 80-digit arithmetic, out to the ends of the
 ranges that a job may use, where floating point is at its worst."""
-import os
 import random
 import re
-import subprocess
 from decimal import Decimal as D, getcontext
+
+import program
 
 getcontext().prec = 80
 rng = random.Random(1)
@@ -86,7 +86,7 @@ def check_one():
         f"pole A at {points[0][0]:f} wire {heights[0]:f}", f"replace B at {points[-1][0]:f}",
         *(f"ground {x:f} {y:f}" for x, y in points),
     ])
-    report = subprocess.run([os.environ["PROGRAM"], "-", "--text"], input=job, capture_output=True, text=True)
+    report = program.run(job, "--text")
     rows = [line.split() for line in report.stdout.splitlines()]
     printed = [D(row[5]) for row in rows if row[:4] in (["A", "to", "B", "hot"], ["A", "to", "B", "cold"])]
     assert len(printed) == 2, (job, report.stderr)
@@ -95,8 +95,7 @@ def check_one():
         exact = least_clearance(points, heights, tension * 1000 / weight)
         assert clearance <= exact < clearance + D("0.010002"), (job, clearance, exact)
 
-    sheet = subprocess.run([os.environ["PROGRAM"], "-"], input=job, capture_output=True, text=True)
-    assert sheet.returncode == report.returncode, (job, sheet.stderr)
+    sheet = program.run(job, exit_codes=[report.returncode])
     assert "Horizontal scale 1:" in sheet.stdout and "Vertical scale 1:" in sheet.stdout, job
     assert "NaN" not in sheet.stdout, job
 
@@ -123,8 +122,7 @@ def check_gap():
         f"wire L below {D(below) / 1000:f}", f"wire L at {lower[1]:f} on B", "wire L gap 0", "wire L clearance 0",
         f"wire L weight {2 * weight:f} N/m", f"wire L hot {lower_pulls[0]:f} kN", f"wire L cold {lower_pulls[1]:f} kN",
     ])
-    report = subprocess.run([os.environ["PROGRAM"], "-", "--text"], input=job, capture_output=True, text=True)
-    assert report.returncode in (0, 1), (job, report.stderr)
+    report = program.run(job, "--text")
     rows = report.stdout.split("Least gap")[1].splitlines()[2:4]
     for row, pull, lower_pull in zip(rows, pulls, lower_pulls, strict=True):
         printed = D(row.split()[6])
@@ -143,8 +141,8 @@ def check_gap():
     else:
         assert exact >= 0, (job, exact)
 
-    sheet = subprocess.run([os.environ["PROGRAM"], "-"], input=job, capture_output=True, text=True)
-    assert sheet.returncode == report.returncode and "NaN" not in sheet.stdout, (job, sheet.stderr)
+    sheet = program.run(job, exit_codes=[report.returncode])
+    assert "NaN" not in sheet.stdout, job
 
 
 for _ in range(500):

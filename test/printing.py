@@ -5,20 +5,17 @@ import os
 import pathlib
 import random
 import re
-import subprocess
 import xml.etree.ElementTree as ET
 import zlib
 
 import browser
+import program
 
-EXAMPLES = pathlib.Path(__file__).parent.parent / "examples"
 MM_PER_POINT = 25.4 / 72
 
 
 def check_print(job, *options):
-    done = subprocess.run([os.environ["PROGRAM"], "-", *options], input=job, capture_output=True,
-                          encoding="utf-8", timeout=50)
-    assert done.returncode in (0, 1), done.stderr
+    done = program.run(job, *options)
     sheet = ET.fromstring(done.stdout)
     size = [float(sheet.get(side).removesuffix("mm")) for side in ("width", "height")]
 
@@ -42,8 +39,8 @@ def check_print(job, *options):
 
 
 browser.skip_if_missing()
-mill_road = (EXAMPLES / "mill-road.txt").read_text()
-with_phone = (EXAMPLES / "mill-road-phone.txt").read_text()
+mill_road = program.example("mill-road")
+with_phone = program.example("mill-road-phone")
 
 for job in (mill_road, with_phone):
     check_print(job)

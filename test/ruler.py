@@ -1,9 +1,9 @@
 #!/usr/bin/env python3
 """Lays a ruler on the built program's sheets, and reads it by the scales that they print."""
 import math
-import os
-import subprocess
 import xml.etree.ElementTree as ET
+
+import program
 
 
 def ground_at(station):
@@ -23,9 +23,7 @@ def check_sheet(span_count, span, ground_every, stock_count, required, exit_code
         facts += [f"clearance 4.5 from {s + 20} to {s + 30}" for s in stations[:-1:10]]
         lines += [f"wire W{level} {fact}" for fact in facts]
     options = ["--paper", paper] if paper else []
-    done = subprocess.run([os.environ["PROGRAM"], *options, "-", "-o", "sheet.svg"], input="\n".join(lines),
-                          capture_output=True, text=True, timeout=50)
-    assert done.returncode == exit_code, done.stderr
+    done = program.run("\n".join(lines), *options, "-o", "sheet.svg", exit_codes=[exit_code])
     if exit_code == 3:
         assert f"too large for {paper}" in done.stderr
         return

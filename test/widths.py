@@ -1,12 +1,10 @@
 #!/usr/bin/env python3
 """Renders sheets in Chromium, and checks that wide words aren't cut off or run into each other."""
 import json
-import os
-import pathlib
-import subprocess
 import unicodedata
 
 import browser
+import program
 
 # README.md's limit, as a share of the font's size.
 WIDEST = 1.1
@@ -18,14 +16,11 @@ MEASURE = """[...document.querySelectorAll("svg")].map(sheet => [sheet.viewBox.b
     return [text.textContent, text.y.baseVal[0].value, box.x, box.x + box.width]
   })])"""
 
-EXAMPLE = (pathlib.Path(__file__).parent.parent / "examples" / "mill-road-phone.txt").read_text()
+EXAMPLE = program.example("mill-road-phone")
 
 
 def sheet_for(name, words):
-    done = subprocess.run([os.environ["PROGRAM"], "-"], input=EXAMPLE.replace(name, words),
-                          capture_output=True, encoding="utf-8", timeout=50)
-    assert done.returncode == 0, done.stderr
-    return done.stdout
+    return program.run(EXAMPLE.replace(name, words), exit_codes=[0]).stdout
 
 
 def widest_samples():
