@@ -1,6 +1,6 @@
 // Reads a finished sheet as someone with a ruler would, by the scales that it prints.
 
-// In millimeters. A sheet's numbers are rounded to 0.01, and a measurement takes two of them.
+// In the shapes' units. A sheet's numbers are rounded to 0.01, and a measurement takes two of them.
 pub const accuracy = 0.011
 
 pub type Place = (F64, F64)
@@ -36,7 +36,7 @@ fn attribute(line: Str, name: Str) -> Text? { between(line, " {name}='", "'") }
 
 fn number(word: Str?) -> F64 { word?.to_float() else panic("a sheet has a bad number") }
 
-pub fn shape(line: Str) -> Shape? {
+fn shape(line: Str) -> Shape? {
   tag = try between(line, "<", " ")
   places: List<Place> = match tag {
     "text" => [(number(attribute(line, "x")), number(attribute(line, "y")))]
@@ -57,40 +57,30 @@ pub fn shape(line: Str) -> Shape? {
   }
 }
 
-// `width` and `height` are on paper, and `right` and `bottom` are those edges in the shapes' units.
-pub data Page { width: F64, height: F64, right: F64, bottom: F64 }
-
-pub fn Page.new(svg: Str) -> Page {
-  ["0", "0", right, bottom] =
-    (attribute(svg, "viewBox") else "").words().list() else panic("a sheet has a view box")
-  page = Page {
-    width: number(attribute(svg, "width")?.strip_suffix("mm")),
-    height: number(attribute(svg, "height")?.strip_suffix("mm")),
-    right: number(right),
-    bottom: number(bottom),
-  }
-
-  // Otherwise a viewer would center the sheet.
-  expect (page.right / page.width - page.bottom / page.height).abs() < 1e-12
-  page
-}
-
-// `views` has the shapes of each wire's side view, and `rest` has the others, in the order drawn.
-// `view` is the one that's being measured.
+// `width` and `height` are on paper. `right` and `bottom` are those edges in the shapes' own units,
+// which are millimeters unless the sheet was shrunk. `views` has the shapes of each wire's side
+// view, and `rest` has the others, in the order drawn. `view` is the one that's being measured.
 pub data Sheet {
   width: F64,
   height: F64,
+  right: F64,
+  bottom: F64,
   views: List<List<Shape>>,
   view: List<Shape>,
   rest: List<Shape>,
 }
 
 pub fn Sheet.new(svg: Str, level: Size = 0) -> Sheet {
-  // Nothing may stretch or shift a shape, or its numbers wouldn't be millimeters on paper.
+  // Nothing but the view box may stretch or shift a shape.
   expect not svg.contains("transform") and svg.count("<svg") == 1
-  ["0", "0", width, height] =
+  ["0", "0", across, down] =
     (attribute(svg, "viewBox") else "").words().list() else panic("a sheet has a view box")
-  expect attribute(svg, "width") == "{width}mm" and attribute(svg, "height") == "{height}mm"
+  (right, bottom) = (number(across), number(down))
+  width = number(attribute(svg, "width")?.strip_suffix("mm"))
+  height = number(attribute(svg, "height")?.strip_suffix("mm"))
+
+  // Otherwise a viewer would center the sheet.
+  expect (right / width - bottom / height).abs() < 1e-12
 
   parts = svg.split_text("<g class='side-view'>").list()
   var views = List<List<Shape>>(), rest = parts[0].lines().filter_map(shape)
@@ -100,8 +90,10 @@ pub fn Sheet.new(svg: Str, level: Size = 0) -> Sheet {
     rest += below.lines().filter_map(shape)
   }
 
-  Sheet { width: number(width), height: number(height), view: views[level], views, rest }
+  Sheet { width, height, right, bottom, view: views[level], views, rest }
 }
+
+pub fn Sheet.is_full_size(self) -> Bool { @right == @width and @bottom == @height }
 
 // Returns the side view's shapes that have any of these classes.
 pub fn Sheet.drawn(self, classes: [Str]) -> List<Shape> {
@@ -120,12 +112,15 @@ pub fn Sheet.find_scale(self, name: Str) -> Int {
   @rest.find_where(each => each.words.starts_with("{name} scale ")) else panic("it was counted")
 }
 
-pub fn Sheet.meters_per_mm(self, name: Str) -> F64 {
-  number(@rest[@find_scale(name)].words.strip_prefix("{name} scale 1:")) / 1000.0
+// What one of the shapes' units stands for, going by the printed scale.
+pub fn Sheet.meters_per_unit(self, name: Str) -> F64 {
+  ratio = @rest[@find_scale(name)].words.strip_prefix("{name} scale 1:")?.to_int()
+    else panic("a scale is a whole number")
+  F64(ratio) / 1000.0 * (@width / @right)
 }
 
 // Measures from the foot of the first pole, which is at `origin` on the sheet. `across` and `up`
-// are meters per millimeter.
+// are meters per unit.
 pub type Ruler { origin: Place, station: F64, elevation: F64, pub across: F64, pub up: F64 }
 
 pub fn Ruler.new(sheet: Sheet, station: F64, elevation: F64) -> Ruler {
@@ -134,8 +129,8 @@ pub fn Ruler.new(sheet: Sheet, station: F64, elevation: F64) -> Ruler {
     origin,
     station,
     elevation,
-    across: sheet.meters_per_mm("Horizontal"),
-    up: sheet.meters_per_mm("Vertical"),
+    across: sheet.meters_per_unit("Horizontal"),
+    up: sheet.meters_per_unit("Vertical"),
   }
 }
 

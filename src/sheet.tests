@@ -102,10 +102,10 @@ test "a short line fits on A3, and a sheet grows for what doesn't" {
 test "a title of wide letters or dashes is whole on the paper" {
   // These are their widths in Liberation Sans Bold, as shares of its size.
   (char, share) = each(("Щ", 1.019), ("—", 1.0))
-  sheet = sheet_for(mill_road.replace("Mill Road crossing", char.repeat(90)), :a3)
-  title = sheet.lines().filter_map(ruler.shape)[0]
+  sheet = Sheet(sheet_for(mill_road.replace("Mill Road crossing", char.repeat(90)), :a3))
+  title = sheet.rest[0]
   expect title.words == char.repeat(90)
-  expect title.places[0].0 + 90.0 * share * title.size < ruler.Page(sheet).right
+  expect title.places[0].0 + 90.0 * share * title.size < sheet.right
 }
 
 test "a line with many labels is drawn at least as wide as they are" {
@@ -128,7 +128,7 @@ fn random_drawing() -> Drawing {
   report = Report(job, plan)
   level = Sim.below(job.wires.size)
   sheet = Sheet(draw(job, plan, report), level)
-  expect sheet.views.size == job.wires.size
+  expect sheet.is_full_size() and sheet.views.size == job.wires.size
   start = F64(job.poles[0].station)
   ruler = Ruler(sheet, start, model.ground(job, start))
   Drawing { job, trial: plan.trials[plan.shown()], level, report, sheet, ruler }
@@ -175,6 +175,7 @@ test "on any paper, the whole sheet is there, and a ruler agrees with its scales
   report = Report(job, plan)
   whole = draw(job, plan, report)
   full_size = Sheet(whole)
+  expect full_size.is_full_size()
   for paper in Paper.all {
     fitted = draw(job, plan, report, paper) catch _ {
       (short, long) =
@@ -183,9 +184,13 @@ test "on any paper, the whole sheet is there, and a ruler agrees with its scales
       continue
     }
 
-    page = ruler.Page(fitted)
+    page = Sheet(fitted)
     expect [page.width, page.height].sorted() == [F64(paper.short), F64(paper.long)]
     expect page.right >= full_size.width and page.bottom >= full_size.height
+
+    for name in ["Horizontal", "Vertical"] {
+      expect (page.meters_per_unit(name) - full_size.meters_per_unit(name)).abs() < 1e-10
+    }
 
     // Nothing differs but the page, its white background and the scales.
     (before, after) = (whole.lines(), fitted.lines())
@@ -196,11 +201,8 @@ test "on any paper, the whole sheet is there, and a ruler agrees with its scales
         expect line.contains("width='{page.right.to_fixed(2)}' height='{page.bottom.to_fixed(2)}'")
       } else if line.starts_with("<style>@page ") {
         expect line.contains(" size: {page.width}mm {page.height}mm;")
-      } else if line.cut_text(" scale 1:") is (start, some(rest)) {
-        name = start.cut('>').1 else panic("a scale is a text")
-        printed = rest.cut('<').0.to_int() else panic("a scale is a whole number")
-        measured = 1000.0 * full_size.meters_per_mm(name) * page.right / page.width
-        expect before[index].starts_with(start) and (F64(printed) - measured).abs() < 1e-6
+      } else if line.cut_text(" scale 1:") is (start, some(_)) {
+        expect before[index].starts_with(start)
       } else {
         expect line == before[index]
       }
@@ -215,14 +217,13 @@ test "every sheet gives the printer its own size, and says by its scales to prin
   plan = Plan(job)
   paper: Paper? = if Sim.below(2) == 0 { none } else { sim.one_of(Paper.all) }
   drawn = draw(job, plan, Report(job, plan), paper) catch _ { return }
-  page = ruler.Page(drawn)
+  sheet = Sheet(drawn)
   expect drawn.count("@page") == 1
-  expect drawn.contains("@page \{ size: {page.width}mm {page.height}mm; margin: 0 }")
+  expect drawn.contains("@page \{ size: {sheet.width}mm {sheet.height}mm; margin: 0 }")
 
-  texts = drawn.lines().filter_map(ruler.shape)
-  [advice] = texts.filter(text => text.words == "Print at 100%") else panic("it's said once")
-  scale = texts.first_where(text => text.words.starts_with("Horizontal scale "))
-    else panic("it has a scale")
+  [advice] = sheet.rest.filter(text => text.words == "Print at 100%") else panic("it's said once")
+  expect drawn.count("Print at 100%") == 1
+  scale = sheet.rest[sheet.find_scale("Horizontal")]
   ((x, y), (scale_x, scale_y)) = (advice.places[0], scale.places[0])
   expect x == scale_x and (y - scale_y).abs() < 7.0
 }
@@ -234,7 +235,7 @@ test "each scale's bar is as long as its label says" (_run: u32) {
     meters = label.words.strip_suffix(" m")?.to_float() else panic("a bar has a length")
     [(start, _), (left, y), (right, _), (end, _)] = bar.places else panic("a bar has two ticks")
     expect start == left and end == right and y == ratio.places[0].1 and y == label.places[0].1
-    expect (end - start - meters / sheet.meters_per_mm(name)).abs() <= ruler.accuracy
+    expect (end - start - meters / sheet.meters_per_unit(name)).abs() <= ruler.accuracy
   }
 }
 
@@ -583,6 +584,7 @@ test "everything is on the paper, and every line has a stroke to show it" (_run:
 }
 
 fn expect_legible(sheet: Sheet) {
+  expect sheet.is_full_size()
   grid = sheet.drawn(["grid"])
   (upright, level) = (grid[0].places, grid[grid.size - 1].places)
   frame = Box { left: level[0].0, top: upright[0].1, right: level[1].0, bottom: upright[1].1 }
