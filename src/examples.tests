@@ -4,6 +4,7 @@ import ./plan { Plan }
 import ./report { Report }
 
 pub const mill_road: Str = embed "../examples/mill-road.txt"
+pub const mill_road_phone: Str = embed "../examples/mill-road-phone.txt"
 
 pub fn report_for(text: Str) -> Report {
   job = job_file.parse(text)

@@ -162,7 +162,7 @@ const phone: Str = """
   wire Phone clearance 4.4
   """
 
-fn with_phone(lines: Str) -> Text { adding("{phone}\n{lines}") }
+fn after_phone(lines: Str) -> Text { adding("{phone}\n{lines}") }
 fn changing_phone(from: Str, to: Str) -> Text { adding(phone.replace(from, to)) }
 fn neutral(below: Str) -> Text { phone.replace("Phone", "Neutral").replace("1.5", below) }
 
@@ -193,17 +193,17 @@ test "a lower wire needs each of its six lines, once" {
   line = phone.lines()[each(0..6)]
   fact = line.words().list()[2]
   expect changing_phone(line, "").starts_with("a line is missing: wire Phone {fact} ")
-  expect with_phone(line) == "17: '{fact}' for Phone is already given"
+  expect after_phone(line) == "17: '{fact}' for Phone is already given"
 }
 
 test "a wire's own figure needs a crossing with both its stations, and is given once" {
   crossing = "clearance 7 from 40 to 60\nclearance 7 from 70 to 80\nwire Phone clearance 5 from"
-  expect with_phone("{crossing} 40 to 60") == "accepted"
-  expect with_phone("{crossing} " + each("40 to 61", "39 to 60", "60 to 40", "40 to 80"))
+  expect after_phone("{crossing} 40 to 60") == "accepted"
+  expect after_phone("{crossing} " + each("40 to 61", "39 to 60", "60 to 40", "40 to 80"))
     == "19: no crossing has these two stations"
-  expect with_phone("{crossing} 40 to 60\nwire Phone clearance 6 from 40.0 to 60")
+  expect after_phone("{crossing} 40 to 60\nwire Phone clearance 6 from 40.0 to 60")
     == "20: 'clearance' for Phone from 40.0 to 60 is already given"
-  expect with_phone("{crossing} 40 to 60 and 70 to 80").starts_with("19: expected: wire NAME ")
+  expect after_phone("{crossing} 40 to 60 and 70 to 80").starts_with("19: expected: wire NAME ")
 }
 
 expect changing_phone("Phone", "Top")
@@ -211,9 +211,9 @@ expect changing_phone("Phone", "Top")
 
 expect adding("wire Phone").starts_with("11: expected: wire NAME, and then below")
 expect adding("wire Cable TV below 1").starts_with("11: 'TV' isn't one of: below, gap, weight")
-expect with_phone("wire Fone at 6 on B") == "a line is missing: wire Fone below METERS"
-expect with_phone("wire Phone at 6 on C") == "17: there's no pole named C"
-expect with_phone("wire Phone at 0 on B") == "17: '0' isn't a length above 0 and up to 1000"
+expect after_phone("wire Fone at 6 on B") == "a line is missing: wire Fone below METERS"
+expect after_phone("wire Phone at 6 on C") == "17: there's no pole named C"
+expect after_phone("wire Phone at 0 on B") == "17: '0' isn't a length above 0 and up to 1000"
 expect changing_phone("1.5", "0") == "11: '0' isn't a length above 0 and up to 1000"
 
 expect changing_phone("0.6", "0.605")
@@ -222,10 +222,10 @@ expect changing_phone("0.6", "0.605")
 expect changing_phone("0.6", "-0.01") == "12: '-0.01' isn't a clearance from 0 to 1000"
 expect changing_phone("0.6", "0") == "accepted"
 
-expect with_phone("wire Phone at 6 on B\nwire Phone at 6 on B")
+expect after_phone("wire Phone at 6 on B\nwire Phone at 6 on B")
   == "18: 'at' for Phone on B is already given"
 
-expect with_phone(neutral("1.50"))
+expect after_phone(neutral("1.50"))
   == "17: Neutral is as far below Top as Phone is (see also line 11)"
 
 test "a wire that's too slack is named" {
@@ -242,24 +242,24 @@ test "a wire has to be above ground on every pole, and on all the stock unless i
   expect changing_phone("1.5", "8") == "11: Phone wouldn't be above ground on #1 (see also line 7)"
   expect changing_phone("below 1.5", "below 8\nwire Phone at 6 on #1") == "accepted"
 
-  expect with_phone("stock 3 buried 1.199") == "accepted"
-  expect with_phone("stock 3 buried 1.2")
+  expect after_phone("stock 3 buried 1.199") == "accepted"
+  expect after_phone("stock 3 buried 1.2")
     == "11: Phone wouldn't be above ground on a pole in stock (see also line 17)"
-  expect with_phone("stock 3 buried 1.2\nwire Phone at 6 on B") == "accepted"
+  expect after_phone("stock 3 buried 1.2\nwire Phone at 6 on B") == "accepted"
 }
 
 test "a wire has to be under the one before it on an old pole, but not on the new one" {
-  expect with_phone("wire Phone at 7.999 on #1") == "accepted"
-  expect with_phone("wire Phone at 8 on #1") == "17: Phone isn't under Top on #1 (see also line 7)"
-  expect with_phone("wire Phone at 20 on B") == "accepted"
+  expect after_phone("wire Phone at 7.999 on #1") == "accepted"
+  expect after_phone("wire Phone at 8 on #1") == "17: Phone isn't under Top on #1 (see also line 7)"
+  expect after_phone("wire Phone at 20 on B") == "accepted"
 
   both = neutral("0.9") + "\nwire "
   out_of_order = "Phone isn't under Neutral on #1"
-  expect with_phone("{both}Phone at 7.1 on #1") == "23: {out_of_order} (see also line 17)"
-  expect with_phone("{both}Neutral at 6.5 on #1") == "23: {out_of_order} (see also line 11)"
-  expect with_phone("{both}Neutral at 6 on #1\nwire Phone at 6 on #1")
+  expect after_phone("{both}Phone at 7.1 on #1") == "23: {out_of_order} (see also line 17)"
+  expect after_phone("{both}Neutral at 6.5 on #1") == "23: {out_of_order} (see also line 11)"
+  expect after_phone("{both}Neutral at 6 on #1\nwire Phone at 6 on #1")
     == "24: {out_of_order} (see also line 23)"
-  expect with_phone("{both}Neutral at 6 on #1\nwire Phone at 5.999 on #1") == "accepted"
+  expect after_phone("{both}Neutral at 6 on #1\nwire Phone at 5.999 on #1") == "accepted"
 }
 
 test "a word that's added to a wire's line, dropped or mistyped is refused at that line" {

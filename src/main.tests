@@ -1,10 +1,8 @@
 import server/scenarios { CommandResult, read_file, read_file_bytes, run_command, write_file }
+import ./examples { mill_road, mill_road_phone }
 
-const mill_road: Str = embed "../examples/mill-road.txt"
 const mill_road_report: Str = embed "../examples/mill-road-report.txt"
-
-const with_phone: Str = embed "../examples/mill-road-phone.txt"
-const with_phone_report: Str = embed "../examples/mill-road-phone-report.txt"
+const mill_road_phone_report: Str = embed "../examples/mill-road-phone-report.txt"
 const cases = embed "../test/cases/"
 
 fn case_file(name: Str) -> Text {
@@ -29,7 +27,8 @@ test "the example's report, from a file or from standard input" with scenarios {
 
 test "the report of the example that has a lower wire" with scenarios {
   with_tool(() => {
-    expect run_command("- --text", input: with_phone) == CommandResult { stdout: with_phone_report }
+    expect run_command("- --text", input: mill_road_phone)
+      == CommandResult { stdout: mill_road_phone_report }
   })
 }
 
@@ -93,7 +92,7 @@ test "a refusal names its wire, and gives the lines of a lower one" with scenari
 test "a wire's own figure is refused if two crossings have its stations" with scenarios {
   alike = case_file("shared-stations").replace("clearance 7 ", "clearance 6.5 ")
   (input, line) = each(
-    (with_phone + "clearance 7 from 168 to 184 Railway\n", 54),
+    (mill_road_phone + "clearance 7 from 168 to 184 Railway\n", 54),
     (alike + "wire Fiber clearance 5.5 from 82 to 94\n", 29),
   )
   with_tool(() => {
@@ -163,7 +162,7 @@ test "a warning about units goes where the others do, and leaves the exit code" 
 test "a hot wire near a cold one is warned of, on the sheet and on standard error" with scenarios {
   warning = "Phone: With Top hot and this wire cold, the gap is only 0.14 m at station 181.0."
   with_tool(() => {
-    drawn = run_command("-", input: with_phone)
+    drawn = run_command("-", input: mill_road_phone)
     expect drawn.exit_code == 0 and drawn.stderr.ends_with("\n{warning}\n")
     expect drawn.stdout.count(">{warning}</text>") == 1
   })
@@ -174,7 +173,7 @@ test "a right-to-left name adds nothing invisible to plain text or standard erro
   name = each("עמוד", "عمود", "12אב", "تیر\u{200c}ب")
   stand_in = "Q__Q"
   (example, renamed) =
-    each((mill_road, "P1"), (mill_road, "P2"), (mill_road, "P3"), (with_phone, "Phone"))
+    each((mill_road, "P1"), (mill_road, "P2"), (mill_road, "P3"), (mill_road_phone, "Phone"))
   job = example
     .replace(renamed, stand_in)
     .replace("gap 0.6", "gap 2")
@@ -251,7 +250,7 @@ test "a file is saved over just if it's empty or has the words of a sheet or a r
 }
 
 test "a job is refused as a job, even if it quotes a report" with scenarios {
-  kept = each(copy with_phone, case_file("quarry-lane"))
+  kept = each(copy mill_road_phone, case_file("quarry-lane"))
     + each("", "# Read from the job: poles 3, stock 3, ground points 4, crossings 1.\n")
   with_tool(() => {
     write_file("other", kept)
@@ -264,7 +263,7 @@ test "an earlier sheet or report is saved over by either" with scenarios {
   earlier = each("", " --paper A4", " --text")
   kind = each("", " --text")
   with_tool(() => {
-    expect run_command("- -o out{earlier}", input: each(mill_road, with_phone)).exit_code == 0
+    expect run_command("- -o out{earlier}", input: each(mill_road, mill_road_phone)).exit_code == 0
     changed = mill_road.replace("hot 1.3", "hot 1.2")
     expect run_command("- -o out{kind}", input: changed).exit_code == 0
     expect read_file("out") == run_command("-{kind}", input: changed).stdout
@@ -285,10 +284,10 @@ test "the sheet is one page of the paper, saved or printed, with the same findin
     + "\nstock 9 buried 1.5\nstock 10 buried 1.6"
   (job, paper, width, height, exit_code, verdict) = each(
     (copy mill_road, "A3", 420, 297, u8(0), "Set the 11 m pole at P3, 1.7 m deep."),
-    (copy with_phone, "A2", 420, 594, u8(0), "Set the 12 m pole at P3, 1.8 m deep."),
+    (copy mill_road_phone, "A2", 420, 594, u8(0), "Set the 12 m pole at P3, 1.8 m deep."),
     (short_stock, "a1", 841, 594, u8(1), "No pole in stock passes at P3. The highest, 10 m,"),
     (copy mill_road, "a4", 297, 210, u8(0), "Set the 11 m pole at P3, 1.7 m deep."),
-    (copy with_phone, "A4", 210, 297, u8(0), "Set the 12 m pole at P3, 1.8 m deep."),
+    (copy mill_road_phone, "A4", 210, 297, u8(0), "Set the 12 m pole at P3, 1.8 m deep."),
     (wide_title(), "A3", 420, 297, u8(0), "Set the 11 m pole at P3, 1.7 m deep."),
   )
   with_tool(() => {
@@ -343,8 +342,8 @@ fn forty_spans() -> Text {
 
 test "a sheet that's too large for the paper isn't written, and a paper is advised" with scenarios {
   (input, paper, advice) = each(
-    (with_phone + two_more_wires, "A3", "The smallest paper that would do is A2."),
-    (with_phone + two_more_wires, "A4", "The smallest paper that would do is A2."),
+    (mill_road_phone + two_more_wires, "A3", "The smallest paper that would do is A2."),
+    (mill_road_phone + two_more_wires, "A4", "The smallest paper that would do is A2."),
     (wide_title(), "A4", "The smallest paper that would do is A3."),
     (forty_spans(), "A4", "The smallest paper that would do is A1."),
     (mill_road + "stock 9 buried 2\n".repeat(400), "A1", "None of the four papers would do."),
@@ -393,5 +392,5 @@ fn expect_refused_or_drawn(example: Str, position: u16, new_byte: u8?) {
 
 test "a damaged job is refused or drawn, and never crashes" (position: u16, new_byte: u8?) {
   expect_refused_or_drawn(mill_road, position, new_byte)
-  expect_refused_or_drawn(with_phone, position, new_byte)
+  expect_refused_or_drawn(mill_road_phone, position, new_byte)
 }

@@ -1,6 +1,7 @@
 import codec
 import sha256
 import sim
+import ./examples { mill_road, mill_road_phone }
 import ./job { Weather, Wire }
 import ./job_file
 import ./model
@@ -9,8 +10,6 @@ import ./random_job
 import ./ruler { Box, Ruler, Sheet }
 import ./span { Spot }
 
-const mill_road: Str = embed "../examples/mill-road.txt"
-const with_phone: Str = embed "../examples/mill-road-phone.txt"
 const style: Str = embed "style.html"
 const lower_wires_style: Str = embed "lower_wires.html"
 
@@ -52,7 +51,7 @@ test "a job without lower wires has the very sheet that was last looked over" {
 }
 
 test "without a paper, a job with lower wires has the very sheet that was last looked over" {
-  expect codec.hex(sha256.sha256(sheet_for(with_phone)))
+  expect codec.hex(sha256.sha256(sheet_for(mill_road_phone)))
     == "eb9ded03dbed64c63ff8b0ec80002cb20521106470baba5ede65c50cbb9423be"
 }
 
@@ -65,7 +64,7 @@ test "a sheet prints the scales that it has on its paper" {
 }
 
 test "a wire's name can't become markup" {
-  expect not sheet_for(with_phone.replace("Phone", "<b>A&B")).contains(each("<b>", "A&B"))
+  expect not sheet_for(mill_road_phone.replace("Phone", "<b>A&B")).contains(each("<b>", "A&B"))
 }
 
 test "names can't become markup" {
@@ -140,7 +139,8 @@ fn Drawing.station(self, pole: Size) -> F64 { F64(@job.poles[pole].station) }
 fn Drawing.start(self) -> F64 { @station(0) }
 fn Drawing.end(self) -> F64 { @station(@job.poles.size - 1) }
 
-fn Drawing.wires(self, weather: Weather) -> List<model.Curve> {
+// The measured wire in each span, on one day.
+fn Drawing.curves(self, weather: Weather) -> List<model.Curve> {
   List.filled_by(
     @job.poles.size - 1,
     span => model.curve(@job, @wire(), span, @trial.stock, weather),
@@ -279,17 +279,17 @@ test "the ground and each crossing are drawn where they were measured" (_run: u3
 
 test "the required clearance is drawn with a step up over each crossing" (_run: u32) {
   drawing = random_drawing()
-  wires = drawing.wires(:hot)
+  curves = drawing.curves(:hot)
   required = drawing.sheet.only("required").places
   drawing.expect_line(required, drawing.start(), drawing.end(), x => {
-    wire = wires.first_where(each => x < each.to) else panic("x is in a span")
-    model.ground(drawing.job, x) + model.required(drawing.job, drawing.wire(), wire, x)
+    curve = curves.first_where(each => x < each.to) else panic("x is in a span")
+    model.ground(drawing.job, x) + model.required(drawing.job, drawing.wire(), curve, x)
   })
 
   expect drawing.sheet.only("keep-out").places[..required.size] == required
 }
 
-test "the poles and both wires are drawn with the pole that's shown" (_run: u32) {
+test "the poles, and the wire on both days, are drawn with the pole that's shown" (_run: u32) {
   drawing = random_drawing()
   Drawing { job, trial, sheet, .. } = drawing
   poles = sheet.drawn(["pole", "new-pole", "failed-pole"])
@@ -312,13 +312,13 @@ test "the poles and both wires are drawn with the pole that's shown" (_run: u32)
   }
 
   for weather in Weather.all {
-    wires = drawing.wires(weather)
+    curves = drawing.curves(weather)
     places = sheet.only(weather.name).places
-    expect places.size == 65 * wires.size
+    expect places.size == 65 * curves.size
     for index, place in places {
-      wire = wires[index / 65]
-      station = wire.from + (wire.to - wire.from) * F64(index % 65) / 64.0
-      expect drawing.ruler.is_at(place, station, wire.at(station))
+      curve = curves[index / 65]
+      station = curve.from + (curve.to - curve.from) * F64(index % 65) / 64.0
+      expect drawing.ruler.is_at(place, station, curve.at(station))
     }
   }
 }
@@ -390,7 +390,7 @@ test "each ring and gauge is at its span's tightest spot" (_run: u32) {
     (day, spot) = tightest(drawing.check().spans[span])
     [.., foot, top] = gauges[span].places else panic("a gauge is a line")
     expect drawing.ruler.is_at(foot, spot.station, model.ground(drawing.job, spot.station))
-    expect drawing.ruler.is_at(top, spot.station, drawing.wires(day)[span].at(spot.station))
+    expect drawing.ruler.is_at(top, spot.station, drawing.curves(day)[span].at(spot.station))
     expect ring.places == [top]
 
     suffix = if spot.clearance < spot.required { " low" } else { "" }
@@ -407,7 +407,7 @@ test "each span's least gap is marked from the wire up to the one above" (_run: 
     (day, spot) = tightest(drawing.check().gaps[span])
     above = model.curve(job, job.wires[level - 1], span, trial.stock, day)
     [_, _, lower, upper, _, _] = mark.places else panic("a gap has two ticks")
-    expect drawing.ruler.is_at(lower, spot.station, drawing.wires(day)[span].at(spot.station))
+    expect drawing.ruler.is_at(lower, spot.station, drawing.curves(day)[span].at(spot.station))
     expect drawing.ruler.is_at(upper, spot.station, above.at(spot.station))
     expect mark.class == if spot.clearance < spot.required { "gap close" } else { "gap" }
   }
@@ -656,7 +656,7 @@ test "the names of many wires fit beside the drawing, however long they are" {
 
 test "a sheet has the style and the key for lower wires only if it has lower wires" {
   extra = each(".other-hot \{", ">Another wire, hot<", ">Another wire, cold<", ">Least gap")
-  expect sheet_for(with_phone).contains(extra) and not sheet_for(mill_road).contains(extra)
+  expect sheet_for(mill_road_phone).contains(extra) and not sheet_for(mill_road).contains(extra)
 }
 
 test "the key names each line by the class that it's drawn in" {

@@ -40,9 +40,9 @@ def check_print(job, *options):
 
 browser.skip_if_missing()
 mill_road = program.example("mill-road")
-with_phone = program.example("mill-road-phone")
+mill_road_phone = program.example("mill-road-phone")
 
-for job in (mill_road, with_phone):
+for job in (mill_road, mill_road_phone):
     check_print(job)
     for paper in ("A4", "A3", "A2", "A1"):
         check_print(job, "--paper", paper)
@@ -51,4 +51,4 @@ for job in (mill_road, with_phone):
 rng = random.Random(1)
 for _ in range(6):
     title = "W" * rng.randint(60, 600)
-    check_print(with_phone.replace("Mill Road crossing", title) + "stock 9 buried 2\n" * rng.randint(0, 200))
+    check_print(mill_road_phone.replace("Mill Road crossing", title) + "stock 9 buried 2\n" * rng.randint(0, 200))
