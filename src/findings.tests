@@ -80,26 +80,9 @@ test "of spans with the same whole centimeters under a hot wire, the first is wa
 }
 
 test "a gap that dips by nanometers just beside a pole is warned of" {
-  report = report_for("""
-    weight 1 N/m
-    hot 1 kN
-    cold 2 kN
-    clearance 1
-    pole A at 0 wire 10
-    replace B at 100
-    attach 0 below top
-    stock 12 buried 2
-    ground 0 0
-    ground 100 0
-    wire Phone below 1.5
-    wire Phone at 6 on B
-    wire Phone gap 1.5
-    wire Phone weight 1 N/m
-    wire Phone hot 1 kN
-    wire Phone cold 2 kN
-    wire Phone clearance 1
-    """)
-  expect report.findings().contains(" the gap is only 1.49 m at station 0.0.")
+  // Phone drops 2.5 m across the first span, so it leaves A very nearly parallel to the hot wire.
+  expect level_findings("1.5", "6000", "wire Phone at 4 on B\nwire Phone at 4 on C")
+    .contains(" the gap is only 1.49 m at station 0.0.")
 }
 
 test "uplift at an end pole comes with a caution" {

@@ -187,33 +187,21 @@ test "a right-to-left name adds nothing invisible to plain text or standard erro
   })
 }
 
-test "the job file is never overwritten" with scenarios {
-  with_tool(() => {
-    expect run_command("job -o ./job") == refused("--out is the job file")
-    expect read_file("job") == mill_road
-  })
-}
-
-test "a job that's piped in isn't overwritten" with scenarios {
-  with_tool(() => {
-    expect run_command("- -o job", input: mill_road) == refused("--out is the job file")
-    expect read_file("job") == mill_road
-  })
-}
-
 test "no job is saved over, whichever way the one that's read arrives" with scenarios {
   kept = each(mill_road, "\u{feff}" + mill_road.replace("\n", "\r\n"))
-  input = each(
-    copy kept,
-    kept.cut('\n').1 else "",
-    kept.replace("hot 1.3", "hot 1.2"),
-    kept + "stock 16 buried 2.2\n",
+  (input, is_all_in_file) = each(
+    (copy kept, true),
+    (kept.cut('\n').1 else "", true),
+    (kept.replace("hot 1.3", "hot 1.2"), false),
+    (kept + "stock 16 buried 2.2\n", false),
   )
-  arguments = each("-", "other") + each(" -o job", " --text -o ./job")
+  source = each("job", "-", "other")
+  options = each("-o job", "-o ./job", "--text -o ./job")
+  what = if source == "job" or is_all_in_file { "the job file" } else { "a job file" }
   with_tool(() => {
     write_file("job", kept)
     write_file("other", input)
-    expect run_command(arguments, input: input).exit_code == 2
+    expect run_command("{source} {options}", input: input) == refused("--out is {what}")
     expect read_file("job") == kept
   })
 }
