@@ -18,6 +18,8 @@ fn refused(message: Str) -> CommandResult {
   CommandResult { exit_code: 2, stderr: "sag: {message}\n" }
 }
 
+// What's printed, and the exit code.
+
 test "the example's report, from a file or from standard input" with scenarios {
   with_tool(() => {
     expect run_command("job --text") == CommandResult { stdout: mill_road_report }
@@ -55,6 +57,94 @@ test "the owner's reports with lower wires" with scenarios {
   with_tool(() => {
     expect run_command("- --text", input: case_file(name))
       == CommandResult { exit_code, stdout: case_file("{name}-report") }
+  })
+}
+
+test "the sheet is printed or saved, and the findings go to standard error" with scenarios {
+  with_tool(() => {
+    findings = mill_road_report.lines()[2..4].join("\n") + "\n"
+    printed = run_command("job")
+    expect printed.exit_code == 0 and printed.stderr == findings
+    expect printed.stdout.starts_with("<svg ") and printed.stdout.ends_with("</svg>\n")
+    expect run_command("job -o sheet.svg") == CommandResult { stderr: findings }
+    expect read_file("sheet.svg") == printed.stdout
+  })
+}
+
+test "it exits with 1 if no pole passes" with scenarios {
+  with_tool(() => {
+    result = run_command("-", input: mill_road.replace("clearance 6.5", "clearance 9"))
+    expect result.exit_code == 1 and result.stderr.starts_with("No pole in stock passes")
+    expect result.stdout.contains("Horizontal scale 1:")
+      and result.stdout.contains("Vertical scale 1:")
+  })
+}
+
+test "a warning about units goes where the others do, and leaves the exit code" with scenarios {
+  warning = "A tension is more than the weight of 5 km of this wire. Check the units."
+  (clearance, exit_code) = each(("6.5", u8(0)), ("12", u8(1)))
+  slip = mill_road.replace("kg/m", "N/m").replace("clearance 6.5", "clearance {clearance}")
+  with_tool(() => {
+    drawn = run_command("-", input: slip)
+    expect drawn.exit_code == exit_code and drawn.stderr.ends_with("\n{warning}\n")
+    expect drawn.stdout.count(">{warning}</text>") == 1
+
+    plain = run_command("- --text", input: slip)
+    expect plain.exit_code == exit_code and plain.stdout.count("\n{warning}\n\n") == 1
+  })
+}
+
+test "a hot wire near a cold one is warned of, on the sheet and on standard error" with scenarios {
+  warning = "Phone: With Top hot and this wire cold, the gap is only 0.14 m at station 181.0."
+  with_tool(() => {
+    drawn = run_command("-", input: mill_road_phone)
+    expect drawn.exit_code == 0 and drawn.stderr.ends_with("\n{warning}\n")
+    expect drawn.stdout.count(">{warning}</text>") == 1
+  })
+}
+
+test "a right-to-left name adds nothing invisible to plain text or standard error" with scenarios {
+  // Each takes as many columns as the name that it stands in for.
+  name = each("עמוד", "عمود", "12אב", "تیر\u{200c}ب")
+  stand_in = "Q__Q"
+  (example, renamed) =
+    each((mill_road, "P1"), (mill_road, "P2"), (mill_road, "P3"), (mill_road_phone, "Phone"))
+  job = example
+    .replace(renamed, stand_in)
+    .replace("gap 0.6", "gap 2")
+    .replace("clearance 5.2", each("clearance 5.2", "clearance 9"))
+  named = job.replace(stand_in, name)
+  with_tool(() => {
+    expect run_command("- --text", input: named).stdout
+      == run_command("- --text", input: job).stdout.replace(stand_in, name)
+    expect run_command("-", input: named).stderr
+      == run_command("-", input: job).stderr.replace(stand_in, name)
+  })
+}
+
+// Mistakes in the options or the job.
+
+test "it exits with 2 for a mistake in the options" with scenarios {
+  with_tool(() => {
+    result = run_command(each("", "job --txt", "job job", "job -o"))
+    expect result.exit_code == 2 and result.stdout == ""
+  })
+}
+
+test "a job that can't be read is refused" with scenarios {
+  with_tool(() => {
+    expect run_command("other") == refused("\"other\": no such file or folder")
+    expect run_command("-", input: "\nhot 3 t") == refused("line 2: 't' isn't N or kN")
+    expect run_command("-", input: "") == refused("at least two ground points are needed")
+  })
+}
+
+test "a job that isn't UTF-8 is refused, and leaves the last sheet as it was" with scenarios {
+  with_tool(() => {
+    write_file("sheet.svg", "the last sheet")
+    write_file("job", concat([mill_road, "# caf", [u8(0xe9)]]))
+    expect run_command("job -o sheet.svg") == refused("the job isn't UTF-8 text")
+    expect read_file("sheet.svg") == "the last sheet"
   })
 }
 
@@ -101,91 +191,22 @@ test "a wire's own figure is refused if two crossings have its stations" with sc
   })
 }
 
-test "it exits with 1 if no pole passes" with scenarios {
-  with_tool(() => {
-    result = run_command("-", input: mill_road.replace("clearance 6.5", "clearance 9"))
-    expect result.exit_code == 1 and result.stderr.starts_with("No pole in stock passes")
-    expect result.stdout.contains("Horizontal scale 1:")
-      and result.stdout.contains("Vertical scale 1:")
-  })
+// Changes one byte of an example, or cuts it off there.
+fn expect_refused_or_drawn(example: Str, position: u16, new_byte: u8?) {
+  var bytes = copy example.bytes
+  index = Int(position) % bytes.size
+  if new_byte is some(byte) { bytes[index] = byte } else { bytes.truncate(index) }
+  job = job_file.parse(bytes.utf8_lossy()) catch _ { return }
+  plan = Plan(job)
+  expect sheet.draw(job, plan, Report(job, plan)).contains("Vertical scale 1:")
 }
 
-test "a job that can't be read is refused" with scenarios {
-  with_tool(() => {
-    expect run_command("other") == refused("\"other\": no such file or folder")
-    expect run_command("-", input: "\nhot 3 t") == refused("line 2: 't' isn't N or kN")
-    expect run_command("-", input: "") == refused("at least two ground points are needed")
-  })
+test "a damaged job is refused or drawn, and never crashes" (position: u16, new_byte: u8?) {
+  expect_refused_or_drawn(mill_road, position, new_byte)
+  expect_refused_or_drawn(mill_road_phone, position, new_byte)
 }
 
-test "a job that isn't UTF-8 is refused, and leaves the last sheet as it was" with scenarios {
-  with_tool(() => {
-    write_file("sheet.svg", "the last sheet")
-    write_file("job", concat([mill_road, "# caf", [u8(0xe9)]]))
-    expect run_command("job -o sheet.svg") == refused("the job isn't UTF-8 text")
-    expect read_file("sheet.svg") == "the last sheet"
-  })
-}
-
-test "it exits with 2 for a mistake in the options" with scenarios {
-  with_tool(() => {
-    result = run_command(each("", "job --txt", "job job", "job -o"))
-    expect result.exit_code == 2 and result.stdout == ""
-  })
-}
-
-test "the sheet is printed or saved, and the findings go to standard error" with scenarios {
-  with_tool(() => {
-    findings = mill_road_report.lines()[2..4].join("\n") + "\n"
-    printed = run_command("job")
-    expect printed.exit_code == 0 and printed.stderr == findings
-    expect printed.stdout.starts_with("<svg ") and printed.stdout.ends_with("</svg>\n")
-    expect run_command("job -o sheet.svg") == CommandResult { stderr: findings }
-    expect read_file("sheet.svg") == printed.stdout
-  })
-}
-
-test "a warning about units goes where the others do, and leaves the exit code" with scenarios {
-  warning = "A tension is more than the weight of 5 km of this wire. Check the units."
-  (clearance, exit_code) = each(("6.5", u8(0)), ("12", u8(1)))
-  slip = mill_road.replace("kg/m", "N/m").replace("clearance 6.5", "clearance {clearance}")
-  with_tool(() => {
-    drawn = run_command("-", input: slip)
-    expect drawn.exit_code == exit_code and drawn.stderr.ends_with("\n{warning}\n")
-    expect drawn.stdout.count(">{warning}</text>") == 1
-
-    plain = run_command("- --text", input: slip)
-    expect plain.exit_code == exit_code and plain.stdout.count("\n{warning}\n\n") == 1
-  })
-}
-
-test "a hot wire near a cold one is warned of, on the sheet and on standard error" with scenarios {
-  warning = "Phone: With Top hot and this wire cold, the gap is only 0.14 m at station 181.0."
-  with_tool(() => {
-    drawn = run_command("-", input: mill_road_phone)
-    expect drawn.exit_code == 0 and drawn.stderr.ends_with("\n{warning}\n")
-    expect drawn.stdout.count(">{warning}</text>") == 1
-  })
-}
-
-test "a right-to-left name adds nothing invisible to plain text or standard error" with scenarios {
-  // Each takes as many columns as the name that it stands in for.
-  name = each("עמוד", "عمود", "12אב", "تیر\u{200c}ب")
-  stand_in = "Q__Q"
-  (example, renamed) =
-    each((mill_road, "P1"), (mill_road, "P2"), (mill_road, "P3"), (mill_road_phone, "Phone"))
-  job = example
-    .replace(renamed, stand_in)
-    .replace("gap 0.6", "gap 2")
-    .replace("clearance 5.2", each("clearance 5.2", "clearance 9"))
-  named = job.replace(stand_in, name)
-  with_tool(() => {
-    expect run_command("- --text", input: named).stdout
-      == run_command("- --text", input: job).stdout.replace(stand_in, name)
-    expect run_command("-", input: named).stderr
-      == run_command("-", input: job).stderr.replace(stand_in, name)
-  })
-}
+// Saving.
 
 test "no job is saved over, whichever way the one that's read arrives" with scenarios {
   kept = each(mill_road, "\u{feff}" + mill_road.replace("\n", "\r\n"))
@@ -203,6 +224,16 @@ test "no job is saved over, whichever way the one that's read arrives" with scen
     write_file("other", input)
     expect run_command("{source} {options}", input: input) == refused("--out is {what}")
     expect read_file("job") == kept
+  })
+}
+
+test "a job is refused as a job, even if it quotes a report" with scenarios {
+  kept = each(copy mill_road_phone, case_file("quarry-lane"))
+    + each("", "# Read from the job: poles 3, stock 3, ground points 4, crossings 1.\n")
+  with_tool(() => {
+    write_file("other", kept)
+    expect run_command("job -o other") == refused("--out is a job file")
+    expect read_file("other") == kept
   })
 }
 
@@ -237,16 +268,6 @@ test "a file is saved over just if it's empty or has the words of a sheet or a r
   })
 }
 
-test "a job is refused as a job, even if it quotes a report" with scenarios {
-  kept = each(copy mill_road_phone, case_file("quarry-lane"))
-    + each("", "# Read from the job: poles 3, stock 3, ground points 4, crossings 1.\n")
-  with_tool(() => {
-    write_file("other", kept)
-    expect run_command("job -o other") == refused("--out is a job file")
-    expect read_file("other") == kept
-  })
-}
-
 test "an earlier sheet or report is saved over by either" with scenarios {
   earlier = each("", " --paper A4", " --text")
   kind = each("", " --text")
@@ -262,6 +283,23 @@ test "it exits with 3 if the sheet can't be saved" with scenarios {
   with_tool(() => {
     expect run_command("job -o nowhere/sheet.svg").exit_code == 3
     expect run_command("job -o " + "long".repeat(100)).exit_code == 3
+  })
+}
+
+// Paper.
+
+test "the help has the papers" with scenarios {
+  with_tool(() => {
+    expect run_command("--help").stdout.contains(each("--paper SIZE", "A4, A3, A2 or A1"))
+  })
+}
+
+test "any other paper, or a paper for the plain report, is a mistake" with scenarios {
+  options = each(" A5", " A0", " letter", " 4", " A44", "=", "", " A4 --text", " --text")
+  with_tool(() => {
+    result = run_command("job -o out --paper{options}")
+    expect result.exit_code == 2 and result.stdout == "" and read_file("out") is none
+    expect result.stderr.lines()[0].contains("--paper")
   })
 }
 
@@ -345,40 +383,10 @@ test "a sheet that's too large for the paper isn't written, and a paper is advis
   })
 }
 
-test "any other paper, or a paper for the plain report, is a mistake" with scenarios {
-  options = each(" A5", " A0", " letter", " 4", " A44", "=", "", " A4 --text", " --text")
-  with_tool(() => {
-    result = run_command("job -o out --paper{options}")
-    expect result.exit_code == 2 and result.stdout == "" and read_file("out") is none
-    expect result.stderr.lines()[0].contains("--paper")
-  })
-}
-
 test "with a paper, a mistake in the job is still refused, and the job is kept" with scenarios {
   with_tool(() => {
     result = run_command("- --paper A3", input: mill_road.replace("hot 1.3 kN", "hot 1.3"))
     expect result.exit_code == 2 and result.stdout == "" and result.stderr.contains("line 5")
     expect run_command("job --paper A4 -o job") == refused("--out is the job file")
   })
-}
-
-test "the help has the papers" with scenarios {
-  with_tool(() => {
-    expect run_command("--help").stdout.contains(each("--paper SIZE", "A4, A3, A2 or A1"))
-  })
-}
-
-// Changes one byte of an example, or cuts it off there.
-fn expect_refused_or_drawn(example: Str, position: u16, new_byte: u8?) {
-  var bytes = copy example.bytes
-  index = Int(position) % bytes.size
-  if new_byte is some(byte) { bytes[index] = byte } else { bytes.truncate(index) }
-  job = job_file.parse(bytes.utf8_lossy()) catch _ { return }
-  plan = Plan(job)
-  expect sheet.draw(job, plan, Report(job, plan)).contains("Vertical scale 1:")
-}
-
-test "a damaged job is refused or drawn, and never crashes" (position: u16, new_byte: u8?) {
-  expect_refused_or_drawn(mill_road, position, new_byte)
-  expect_refused_or_drawn(mill_road_phone, position, new_byte)
 }

@@ -26,6 +26,8 @@ fn side_view_for(text: Str) -> Text {
   from_start.cut_text("</g>").0
 }
 
+// The tests below look for the marks, words and sizes that given jobs should have.
+
 test "each span's tightest spot is marked and labeled" {
   view = side_view_for(mill_road)
   expect view.count("<circle class='spot'") == 4 and not view.contains("TOO LOW")
@@ -45,31 +47,8 @@ test "a pole has an arrow only if it's pulled upward" {
     == 0
 }
 
-test "a job without lower wires has the very sheet that was last looked over" {
-  expect codec.hex(sha256.sha256(sheet_for(mill_road)))
-    == "e508ad883b15f7d59565b94a1e3dec22c32432bffecc762565908a3940aa4775"
-}
-
-test "without a paper, a job with lower wires has the very sheet that was last looked over" {
-  expect codec.hex(sha256.sha256(sheet_for(mill_road_phone)))
-    == "eb9ded03dbed64c63ff8b0ec80002cb20521106470baba5ede65c50cbb9423be"
-}
-
-test "a sheet prints the scales that it has on its paper" {
-  expect sheet_for(mill_road, :a3) == sheet_for(mill_road)
-  (paper, along, up) = each((Paper.a1, 1000, 150), (Paper.a4, 1500, 225))
-  sheet = sheet_for(mill_road, paper)
-  expect sheet.contains(">Horizontal scale 1:{along}<")
-    and sheet.contains(">Vertical scale 1:{up}<")
-}
-
-test "a wire's name can't become markup" {
-  expect not sheet_for(mill_road_phone.replace("Phone", "<b>A&B")).contains(each("<b>", "A&B"))
-}
-
-test "names can't become markup" {
-  sheet = sheet_for(mill_road.replace("Mill Road", "<b>A&B").replace("P2", "<i>"))
-  expect not sheet.contains(each("<b>", "<i>", "A&B"))
+test "a crossing's label gives the general clearance if that's greater" {
+  expect not sheet_for(mill_road.replace("clearance 5.8", "clearance 3")).contains("needs 3.00")
 }
 
 test "the sheet has the verdict, the warnings, both tables and the inputs" {
@@ -92,10 +71,52 @@ test "the sheet counts what was read, under the wire, and doesn't list the cross
   expect not sheet_for(mill_road).contains("From 168")
 }
 
+test "a sheet has the style and the key for lower wires only if it has lower wires" {
+  extra = each(".other-hot \{", ">Another wire, hot<", ">Another wire, cold<", ">Least gap")
+  expect sheet_for(mill_road_phone).contains(extra) and not sheet_for(mill_road).contains(extra)
+}
+
+test "the key names each line by the class that it's drawn in" {
+  (class, words) = each(
+    ("hot", "Wire on the hot day"),
+    ("cold", "Wire on the cold day"),
+    ("required", "Required clearance"),
+    ("new-pole", "New pole, up to the wire"),
+    ("spot", "Tightest spot: least to spare in the span"),
+    ("uplift", "Pulled upward by the cold wire"),
+  )
+  key = Sheet(sheet_for(mill_road)).rest
+  index = key.find_where(shape => shape.words == words) else panic("an entry is missing")
+  ((sample_x, sample_y), (x, y)) = (key[index - 1].places[0], key[index].places[0])
+  expect key[index - 1].class == class and 0.0 < x - sample_x < 11.0 and 0.0 < y - sample_y < 4.0
+}
+
+test "names can't become markup" {
+  sheet = sheet_for(mill_road.replace("Mill Road", "<b>A&B").replace("P2", "<i>"))
+  expect not sheet.contains(each("<b>", "<i>", "A&B"))
+}
+
+test "a wire's name can't become markup" {
+  expect not sheet_for(mill_road_phone.replace("Phone", "<b>A&B")).contains(each("<b>", "A&B"))
+}
+
 test "a short line fits on A3, and a sheet grows for what doesn't" {
   expect sheet_for(mill_road).contains("width='420.00mm' height='297.00mm'")
   expect not sheet_for(mill_road.replace("P2", "P2".repeat(100))).contains("width='420.00mm'")
   expect not sheet_for(mill_road + "stock 20 buried 2\n".repeat(30)).contains("height='297.00mm'")
+}
+
+test "a line with many labels is drawn at least as wide as they are" {
+  expect sheet_for(mill_road).contains("Horizontal scale 1:1000")
+  expect sheet_for(mill_road.replace("P2", "P2".repeat(60))).contains("Horizontal scale 1:750")
+}
+
+test "a sheet prints the scales that it has on its paper" {
+  expect sheet_for(mill_road, :a3) == sheet_for(mill_road)
+  (paper, along, up) = each((Paper.a1, 1000, 150), (Paper.a4, 1500, 225))
+  sheet = sheet_for(mill_road, paper)
+  expect sheet.contains(">Horizontal scale 1:{along}<")
+    and sheet.contains(">Vertical scale 1:{up}<")
 }
 
 test "a title of wide letters or dashes is whole on the paper" {
@@ -107,13 +128,14 @@ test "a title of wide letters or dashes is whole on the paper" {
   expect title.places[0].0 + 90.0 * share * title.size < sheet.right
 }
 
-test "a line with many labels is drawn at least as wide as they are" {
-  expect sheet_for(mill_road).contains("Horizontal scale 1:1000")
-  expect sheet_for(mill_road.replace("P2", "P2".repeat(60))).contains("Horizontal scale 1:750")
+test "a job without lower wires has the very sheet that was last looked over" {
+  expect codec.hex(sha256.sha256(sheet_for(mill_road)))
+    == "e508ad883b15f7d59565b94a1e3dec22c32432bffecc762565908a3940aa4775"
 }
 
-test "a crossing's label gives the general clearance if that's greater" {
-  expect not sheet_for(mill_road.replace("clearance 5.8", "clearance 3")).contains("needs 3.00")
+test "without a paper, a job with lower wires has the very sheet that was last looked over" {
+  expect codec.hex(sha256.sha256(sheet_for(mill_road_phone)))
+    == "eb9ded03dbed64c63ff8b0ec80002cb20521106470baba5ede65c50cbb9423be"
 }
 
 // The tests below lay a ruler on a random job's sheet, and compare what it reads with the model.
@@ -166,6 +188,17 @@ fn Drawing.expect_line(self, places: [Place], from: F64, to: F64, elevation_at: 
       expect (drawn - elevation_at(x)).abs() <= ruler.accuracy * @ruler.up
       x += model.step
     }
+  }
+}
+
+test "each scale's bar is as long as its label says" (_run: u32) {
+  sheet = random_drawing().sheet
+  for name in ["Horizontal", "Vertical"] {
+    [ratio, bar, label, ..] = sheet.rest[sheet.find_scale(name)..] else panic("a scale has a bar")
+    meters = label.words.strip_suffix(" m")?.to_float() else panic("a bar has a length")
+    [(start, _), (left, y), (right, _), (end, _)] = bar.places else panic("a bar has two ticks")
+    expect start == left and end == right and y == ratio.places[0].1 and y == label.places[0].1
+    expect (end - start - meters / sheet.meters_per_unit(name)).abs() <= ruler.accuracy
   }
 }
 
@@ -226,17 +259,6 @@ test "every sheet gives the printer its own size, and says by its scales to prin
   scale = sheet.rest[sheet.find_scale("Horizontal")]
   ((x, y), (scale_x, scale_y)) = (advice.places[0], scale.places[0])
   expect x == scale_x and (y - scale_y).abs() < 7.0
-}
-
-test "each scale's bar is as long as its label says" (_run: u32) {
-  sheet = random_drawing().sheet
-  for name in ["Horizontal", "Vertical"] {
-    [ratio, bar, label, ..] = sheet.rest[sheet.find_scale(name)..] else panic("a scale has a bar")
-    meters = label.words.strip_suffix(" m")?.to_float() else panic("a bar has a length")
-    [(start, _), (left, y), (right, _), (end, _)] = bar.places else panic("a bar has two ticks")
-    expect start == left and end == right and y == ratio.places[0].1 and y == label.places[0].1
-    expect (end - start - meters / sheet.meters_per_unit(name)).abs() <= ruler.accuracy
-  }
 }
 
 test "each grid line is where its number says" (_run: u32) {
@@ -652,24 +674,4 @@ test "the names of many wires fit beside the drawing, however long they are" {
     ground 10 0
     """
   expect_legible(Sheet(sheet_for(([line] + wires).join("\n"))))
-}
-
-test "a sheet has the style and the key for lower wires only if it has lower wires" {
-  extra = each(".other-hot \{", ">Another wire, hot<", ">Another wire, cold<", ">Least gap")
-  expect sheet_for(mill_road_phone).contains(extra) and not sheet_for(mill_road).contains(extra)
-}
-
-test "the key names each line by the class that it's drawn in" {
-  (class, words) = each(
-    ("hot", "Wire on the hot day"),
-    ("cold", "Wire on the cold day"),
-    ("required", "Required clearance"),
-    ("new-pole", "New pole, up to the wire"),
-    ("spot", "Tightest spot: least to spare in the span"),
-    ("uplift", "Pulled upward by the cold wire"),
-  )
-  key = Sheet(sheet_for(mill_road)).rest
-  index = key.find_where(shape => shape.words == words) else panic("an entry is missing")
-  ((sample_x, sample_y), (x, y)) = (key[index - 1].places[0], key[index].places[0])
-  expect key[index - 1].class == class and 0.0 < x - sample_x < 11.0 and 0.0 < y - sample_y < 4.0
 }
