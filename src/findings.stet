@@ -138,6 +138,14 @@ spec fn is_over_5_km(tension: Tension, weight: Weight) -> Bool {
 fn wire_notes(job: Job, plan: Plan, level: Size) -> List<WireNote> {
   require level < job.wires.size
 
+  // Its low spans, small gaps and uplift are those with the pole that's shown.
+  spec shown = plan.trials[plan.shown()].wires[level]
+  claim before shortfall_notes(_, _, checks, _) {
+    identical(checks, shown.spans[..]) or identical(checks, shown.gaps[..])
+  }
+
+  claim before uplift_notes(_, check) { identical(check, shown) }
+
   // The units are questioned, once and last, just if either day's tension is over the limit.
   spec entered = job.wires[level]
   spec is_over =
