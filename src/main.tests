@@ -3,6 +3,7 @@ import ./examples { mill_road, mill_road_phone }
 
 const mill_road_report: Str = embed "../examples/mill-road-report.txt"
 const mill_road_phone_report: Str = embed "../examples/mill-road-phone-report.txt"
+const readme: Str = embed "../README.md"
 const cases = embed "../test/cases/"
 
 fn case_file(name: Str) -> Text {
@@ -19,6 +20,14 @@ fn refused(message: Str) -> CommandResult {
 }
 
 // What's printed, and the exit code.
+
+test "README.md's job gives the report that it shows" with scenarios {
+  [_, job, _, stdout, _] = readme.split_text("```\n").list() else panic("it has two fenced blocks")
+  with_tool(() => {
+    write_file("lane.txt", job)
+    expect run_command("lane.txt --text") == CommandResult { stdout }
+  })
+}
 
 test "the example's report, from a file or from standard input" with scenarios {
   with_tool(() => {
