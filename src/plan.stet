@@ -261,6 +261,15 @@ fn try_pole(job: Job, stock: Stock) -> Trial {
   claim result.stock == stock and result.covers(job)
   claim every level, wire in result.wires { identical(wire, check_wire(job, level, stock)) }
 
+  // Plan.new needs this to prove the same of the pole that's chosen.
+  claim if keeps_clear(result) {
+    every level in 1..job.wires.size {
+      every span in 0..job.poles.size - 1 {
+        keeps_gap_at_poles(job, job.wires[level - 1], job.wires[level], span, stock)
+      }
+    }
+  }
+
   Trial { stock, wires: List.filled_by(job.wires.size, level => check_wire(job, level, stock)) }
 }
 
